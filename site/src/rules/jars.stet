@@ -1,0 +1,69 @@
+// Pouring a boil into jars. A *shelf* lists the size of each empty jar, largest first.
+import ./recipe { Amount }
+
+pub const smallest_jar = 30
+pub const largest_jar = 2000
+
+// Nobody would notice this much missing from a jar, or left in the pan.
+pub const spoonful = 10
+
+pub type JarSize = Int where smallest_jar <= it <= largest_jar
+
+pub data Jar { size: JarSize, holds: Amount } where 0 < holds <= size
+
+pub fn Jar.is_full(self) -> Bool { @size - @holds <= spoonful }
+
+// `over` is what went into no jar.
+pub data Pouring { jars: List<Jar>, over: Amount }
+
+// Pours `volume` into jars, which it takes off the shelf. What won't fill a jar goes in the
+// smallest that's left, unless later boils need that jar for the volume that's `to_come`.
+pub fn pour(edit shelf: List<JarSize>, volume: Amount, to_come: Amount) -> Pouring {
+  claim result.jars.sum(jar => jar.holds) + result.over == volume
+  claim every size: Int {
+    filled(result.jars, size) + empty(shelf, size) == empty(old shelf, size)
+  }
+
+  var pouring = fill_whole_jars(edit shelf, volume)
+  smallest = shelf.last() else return pouring
+  if spoonful < pouring.over <= smallest and room_in(shelf) - smallest >= to_come {
+    pouring.jars.push(Jar { size: smallest, holds: pouring.over })
+    pouring.over = 0
+    _ = shelf.pop()
+  }
+
+  pouring
+}
+
+fn fill_whole_jars(edit shelf: List<JarSize>, volume: Amount) -> Pouring {
+  claim result.jars.sum(jar => jar.holds) + result.over == volume
+  claim every size: Int {
+    filled(result.jars, size) + empty(shelf, size) == empty(old shelf, size)
+  }
+
+  var jars = List<Jar>(), unused = List<JarSize>(), left = volume
+  for size in shelf {
+    if left + spoonful >= size {
+      holds = min(left, size)
+      jars.push(Jar { size, holds })
+      left -= holds
+    } else {
+      unused.push(size)
+    }
+  }
+
+  shelf = unused
+  Pouring { jars, over: left }
+}
+
+// Returns a volume just below `volume` and one just above it, each of which fills whole jars.
+pub fn whole_jars_around(shelf: List<JarSize>, volume: Amount) -> (Amount, Amount) {
+  var left = copy shelf
+  below = fill_whole_jars(edit left, volume).jars.sum(jar => jar.size)
+  (below, below + (left.last() else 0))
+}
+
+pub fn room_in(shelf: [JarSize]) -> Amount { shelf.sum() }
+
+pub spec fn filled(jars: [Jar], size: Int) -> Int { jars.count(jar => jar.size == size) }
+pub spec fn empty(shelf: [JarSize], size: Int) -> Int { shelf.count(other => other == size) }
