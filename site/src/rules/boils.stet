@@ -1,0 +1,107 @@
+// Splitting a batch into boils that fit the pan.
+import ./batch { Batch }
+import ./jars { Jar, JarSize, empty, filled }
+import ./recipe { Amount, Ingredients, Recipe, less_fits_too }
+
+// `fruit` is this boil's share of the heap, as she weighed it. `over` is what goes into no jar.
+pub data Boil { fruit: Amount, ingredients: Ingredients, jars: List<Jar>, over: Amount }
+
+pub fn Boil.makes(self) -> Amount { @jars.sum(jar => jar.holds) + @over }
+
+// Shares `base` among as few boils as the pan allows.
+pub fn split(batch: Batch, base: Amount) -> List<Boil> {
+  claim result.sum(boil => boil.ingredients.base) == base
+  claim result.sum(boil => boil.fruit) == batch.harvest.fruit_for(base)
+  claim result.sum(boil => boil.ingredients.sugar) * 1000 <= base * batch.recipe.sugar
+  claim every boil in result { is_sound(boil, batch) }
+  claim every size: Int {
+    result.sum(boil => filled(boil.jars, size)) <= empty(batch.shelf, size)
+  }
+
+  claim result.size == panfuls(base, batch.recipe.base_that_fits(batch.pan.room()))
+
+  panful = batch.recipe.base_that_fits(batch.pan.room())
+  var boils = List<Boil>(), shelf = copy batch.shelf, done: Amount = 0
+  while done < base {
+    invariant done <= base and boils.sum(boil => boil.ingredients.base) == done
+    invariant boils.sum(boil => boil.fruit) == batch.harvest.fruit_for(done)
+    invariant boils.sum(boil => boil.ingredients.sugar) * 1000 <= done * batch.recipe.sugar
+    invariant every boil in boils { is_sound(boil, batch) }
+    invariant every size: Int {
+      boils.sum(boil => filled(boil.jars, size)) + empty(shelf, size) == empty(batch.shelf, size)
+    }
+
+    invariant boils.size + panfuls(base - done, panful) == panfuls(base, panful)
+
+    left = base - done
+    share = choose_share(batch.recipe, shelf, share_range(left, panful))
+    proof less_fits_too(batch.recipe, batch.pan.room(), share)
+    boils.push(make_boil(batch, edit shelf, done, share, left - share))
+    done += share
+  }
+
+  boils
+}
+
+spec fn panfuls(base: Int, panful: Int) -> Int { (base + panful - 1) / max(panful, 1) }
+
+// A boil has something in it, keeps to the recipe, and stays below the fill line.
+pub spec fn is_sound(boil: Boil, batch: Batch) -> Bool {
+  boil.ingredients.base > 0
+    and boil.ingredients == batch.recipe.ingredients(boil.ingredients.base)
+    and boil.ingredients.volume() <= batch.pan.room()
+}
+
+// `done` is the base that's in earlier boils, and `to_come` is the base for later ones.
+fn make_boil(
+  batch: Batch,
+  edit shelf: List<JarSize>,
+  done: Amount,
+  share: Amount,
+  to_come: Amount,
+) -> Boil {
+  claim result.ingredients == batch.recipe.ingredients(share)
+  claim result.fruit == batch.harvest.fruit_for(done + share) - batch.harvest.fruit_for(done)
+  claim every size: Int {
+    filled(result.jars, size) + empty(shelf, size) == empty(old shelf, size)
+  }
+
+  pouring = jars.pour(edit shelf, batch.recipe.yield_of(share), batch.recipe.yield_of(to_come))
+  Boil {
+    // A difference of running totals loses no gram to rounding.
+    fruit: batch.harvest.fruit_for(done + share) - batch.harvest.fruit_for(done),
+    ingredients: batch.recipe.ingredients(share),
+    jars: pouring.jars,
+    over: pouring.over,
+  }
+}
+
+type ShareRange { least: Amount, even: Amount, most: Amount } where least <= even <= most
+
+// The shares of `left` that the next boil could take, so that neither it nor any later one
+// gets more than a panful, or so little that it would scorch.
+fn share_range(left: Amount, panful: Amount) -> ShareRange {
+  require left > 0 and panful > 0
+  claim result.least > 0 and result.most <= min(left, panful)
+  claim every share in result.least..=result.most {
+    panfuls(left - share, panful) == panfuls(left, panful) - 1
+  }
+
+  if left <= panful { return ShareRange { least: left, even: left, most: left } }
+  later = (left - 1) / panful
+  shallowest = panful / 3
+  least = max(shallowest, left - later * panful)
+  most = min(panful, left - shallowest)
+  ShareRange { least, even: (left / (later + 1)).clamp(least, most), most }
+}
+
+// Prefers a share that fills whole jars, since a part-filled jar can't wait for the next boil.
+fn choose_share(recipe: Recipe, shelf: List<JarSize>, range: ShareRange) -> Amount {
+  claim range.least <= result <= range.most
+
+  (below, above) = jars.whole_jars_around(shelf, recipe.yield_of(range.even))
+  [recipe.base_to_make(below), recipe.base_to_make(above)]
+      .filter(share => range.least <= share <= range.most)
+      .min_by(share => (share - range.even).abs())
+    else range.even
+}
