@@ -1,0 +1,54 @@
+test "a weight can be written in several ways" {
+  text = each("1.5", " 1,5 ", "1,500", "1.5KG", "1500 g", "1,500g", "1 kg 500 g")
+  expect Entry.fruit.read(text) == 1500
+}
+
+test "pounds and inches are converted" {
+  expect Entry.fruit.read("6 lb 4 oz") == 2835
+  expect Entry.pan_side.read("9.5 in") == 241
+}
+
+test "what isn't clearly a weight is refused" {
+  text = each(
+    "",
+    " ",
+    "lots",
+    "-2",
+    "2 3",
+    "2 l",
+    "1.2.3",
+    ".",
+    "kg",
+    "1/2",
+    "250.5 g",
+    "6 lb 4",
+    "1e3",
+    "99999999999999999999",
+  )
+  expect Entry.sugar.read(text) is none
+}
+
+test "a field's limits are included" {
+  expect Entry.fruit.read(".2") == 200 and Entry.fruit.read("199 g") is none
+  expect Entry.fruit.read("100") == 100_000 and Entry.fruit.read("100.001") is none
+  expect Entry.sugar.read("0") == 0
+}
+
+test "jars are counted whole" {
+  expect Entry.jar_count.read("12") == 12 and Entry.jar_count.read("1.5") is none
+}
+
+test "a complaint shows how the text was read" {
+  expect Entry.fruit.complaint("3000")
+    == "That reads as 3000 kg, and it needs to be from 200 g to 100 kg."
+  expect Entry.pan.complaint("big") == "That doesn't look like an amount from 1 L to 60 L."
+}
+
+test "an amount reads back as it's shown" (entry: Entry, offset: u32) {
+  amount = entry.least + Int(offset) % (entry.most - entry.least + 1)
+  expect entry.parse(entry.show(amount)) == amount
+}
+
+test "any text is either read or complained about" (entry: Entry, text: Text) {
+  expect entry.read(text) is not none or not entry.complaint(text).is_empty()
+}
