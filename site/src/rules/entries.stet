@@ -11,6 +11,7 @@ pub type Measure = weight | volume | length | count
 // The kinds of field. `unit` is what a bare number means. The limits are in g, ml or mm.
 pub table Entry | measure: Measure | unit: Str | least: Int        | most: Int {
   fruit         | :weight          | "kg"      | 200               | 100_000
+  simmered      | :weight          | "kg"      | 10                | 100_000
   sugar         | :weight          | "kg"      | 0                 | 100_000
   juice         | :volume          | "ml"      | 100               | 200_000
   pan           | :volume          | "liters"  | pan.smallest_pan  | pan.largest_pan

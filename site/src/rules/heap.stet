@@ -1,0 +1,106 @@
+// Her answers about one kind of fruit. Jam, marmalade and jelly are *branches* of the form, and
+// each keeps its own answers, so leaving one erases nothing.
+import ./batch { Harvest }
+import ./entries { Entry }
+import ./estimates { Adjustments, Estimates }
+import ./fruits { Fruit, Preserve }
+import ./recipe { Amount }
+
+// More milliliters of juice than this from a gram of fruit is a slip of the finger.
+pub const most_juice_per_gram = 3
+
+pub type Weighed = before | after
+pub type Cut = fine | thick
+pub type Juice = guessed | measured
+
+pub table Peel | percent_left_out: Int {
+  whole        | 0
+  half         | 50
+  clear        | 100
+}
+
+pub data JamAnswers { weighed: Weighed? = none, adjustments: Adjustments = Map() }
+pub data MarmaladeAnswers { peel: Peel? = none, cut: Cut = :fine, adjustments: Adjustments = Map() }
+
+// `simmered` is the fruit that the measured juice came from, and is blank if that was all of it.
+pub data JellyAnswers {
+  juice: Juice? = none,
+  measured: Text = "",
+  simmered: Text = "",
+  adjustments: Adjustments = Map(),
+}
+
+pub data Heap {
+  weight: Text = "",
+  preserve: Preserve? = none,
+  jam: JamAnswers = JamAnswers {},
+  marmalade: MarmaladeAnswers = MarmaladeAnswers {},
+  jelly: JellyAnswers = JellyAnswers {},
+}
+
+// The estimates for the branch that she's on.
+pub fn Heap.estimates(self, fruit: Fruit) -> Estimates? {
+  preserve = try @preserve
+  adjustments = match preserve {
+    :jam => @jam.adjustments
+    :marmalade => @marmalade.adjustments
+    :jelly => @jelly.adjustments
+  }
+
+  Estimates { fruit, preserve, adjustments }
+}
+
+pub fn Heap.change_adjustments(edit self, change: fn(edit Adjustments)) {
+  match (@preserve else return) {
+    :jam => change(edit @jam.adjustments)
+    :marmalade => change(edit @marmalade.adjustments)
+    :jelly => change(edit @jelly.adjustments)
+  }
+}
+
+// What the heap gives for the pan, or none until its questions are answered.
+pub fn Heap.harvest(self, fruit: Fruit) -> Harvest? {
+  claim if result is some(harvest) { Entry.fruit.read(@weight) == harvest.weighed }
+  claim if result is some(harvest) and @preserve != :jelly { harvest.source == harvest.weighed }
+
+  weighed = try Entry.fruit.read(@weight)
+  ratios = try @estimates(fruit)
+  match ratios.preserve {
+    :jam => @jam.harvest(weighed, ratios)
+    :marmalade => @marmalade.harvest(weighed, ratios)
+    :jelly => @jelly.harvest(weighed, ratios)
+  }
+}
+
+fn JamAnswers.harvest(self, weighed: Amount, ratios: Estimates) -> Harvest? {
+  lost = match try @weighed {
+    :before => weighed * ratios.get(:scraps) / 100
+    :after => 0
+  }
+
+  Harvest { weighed, source: weighed, base: weighed - lost }
+}
+
+fn MarmaladeAnswers.harvest(self, weighed: Amount, ratios: Estimates) -> Harvest? {
+  pips = weighed * ratios.get(:scraps) / 100
+  peel_left_out = weighed * ratios.get(:peel) * (try @peel).percent_left_out / 10_000
+  Harvest { weighed, source: weighed, base: weighed - pips - peel_left_out }
+}
+
+fn JellyAnswers.harvest(self, weighed: Amount, ratios: Estimates) -> Harvest? {
+  if (try @juice) == :guessed {
+    return Harvest { weighed, source: weighed, base: weighed * ratios.get(:juice) / 1000 }
+  }
+
+  source = try @source(weighed)
+  base = try Entry.juice.read(@measured)
+  if base > source * most_juice_per_gram { return none }
+  Harvest { weighed, source, base }
+}
+
+// The fruit that the measured juice came from, which can't be more than she has.
+pub fn JellyAnswers.source(self, weighed: Amount) -> Amount? {
+  if @simmered.is_blank() { return weighed }
+  source = try Entry.simmered.read(@simmered)
+  if source <= weighed { source } else { none }
+}
