@@ -7,7 +7,11 @@ pub const largest_pan = 60_000
 pub type Capacity = Int where smallest_pan <= it <= largest_pan
 
 // A rolling boil can double in height, so the fill line is always below halfway.
-pub data Pan { capacity: Capacity, fill_percent: Int where 20 <= it <= 45 }
+pub const lowest_fill = 20
+pub const highest_fill = 45
+
+pub type FillPercent = Int where lowest_fill <= it <= highest_fill
+pub data Pan { capacity: Capacity, fill_percent: FillPercent }
 
 // The volume below the fill line.
 pub fn Pan.room(self) -> Amount {

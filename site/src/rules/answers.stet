@@ -1,0 +1,48 @@
+// All of her answers, and the batch that they add up to.
+import json { Json }
+import ./batch { Batch }
+import ./entries { Entry }
+import ./fruits { Fruit }
+import ./heap { Heap }
+import ./kitchen { Kitchen }
+
+// Each fruit has a heap of its own, since the juice that dripped from her plums says nothing about
+// her quinces.
+pub data Answers {
+  fruit: Fruit? = none,
+  heaps: Map<Fruit, Heap> = Map(),
+  kitchen: Kitchen = Kitchen {},
+}
+
+pub Answers is Json
+
+// The answers about the fruit that she has picked.
+pub fn Answers.heap(self) -> Heap {
+  fruit = @fruit else return Heap {}
+  @heaps.get(fruit) else Heap {}
+}
+
+pub fn Answers.change_heap(edit self, change: fn(edit Heap)) {
+  fruit = @fruit else return
+  change(edit @heaps.get_or_insert(fruit, Heap {}))
+}
+
+// Everything that the plan is made from, or none while a question is still open.
+pub fn Answers.batch(self) -> Batch? {
+  // The plan's promises are about this batch, so it has to hold just what she said.
+  claim if result is some(batch) {
+    Entry.fruit.read(@heap().weight) == batch.harvest.weighed
+      and Entry.sugar.read(@kitchen.sugar) == batch.sugar
+      and @kitchen.pan.capacity() == batch.pan.capacity
+      and @kitchen.pan.fill_percent == batch.pan.fill_percent
+  }
+
+  fruit = try @fruit
+  Batch {
+    harvest: try @heap().harvest(fruit),
+    recipe: (try @heap().estimates(fruit)).recipe(),
+    sugar: try Entry.sugar.read(@kitchen.sugar),
+    shelf: try @kitchen.shelf(),
+    pan: try @kitchen.pan.read(),
+  }
+}
