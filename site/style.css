@@ -7,7 +7,11 @@
   --font-heading: "Iowan Old Style", "Palatino Linotype", Palatino, Georgia, "Liberation Serif", serif;
   --radius: .75rem;
   --paper: light-dark(#fffdf8, #1f1b1d);
+  --problem: light-dark(#b3261e, #ffb4ab);
 }
+
+h1 { font-size: clamp(1.6rem, 4vw, 2.15rem); line-height: 1.12; outline: none }
+h1, h2, h3 { letter-spacing: 0 }
 
 /* Each fruit has a palette for the controls, and two colors for the drawings. */
 .fruit-plum { --skin: #93397c; --jam: #8c1f4f; @palette { color: #8a2f72 } }
@@ -25,6 +29,22 @@
 .fruit-orange { --skin: #f78a1d; --jam: #e67c12; @palette { color: #c9540a } }
 .fruit-lemon { --skin: #f7da3a; --jam: #f0c432; @palette { color: #8a7400 } }
 .fruit-lime { --skin: #63b53e; --jam: #b4bf3c; @palette { color: #2f7d32 } }
+
+/* The materials that the drawings are made of. */
+.drawing { --line: light-dark(#5b4a4d, #a3969a); stroke-linecap: round; stroke-linejoin: round }
+.drawing :is(.china, .steel, .enamel, .glass, .wire) { stroke: var(--line); stroke-width: 2.5 }
+.drawing .china { fill: #fffefb }
+.drawing .steel { fill: #cfd3d8 }
+.drawing .enamel { fill: var(--skin) }
+.drawing .glass { fill: light-dark(#fffc, #fff3) }
+.drawing .wire { fill: none }
+.drawing .jam { fill: var(--jam) }
+.drawing .shadow { fill: var(--deep-tint) }
+.drawing text { fill: #3b2f31; font-size: 13px; font-weight: 700; text-anchor: middle }
+.drawing text.large { font-size: 21px }
+.drawing .dropped { animation: drop .3s ease-in }
+
+@keyframes drop { from { translate: 0 -24px } }
 
 @media (prefers-reduced-motion: reduce) {
   * { animation: none !important; transition: none !important }

@@ -1,7 +1,10 @@
 // Jam for Your Pan turns a heap of fruit into a boiling plan for one particular kitchen.
 import ./art/fruit { FruitIcon }
 import ./form
+import ./journey
 import ./steps/fruit_step { FruitStep }
+import ./steps/heap_step { HeapStep }
+import ./trail { Trail }
 
 view Page() {
   <div class="kitchen fruit-{form.fruit.name}">
@@ -12,6 +15,13 @@ view Page() {
         <span>"A boiling plan for the pan, sugar and jars you actually have."</span>
       </p>
     </header>
-    <main><h1>"What have you picked?"</h1><FruitStep/></main>
+    <main>
+      <Trail/>
+      match journey.step {
+        :fruit => <FruitStep/>
+        :heap => <HeapStep/>
+        else => {}
+      }
+    </main>
   </div>
 }

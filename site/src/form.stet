@@ -1,7 +1,9 @@
 // Her answers, which are saved in the browser as she gives them.
 import storage
 import ./rules/answers { Answers }
+import ./rules/entries { Entry }
 import ./rules/fruits { Fruit }
+import ./rules/heap { Heap }
 
 live store = storage.slot("answers", Answers {})
 
@@ -9,5 +11,11 @@ pub live given = @store.value
 
 // The page is colored like a plum until she picks something.
 pub live fruit = @given.fruit else Fruit.plum
+pub live picked = @given.heap()
+pub live weighed = Entry.fruit.read(@picked.weight)
+pub live preserve = @picked.preserve else @fruit.preserves()[0]
+pub live supplies = @given.kitchen
 
-pub fn pick(picked: Fruit) { @store.change(it => it.fruit = picked) }
+pub fn pick(choice: Fruit) { @store.change(it => it.fruit = choice) }
+
+pub fn change_heap(change: pure fn(edit Heap)) { @store.change(it => it.change_heap(change)) }
