@@ -12,6 +12,7 @@
 
 h1 { font-size: clamp(1.6rem, 4vw, 2.15rem); line-height: 1.12; outline: none }
 h1, h2, h3 { letter-spacing: 0 }
+.pair { display: grid; grid-template-columns: repeat(auto-fit, minmax(12rem, 1fr)); gap: 1rem }
 
 /* Each fruit has a palette for the controls, and two colors for the drawings. */
 .fruit-plum { --skin: #93397c; --jam: #8c1f4f; @palette { color: #8a2f72 } }

@@ -4,6 +4,9 @@ import ./form
 import ./journey
 import ./steps/fruit_step { FruitStep }
 import ./steps/heap_step { HeapStep }
+import ./steps/jam_step { JamStep }
+import ./steps/jelly_step { JellyStep }
+import ./steps/marmalade_step { MarmaladeStep }
 import ./trail { Trail }
 
 view Page() {
@@ -20,6 +23,11 @@ view Page() {
       match journey.step {
         :fruit => <FruitStep/>
         :heap => <HeapStep/>
+        :branch => match form.preserve {
+          :jam => <JamStep/>
+          :marmalade => <MarmaladeStep/>
+          :jelly => <JellyStep/>
+        }
         else => {}
       }
     </main>

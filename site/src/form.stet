@@ -14,6 +14,7 @@ pub live fruit = @given.fruit else Fruit.plum
 pub live picked = @given.heap()
 pub live weighed = Entry.fruit.read(@picked.weight)
 pub live preserve = @picked.preserve else @fruit.preserves()[0]
+pub live harvest = @picked.harvest(@fruit)
 pub live supplies = @given.kitchen
 
 pub fn pick(choice: Fruit) { @store.change(it => it.fruit = choice) }

@@ -1,0 +1,74 @@
+import ../art/preparing { JellyBag }
+import ../form
+import ../rules/amounts
+import ./question { AmountField, Choice, Choices, Question, Remark }
+
+pub view JellyStep() {
+  live juice = form.picked.jelly.juice
+
+  <Question
+    title="Has the juice dripped yet?"
+    lead="Jelly is measured by its juice. Until you have some, a guess will do."
+  >
+    view picture() {
+      <JellyBag juice={form.harvest?.base} is_dripping={@juice != :measured}/>
+    }
+    <Choices legend="The juice" is_answered={@juice is not none}>
+      <Choice
+        group="juice"
+        label="Not yet"
+        detail="Plan with a guess for now"
+        is_chosen={@juice == :guessed}
+        on.choose={form.change_heap(heap => heap.jelly.juice = :guessed)}
+      />
+      <Choice
+        group="juice"
+        label="Yes, it has"
+        detail="It's in the jug, ready to measure"
+        is_chosen={@juice == :measured}
+        on.choose={form.change_heap(heap => heap.jelly.juice = :measured)}
+      />
+    </Choices>
+    if @juice == :measured {
+      <MeasuredJuice/>
+    } else if form.harvest is some(harvest) {
+      <Remark>
+        "The whole heap might give {amounts.volume(harvest.base)}. Come back here once you can measure it, and the plan will follow."
+      </Remark>
+    }
+  </Question>
+}
+
+view MeasuredJuice() {
+  live jelly = form.picked.jelly
+
+  weighed = form.weighed else return
+  source = @jelly.source(weighed)
+
+  <div class="pair">
+    <AmountField
+      label="Juice in the jug"
+      entry={:juice}
+      text={@jelly.measured}
+      objection={
+        if source is some(grams) and form.harvest is none {
+          "That's more than {amounts.weight(grams)} of fruit could give."
+        } else {
+          none
+        }
+      }
+      on.type={form.change_heap(heap => heap.jelly.measured = copy value)}
+    />
+    <AmountField
+      label="Fruit that it came from"
+      entry={:simmered}
+      hint="Leave this blank if you simmered all {amounts.weight(weighed)}."
+      is_optional
+      text={@jelly.simmered}
+      objection={
+        if source is none { "You only started with {amounts.weight(weighed)}." } else { none }
+      }
+      on.type={form.change_heap(heap => heap.jelly.simmered = copy value)}
+    />
+  </div>
+}
