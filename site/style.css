@@ -12,6 +12,7 @@
 
 h1 { font-size: clamp(1.6rem, 4vw, 2.15rem); line-height: 1.12; outline: none }
 h1, h2, h3 { letter-spacing: 0 }
+.problem { display: block; color: var(--problem); font-weight: 600 }
 .pair { display: grid; grid-template-columns: repeat(auto-fit, minmax(12rem, 1fr)); gap: 1rem }
 
 /* Each fruit has a palette for the controls, and two colors for the drawings. */
@@ -34,6 +35,7 @@ h1, h2, h3 { letter-spacing: 0 }
 /* The materials that the drawings are made of. */
 .drawing { --line: light-dark(#5b4a4d, #a3969a); stroke-linecap: round; stroke-linejoin: round }
 .drawing :is(.china, .steel, .enamel, .glass, .wire) { stroke: var(--line); stroke-width: 2.5 }
+.drawing.jar { flex: none; height: auto }
 .drawing .china { fill: #fffefb }
 .drawing .steel { fill: #cfd3d8 }
 .drawing .enamel { fill: var(--skin) }

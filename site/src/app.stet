@@ -5,8 +5,10 @@ import ./journey
 import ./steps/fruit_step { FruitStep }
 import ./steps/heap_step { HeapStep }
 import ./steps/jam_step { JamStep }
+import ./steps/jars_step { JarsStep }
 import ./steps/jelly_step { JellyStep }
 import ./steps/marmalade_step { MarmaladeStep }
+import ./steps/sugar_step { SugarStep }
 import ./trail { Trail }
 
 view Page() {
@@ -28,6 +30,8 @@ view Page() {
           :marmalade => <MarmaladeStep/>
           :jelly => <JellyStep/>
         }
+        :sugar => <SugarStep/>
+        :jars => <JarsStep/>
         else => {}
       }
     </main>

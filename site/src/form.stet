@@ -4,6 +4,8 @@ import ./rules/answers { Answers }
 import ./rules/entries { Entry }
 import ./rules/fruits { Fruit }
 import ./rules/heap { Heap }
+import ./rules/jars { JarSize }
+import ./rules/kitchen { Kitchen }
 
 live store = storage.slot("answers", Answers {})
 
@@ -15,8 +17,22 @@ pub live picked = @given.heap()
 pub live weighed = Entry.fruit.read(@picked.weight)
 pub live preserve = @picked.preserve else @fruit.preserves()[0]
 pub live harvest = @picked.harvest(@fruit)
+pub live ratios = @picked.estimates(@fruit)
+
 pub live supplies = @given.kitchen
+pub live sugar = Entry.sugar.read(@supplies.sugar)
+pub live shelf = @supplies.shelf()
 
 pub fn pick(choice: Fruit) { @store.change(it => it.fruit = choice) }
 
 pub fn change_heap(change: pure fn(edit Heap)) { @store.change(it => it.change_heap(change)) }
+
+pub fn change_kitchen(change: pure fn(edit Kitchen)) {
+  @store.change(it => change(edit it.kitchen))
+}
+
+pub fn set_jar_count(size: JarSize, count: Str) { change_kitchen(it => it.jars[size] = count) }
+
+pub fn remove_jar_size(size: JarSize) {
+  change_kitchen(it => it.jars.retain((other, _) => other != size))
+}

@@ -3,7 +3,6 @@ import icons { Icon }
 import ./form
 import ./journey
 import ./rules/amounts
-import ./rules/entries { Entry }
 import ./rules/steps { Step }
 
 pub view Trail() {
@@ -51,8 +50,8 @@ fn answer_at(step: Step) -> Text? {
     :fruit => "{form.fruit.label}"
     :heap => "{amounts.weight(try form.weighed)} for {form.preserve.name}"
     :branch => branch_answer()
-    :sugar => amounts.weight(try Entry.sugar.read(form.supplies.sugar))
-    :jars => (try form.supplies.shelf()).size.with_noun("jar", "jars")
+    :sugar => amounts.weight(try form.sugar)
+    :jars => (try form.shelf).size.with_noun("jar", "jars")
     :pan => amounts.volume(try form.supplies.pan.capacity())
     :plan => none
   }

@@ -15,3 +15,11 @@ pub fn start(fruit: Str, weight: Str, preserve: Str) -> BrowserTab {
   tab.click("Next")
   tab
 }
+
+// Goes as far as the sugar, with 4 kg of plums that come to 3,760 g once they're stoned.
+pub fn start_plum_jam() -> BrowserTab {
+  tab = start("Plums", "4", "Jam")
+  tab.click("Before stoning")
+  tab.click("Next")
+  tab
+}

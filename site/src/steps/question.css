@@ -26,7 +26,6 @@ footer .primary { margin-inline-start: auto }
 .amount .input { max-width: 19rem }
 .amount input { min-width: 0; height: 3rem; font-size: 1.4rem; font-weight: 700 }
 .unit { color: var(--muted-foreground); white-space: nowrap }
-.problem { display: block; color: var(--problem); font-weight: 600 }
 
 fieldset { display: grid; gap: .4rem; min-width: 0; margin: 0; padding: 0; border: 0 }
 legend { margin-bottom: .4rem; padding: 0; font-size: 1rem; font-weight: 700 }

@@ -1,0 +1,60 @@
+import test_tabs { BrowserTab, css }
+import ../visit { heading, problems, start_plum_jam }
+
+with test_tabs
+
+fn at_jars() -> BrowserTab {
+  tab = start_plum_jam()
+  tab.type("Weight of sugar", "5")
+  tab.press("enter")
+  tab
+}
+
+test "the sugar step says whether there's enough" {
+  tab = start_plum_jam()
+  tab.type("Weight of sugar", "2.5")
+  expect tab.texts(css(".remark"))
+    == ["Boiling it all would take 3.008 kg. You're 508 g short, so some will go in the freezer."]
+  expect tab.texts(css(".drawing text")) == ["1 kg", "1 kg", "500 g"]
+  tab.type("Weight of sugar", "3008 g")
+  expect tab.texts(css(".remark")) == ["Boiling it all would take 3.008 kg. You have enough."]
+}
+
+test "jars are counted by button or by typing, and line up on the shelf" {
+  tab = at_jars()
+  expect tab.is_disabled("One fewer 250 ml jar")
+  tab.double_click("One more 250 ml jar")
+  tab.type("500 ml jars", "2")
+  tab.click("One fewer 500 ml jar")
+  expect tab.texts(css(".shelf text")) == ["500", "250", "250"]
+  expect tab.texts(css(".remark")) == [
+    "Boiling it all would make about 4.37 L. Your jars hold 1 L, so some will go in the freezer.",
+  ]
+}
+
+test "she can't go on with no count, or with one that isn't a number" {
+  tab = at_jars()
+  tab.click("Next")
+  expect problems(tab).size == 1
+  tab.type("250 ml jars", "4")
+  expect problems(tab).is_empty()
+  tab.type("500 ml jars", "-1")
+  tab.click("Next")
+  expect problems(tab).size == 1 and heading(tab) == "Which jars are standing empty?"
+}
+
+test "a size of her own is added once, and Enter there doesn't leave the step" {
+  tab = at_jars()
+  tab.type("Another size, in ml", "5")
+  tab.click("Add size")
+  expect problems(tab) == ["That reads as 5 ml, and it needs to be from 30 ml to 2 L."]
+  tab.type("Another size, in ml", "340")
+  tab.click("Add size")
+  expect tab.value("340 ml jars") == "1" and tab.is_focused("340 ml jars")
+  tab.type("340 ml jars", "2")
+  tab.type("Another size, in ml", "340")
+  tab.press("enter")
+  expect tab.texts(css(".shelf text")) == ["340", "340"]
+  tab.click("Remove the 340 ml size")
+  expect tab.count(css(".shelf text")) == 0 and not tab.is_visible("340 ml jars")
+}
