@@ -13,6 +13,8 @@
 h1 { font-size: clamp(1.6rem, 4vw, 2.15rem); line-height: 1.12; outline: none }
 h1, h2, h3 { letter-spacing: 0 }
 .problem { display: block; color: var(--problem); font-weight: 600 }
+.slider > span { display: flex; justify-content: space-between; gap: .6rem }
+.slider strong { color: var(--primary-text); white-space: nowrap }
 .pair { display: grid; grid-template-columns: repeat(auto-fit, minmax(12rem, 1fr)); gap: 1rem }
 
 /* Each fruit has a palette for the controls, and two colors for the drawings. */

@@ -8,6 +8,7 @@ import ./steps/jam_step { JamStep }
 import ./steps/jars_step { JarsStep }
 import ./steps/jelly_step { JellyStep }
 import ./steps/marmalade_step { MarmaladeStep }
+import ./steps/pan_step { PanStep }
 import ./steps/sugar_step { SugarStep }
 import ./trail { Trail }
 
@@ -32,6 +33,7 @@ view Page() {
         }
         :sugar => <SugarStep/>
         :jars => <JarsStep/>
+        :pan => <PanStep/>
         else => {}
       }
     </main>

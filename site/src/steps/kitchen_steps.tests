@@ -58,3 +58,32 @@ test "a size of her own is added once, and Enter there doesn't leave the step" {
   tab.click("Remove the 340 ml size")
   expect tab.count(css(".shelf text")) == 0 and not tab.is_visible("340 ml jars")
 }
+
+fn at_pan() -> BrowserTab {
+  tab = at_jars()
+  tab.type("250 ml jars", "4")
+  tab.click("Next")
+  tab
+}
+
+test "the pan step shows where a boil starts, and how far it may climb" {
+  tab = at_pan()
+  tab.type("It holds, to the brim", "6")
+  tab.type("Fill the pan up to", "30")
+  expect tab.texts(css(".remark")) == ["In a pan of 6 L, no boil will start above 1.8 L."]
+  expect tab.texts(css(".drawing text")) == ["starts at 30%", "may climb to 60%"]
+}
+
+test "a pan can be measured, and the size that she gave before is waiting" {
+  tab = at_pan()
+  tab.type("It holds, to the brim", "9")
+  tab.click("I'll measure it")
+  tab.type("Width inside", "8")
+  tab.type("Depth inside", "14")
+  tab.click("Make my plan")
+  expect problems(tab) == ["That pan holds 700 ml, and a plan needs one of 1 L to 60 L."]
+  tab.type("Width inside", "24")
+  expect tab.texts(css(".remark")) == ["In a pan of 6.3 L, no boil will start above 2.52 L."]
+  tab.click("I know its size")
+  expect tab.texts(css(".remark")) == ["In a pan of 9 L, no boil will start above 3.6 L."]
+}

@@ -1,0 +1,85 @@
+import ../art/pan { PanPicture }
+import ../form
+import ../rules/amounts
+import ../rules/pan as pans
+import ./question { AmountField, Choice, Choices, Problem, Question, Remark }
+
+live said = form.supplies.pan
+
+pub view PanStep() {
+  <Question
+    title="And how big is your pan?"
+    lead="A rolling boil can climb to twice its height, so every boil starts well down the pan."
+  >
+    view picture() {
+      <PanPicture volume={@said.fill_percent} capacity={100} has_labels/>
+    }
+    <Choices legend="Your biggest pan">
+      <Choice
+        group="sizing"
+        label="I know its size"
+        detail="It's often stamped underneath"
+        is_chosen={@said.sizing == :known}
+        on.choose={form.change_kitchen(it => it.pan.sizing = :known)}
+      />
+      <Choice
+        group="sizing"
+        label="I'll measure it"
+        detail="A ruler is all you need"
+        is_chosen={@said.sizing == :measured}
+        on.choose={form.change_kitchen(it => it.pan.sizing = :measured)}
+      />
+    </Choices>
+    match @said.sizing {
+      :known => <AmountField
+        label="It holds, to the brim"
+        entry={:pan}
+        text={@said.holds}
+        on.type={form.change_kitchen(it => it.pan.holds = copy value)}
+      />
+      :measured => <Measurements/>
+    }
+    <FillSlider/>
+    if @said.read() is some(pan) {
+      <Remark>
+        "In a pan of {amounts.volume(pan.capacity)}, no boil will start above {amounts.volume(pan.room())}."
+      </Remark>
+    }
+  </Question>
+}
+
+view Measurements() {
+  <div class="pair">
+    <AmountField
+      label="Width inside"
+      hint="At the bottom, if the sides slope."
+      entry={:pan_side}
+      text={@said.width}
+      on.type={form.change_kitchen(it => it.pan.width = copy value)}
+    />
+    <AmountField
+      label="Depth inside"
+      entry={:pan_side}
+      text={@said.depth}
+      on.type={form.change_kitchen(it => it.pan.depth = copy value)}
+    />
+  </div>
+  if @said.capacity() is some(capacity) and @said.read() is none {
+    range = "{amounts.volume(pans.smallest_pan)} to {amounts.volume(pans.largest_pan)}"
+    <Problem text="That pan holds {amounts.volume(capacity)}, and a plan needs one of {range}."/>
+  }
+}
+
+pub view FillSlider() {
+  <label class="slider">
+    <span>"Fill the pan up to" <strong>"{@said.fill_percent}%"</strong></span>
+    <input
+      type="range"
+      aria-label="Fill the pan up to"
+      min={pans.lowest_fill}
+      max={pans.highest_fill}
+      value={@said.fill_percent}
+      on.input={form.change_kitchen(it => it.pan.fill_percent = value)}
+    />
+  </label>
+}
