@@ -8,6 +8,7 @@
   --radius: .75rem;
   --paper: light-dark(#fffdf8, #1f1b1d);
   --problem: light-dark(#b3261e, #ffb4ab);
+  scroll-padding-bottom: 5rem;
 }
 
 h1 { font-size: clamp(1.6rem, 4vw, 2.15rem); line-height: 1.12; outline: none }

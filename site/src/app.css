@@ -21,7 +21,7 @@
 }
 
 .masthead, main { width: min(66rem, 100% - 1.5rem); margin-inline: auto }
-.masthead { display: flex; align-items: center; gap: .7rem; padding-block: 1rem }
+.masthead { display: flex; align-items: center; gap: .7rem; padding-block: .8rem }
 .masthead > :global(svg) { flex: none; width: 2.9rem; height: 2.9rem }
 .masthead p { display: grid; flex: 1; margin: 0 }
 .masthead strong { color: var(--primary-text); font: italic 700 1.6rem/1.15 var(--font-heading) }

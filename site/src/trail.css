@@ -1,5 +1,6 @@
-ol { display: grid; grid-template-columns: repeat(7, minmax(0, 1fr)); margin: 0 0 .8rem; padding: 0; list-style: none }
-li { position: relative; margin: 0 }
+ol { display: grid; grid-template-columns: repeat(7, minmax(0, 1fr)); gap: 0; margin: 0 0 .5rem; color: var(--foreground); padding: 0; list-style: none }
+li { position: relative; display: block; margin: 0 }
+li::before { content: none; margin: 0 }
 
 /* The line that leads on to the next step. */
 li:not(:last-child)::before {

@@ -15,7 +15,7 @@
 }
 
 .tile input { position: absolute; inset: 0; z-index: 1; width: 100%; height: 100%; margin: 0; opacity: 0; cursor: inherit }
-.tile :global(svg) { width: 3.9rem; height: 3.9rem; margin-bottom: .2rem; transition: transform .2s }
+.tile :global(svg) { width: 3.6rem; height: 3.6rem; margin-bottom: .2rem; transition: transform .2s }
 .tile:is(:hover, :has(:checked)) :global(svg) { transform: scale(1.12) rotate(-7deg) }
 .tile:has(:checked) { border-color: var(--primary-text); background: color-mix(in oklab, var(--skin) 26%, var(--paper)) }
 .tile:has(:focus-visible) { outline: 2px solid var(--primary-text); outline-offset: 2px }

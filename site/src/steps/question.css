@@ -18,7 +18,20 @@
 .picture:empty { display: none }
 .question:has(.picture:empty) { grid-template-columns: minmax(0, 1fr) }
 
-footer { grid-column: 1 / -1; display: flex; flex-direction: row; margin: 0 }
+/* Next stays in reach, however short the window is. */
+footer {
+  position: sticky;
+  bottom: 0;
+  z-index: 2;
+  grid-column: 1 / -1;
+  display: flex;
+  flex-direction: row;
+  margin: -.6rem 0 -.7rem;
+  padding: .6rem 0;
+  border: 0;
+  background: var(--paper);
+}
+
 footer button { flex: none; min-height: 2.9rem; padding-inline: 1.4rem; border-radius: 2rem; font-size: 1.05rem }
 footer .primary { margin-inline-start: auto }
 
@@ -44,8 +57,9 @@ legend { margin-bottom: .4rem; padding: 0; font-size: 1rem; font-weight: 700 }
   cursor: pointer;
 }
 
-.choice input { margin: 0 }
-.choice small { grid-column: 2 }
+.choice input { grid-area: 1 / 1; margin: 0 }
+.choice strong { grid-area: 1 / 2 }
+.choice small { grid-area: 2 / 2; margin: 0; padding: 0 }
 .choice:hover { background: var(--tint) }
 .choice:has(:checked) { border-color: var(--primary-text); background: var(--tint) }
 
