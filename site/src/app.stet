@@ -2,6 +2,7 @@
 import ./art/fruit { FruitIcon }
 import ./form
 import ./journey
+import ./plan/plan_step { PlanStep }
 import ./steps/fruit_step { FruitStep }
 import ./steps/heap_step { HeapStep }
 import ./steps/jam_step { JamStep }
@@ -34,7 +35,7 @@ view Page() {
         :sugar => <SugarStep/>
         :jars => <JarsStep/>
         :pan => <PanStep/>
-        else => {}
+        :plan => <PlanStep/>
       }
     </main>
   </div>

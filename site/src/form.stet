@@ -6,6 +6,7 @@ import ./rules/fruits { Fruit }
 import ./rules/heap { Heap }
 import ./rules/jars { JarSize }
 import ./rules/kitchen { Kitchen }
+import ./rules/plan as plans { Plan }
 
 live store = storage.slot("answers", Answers {})
 
@@ -16,12 +17,15 @@ pub live fruit = @given.fruit else Fruit.plum
 pub live picked = @given.heap()
 pub live weighed = Entry.fruit.read(@picked.weight)
 pub live preserve = @picked.preserve else @fruit.preserves()[0]
+pub live juice = if @preserve == :jelly { @picked.jelly.juice } else { none }
 pub live harvest = @picked.harvest(@fruit)
 pub live ratios = @picked.estimates(@fruit)
 
 pub live supplies = @given.kitchen
 pub live sugar = Entry.sugar.read(@supplies.sugar)
 pub live shelf = @supplies.shelf()
+
+pub live plan = @given.batch().map(batch => Plan(batch))
 
 pub fn pick(choice: Fruit) { @store.change(it => it.fruit = choice) }
 

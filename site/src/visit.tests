@@ -23,3 +23,18 @@ pub fn start_plum_jam() -> BrowserTab {
   tab.click("Next")
   tab
 }
+
+// Answers the sugar, jars and pan steps. `jars` has pairs of a count and a size.
+pub fn finish(tab: BrowserTab, sugar: Str, jars: [(Int, Int)], liters: Str) {
+  tab.type("Weight of sugar", sugar)
+  tab.click("Next")
+  for (count, size) in jars { tab.type("{size} ml jars", "{count}") }
+  tab.click("Next")
+  tab.type("It holds, to the brim", liters)
+  tab.click("Make my plan")
+}
+
+// The fruit that's used, the fruit that's set aside, and the whole heap.
+pub fn tally(tab: BrowserTab) -> List<Text> { tab.texts(css(".tally dd")) }
+pub fn weights(tab: BrowserTab) -> List<Text> { tab.texts(css(".boil dd")) }
+pub fn freezer_note(tab: BrowserTab) -> List<Text> { tab.texts(css(".freezer p > *")) }

@@ -30,3 +30,10 @@ pub view JarPicture(size: Int, holds: Int = 0, is_full: Bool = false) {
     }
   </svg>
 }
+
+pub view Dish() {
+  <svg class="drawing jar" viewBox="0 0 60 32" style.width="3em" role="img" aria-label="A dish">
+    <path class="jam" d="M9 13 Q30 -6 51 13Z"/>
+    <path class="china" d="M3 12 H57 Q54 27 40 30 H20 Q6 27 3 12Z"/>
+  </svg>
+}

@@ -3,10 +3,6 @@
   grid-template-columns: minmax(0, 3fr) minmax(0, 2fr);
   gap: 1.1rem 2.2rem;
   max-width: none;
-  padding: 1.6rem 2rem;
-  border-radius: 1.6rem;
-  background: var(--paper);
-  box-shadow: 0 4px 0 var(--deep-tint);
   animation: arrive .25s ease-out;
 }
 
@@ -67,7 +63,7 @@ legend { margin-bottom: .4rem; padding: 0; font-size: 1rem; font-weight: 700 }
 .remark :global(svg) { flex: none; margin-top: .2rem; color: var(--primary-text) }
 
 @media (max-width: 44rem) {
-  .question { grid-template-columns: minmax(0, 1fr); padding: 1rem }
+  .question { grid-template-columns: minmax(0, 1fr) }
   .picture { order: -1; padding: .4rem }
   .picture > :global(svg) { max-height: 9.5rem }
 }

@@ -4,7 +4,7 @@ import ../journey
 import ../rules/entries { Entry }
 
 pub view Question(title: Str, lead: Str, children: view(), picture: view() = view() {}) {
-  <form class="question" novalidate on.submit={journey.go_on()}>
+  <form class="question sheet" novalidate on.submit={journey.go_on()}>
     <div class="asking">
       <hgroup>
         <h1 tabindex="-1" autofocus>{title}</h1>

@@ -1,0 +1,18 @@
+.boil { display: grid; grid-template-columns: minmax(5.5rem, 1fr) 2.6fr; align-items: center; gap: .7rem clamp(.7rem, 3vw, 1.8rem); break-inside: avoid }
+header, .jars { grid-column: 1 / -1 }
+header { display: flex; flex-wrap: wrap; align-items: baseline; gap: 0 .7rem }
+h2, p, figure, dl, dd { margin: 0 }
+.share, figcaption { color: var(--muted-foreground); font-size: .9rem }
+.pan :global(svg) { width: 100%; height: auto }
+.pan figcaption { margin: 0; text-align: center }
+
+dl { display: block }
+dl div { display: flex; justify-content: space-between; align-items: baseline; gap: .5rem; padding-block: .3rem; border-bottom: 2px dotted var(--deep-tint) }
+dt { color: inherit; font-size: 1rem }
+dd { font-size: 1.25rem; font-weight: 700; white-space: nowrap }
+
+.jars > div { display: flex; flex-wrap: wrap; align-items: end; gap: .5em .35em; padding-inline: .5rem; border-bottom: 6px solid #cfa675; border-radius: 0 0 4px 4px }
+
+@media (max-width: 44rem) {
+  .jars > div { font-size: .85rem }
+}

@@ -1,0 +1,36 @@
+import ../art/jar { Dish, JarPicture }
+import ../art/pan { PanPicture }
+import ../form
+import ../rules/amounts
+import ../rules/boils { Boil }
+import ../rules/jars { spoonful }
+import ./wording
+
+pub view BoilCard(number: Int, boil: Boil, capacity: Int) {
+  <article class="boil sheet">
+    <header>
+      <h2>"Boil {number}"</h2>
+      <p class="share">"from {amounts.weight(boil.fruit)} of your heap"</p>
+    </header>
+    <figure class="pan">
+      <PanPicture volume={boil.ingredients.volume()} capacity={capacity}/>
+      <figcaption>
+        "{amounts.volume(boil.ingredients.volume())} of {amounts.volume(capacity)}"
+      </figcaption>
+    </figure>
+    <dl>
+      for (name, amount) in wording.ingredients(boil, form.fruit, form.preserve) key name {
+        <div><dt>{name}</dt><dd>{amount}</dd></div>
+      }
+    </dl>
+    <figure class="jars">
+      <div>
+        for index, jar in boil.jars key index {
+          <JarPicture size={jar.size} holds={jar.holds} is_full={jar.is_full()}/>
+        }
+        if boil.over > spoonful { <Dish/> }
+      </div>
+      <figcaption>{wording.jars_filled(boil)}</figcaption>
+    </figure>
+  </article>
+}

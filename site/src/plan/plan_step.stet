@@ -1,0 +1,63 @@
+import icons { Icon }
+import ../form
+import ../rules/amounts
+import ../rules/plan { Plan }
+import ./boil_card { BoilCard }
+import ./wording
+
+const boils_at_a_time = 12
+
+pub view PlanStep() {
+  plan = form.plan else return
+
+  <div class="plan">
+    <section class="sheet overview">
+      <hgroup>
+        <h1 tabindex="-1" autofocus>{wording.title(plan, form.fruit, form.preserve)}</h1>
+        <p>{wording.summary(plan)}</p>
+      </hgroup>
+      <Tally plan={plan}/>
+      if plan.fruit_set_aside > 0 { <Freezer plan={plan}/> }
+    </section>
+    <div class="boils"><Boils plan={plan}/></div>
+  </div>
+}
+
+view Tally(plan: Plan) {
+  weighed = plan.batch.harvest.weighed
+
+  <div class="bar" aria-hidden="true">
+    <div style.width="{100 * plan.fruit_used / weighed}%"></div>
+  </div>
+  <dl class="tally">
+    <div class="used"><dt>"used"</dt><dd>{amounts.weight(plan.fruit_used)}</dd></div>
+    <div class="aside"><dt>"set aside"</dt><dd>{amounts.weight(plan.fruit_set_aside)}</dd></div>
+    <div class="total"><dt>"your heap"</dt><dd>{amounts.weight(weighed)}</dd></div>
+  </dl>
+}
+
+view Freezer(plan: Plan) {
+  <div class="note freezer">
+    <Icon name={icons.snowflake}/>
+    <p>
+      <strong>"Freeze {wording.what_to_freeze(plan, form.fruit, form.juice == :measured)}"</strong>
+      <span>{wording.why_freeze(plan)}</span>
+    </p>
+  </div>
+}
+
+view Boils(plan: Plan) {
+  var most_shown = boils_at_a_time
+
+  for index, boil in plan.boils[..min(@most_shown, plan.boils.size)] key index {
+    <BoilCard number={index + 1} boil={boil} capacity={plan.batch.pan.capacity}/>
+  }
+  if plan.boils.size > @most_shown {
+    <div class="sheet more">
+      <p>
+        "That's {@most_shown} of {plan.boils.size} boils. Could a neighbor lend you a bigger pan?"
+      </p>
+      <button on.click={@most_shown += boils_at_a_time}>"Show more boils"</button>
+    </div>
+  }
+}
