@@ -1,5 +1,6 @@
 // Her answers, which are saved in the browser as she gives them.
 import storage
+import ./rules/amounts
 import ./rules/answers { Answers }
 import ./rules/entries { Entry }
 import ./rules/fruits { Fruit }
@@ -30,6 +31,23 @@ pub live plan = @given.batch().map(batch => Plan(batch))
 pub fn pick(choice: Fruit) { @store.change(it => it.fruit = choice) }
 
 pub fn change_heap(change: pure fn(edit Heap)) { @store.change(it => it.change_heap(change)) }
+
+// If the guessed plan had her freeze some fruit, then her juice most likely came from just the
+// rest. That's filled in for her to check, unless she has already said otherwise.
+pub fn measure_juice() {
+  simmered = match @plan {
+    some(guess) if guess.fruit_used > 0 and guess.fruit_set_aside > 0 =>
+      amounts.weight(guess.fruit_used)
+    else => ""
+  }
+
+  change_heap(it => {
+    it.jelly.juice = :measured
+    if it.jelly.measured.is_blank() and it.jelly.simmered.is_blank() {
+      it.jelly.simmered = copy simmered
+    }
+  })
+}
 
 pub fn change_kitchen(change: pure fn(edit Kitchen)) {
   @store.change(it => change(edit it.kitchen))

@@ -15,7 +15,7 @@ pub live shows_problems = @stopped_at == @step
 
 pub fn go_to(wanted: Step) {
   @stopped_at = none
-  if wanted != @step { router.push("?step={wanted.name}") }
+  if wanted != @asked_for { router.push("?step={wanted.name}") }
 }
 
 pub fn go_on() {

@@ -1,8 +1,10 @@
 import icons { Icon }
 import ../form
+import ../journey
 import ../rules/amounts
 import ../rules/plan { Plan }
 import ./boil_card { BoilCard }
+import ./method { Method }
 import ./wording
 
 const boils_at_a_time = 12
@@ -18,8 +20,15 @@ pub view PlanStep() {
       </hgroup>
       <Tally plan={plan}/>
       if plan.fruit_set_aside > 0 { <Freezer plan={plan}/> }
+      if form.juice == :guessed and not plan.boils.is_empty() { <Guess juice={plan.base_used()}/> }
     </section>
-    <div class="boils"><Boils plan={plan}/></div>
+    if not plan.boils.is_empty() {
+      <div class="boils">
+        <Method title="Get ready" steps={method.getting_ready(plan)}/>
+        <Boils plan={plan}/>
+        <Method title="For each boil" steps={method.boiling()}/>
+      </div>
+    }
   </div>
 }
 
@@ -41,8 +50,24 @@ view Freezer(plan: Plan) {
     <Icon name={icons.snowflake}/>
     <p>
       <strong>"Freeze {wording.what_to_freeze(plan, form.fruit, form.juice == :measured)}"</strong>
-      <span>{wording.why_freeze(plan)}</span>
+      <span>{wording.why_freeze(plan, form.juice == :measured)}</span>
     </p>
+  </div>
+}
+
+view Guess(juice: Int) {
+  fn measure() {
+    form.measure_juice()
+    journey.go_to(:branch)
+  }
+
+  <div class="note">
+    <Icon name={icons.droplets}/>
+    <p>
+      <strong>"The {amounts.volume(juice)} of juice is a guess"</strong>
+      <span>"Measure it before you weigh any sugar, and the boils will be worked out afresh."</span>
+    </p>
+    <button class="primary" on.click={measure()}>"My juice has dripped"</button>
   </div>
 }
 

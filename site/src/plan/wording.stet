@@ -40,13 +40,14 @@ pub fn what_to_freeze(plan: Plan, fruit: Fruit, has_dripped: Bool) -> Text {
   parts.join(" and ")
 }
 
-pub fn why_freeze(plan: Plan) -> Text {
+pub fn why_freeze(plan: Plan, has_dripped: Bool) -> Text {
+  boiling = if has_dripped { "Boiling all the juice" } else { "Boiling it all" }
   sugar = "{amounts.weight(plan.batch.missing_sugar())} more sugar"
   room = "jars for another {amounts.volume(plan.batch.missing_room())}"
   match (plan.batch.missing_sugar() > 0, plan.batch.missing_room() > 0) {
-    (true, true) => "Sugar and jars both run short. Boiling it all would take {sugar}, and {room}."
-    (true, false) => "The sugar runs short. Boiling it all would take {sugar}."
-    (false, true) => "The jars run short. Boiling it all would take {room}."
+    (true, true) => "Sugar and jars both run short. {boiling} would take {sugar}, and {room}."
+    (true, false) => "The sugar runs short. {boiling} would take {sugar}."
+    (false, true) => "The jars run short. {boiling} would take {room}."
     (false, false) => "That's the fruit that didn't go into your juice."
   }
 }

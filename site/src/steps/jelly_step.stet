@@ -26,7 +26,7 @@ pub view JellyStep() {
         label="Yes, it has"
         detail="It's in the jug, ready to measure"
         is_chosen={@juice == :measured}
-        on.choose={form.change_heap(heap => heap.jelly.juice = :measured)}
+        on.choose={form.measure_juice()}
       />
     </Choices>
     if @juice == :measured {

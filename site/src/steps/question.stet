@@ -56,7 +56,7 @@ pub view AmountField(
       />
       if not @has_own_unit {
         <span class="unit">{entry.unit}</span>
-      } else if @amount is some(amount) {
+      } else if @amount is some(amount) and entry.show(amount) != text {
         <span class="unit">"= {entry.show(amount)}"</span>
       }
     </span>

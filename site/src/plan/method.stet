@@ -1,0 +1,68 @@
+// What to do before the first boil, and during each one.
+import ../form
+import ../rules/amounts
+import ../rules/plan { Plan }
+
+pub view Method(title: Str, steps: List<Text>) {
+  <section class="sheet method">
+    <h2>{title}</h2>
+    <ol>
+      for step in steps { <li>{step}</li> }
+    </ol>
+  </section>
+}
+
+pub fn getting_ready(plan: Plan) -> List<Text> {
+  fruit = "{amounts.weight(plan.fruit_used)} of {form.fruit.plural}"
+  prepared = amounts.weight(plan.base_used())
+  var steps: List<Text> = match form.preserve {
+    :jam if form.picked.jam.weighed == :after => ["Weigh out {fruit}."]
+    :jam => ["{form.fruit.chore.order} {fruit}, which should leave about {prepared}."]
+    :marmalade => [
+      "Squeeze {fruit}, and tie the pips and membranes in muslin, one bag to a boil.",
+      "{peel_step()} Juice, flesh and any peel should come to about {prepared}.",
+    ]
+    :jelly if form.juice == :measured => [
+      "Measure out {amounts.volume(plan.base_used())} of juice.",
+    ]
+    :jelly => [
+      "Simmer {fruit} until soft, {simmering(plan)}. Keep it gentle, as the pan may be three quarters full.",
+      "Let it drip through a jelly bag overnight. Don't squeeze, or it will cloud.",
+    ]
+  }
+
+  steps.push("Wash your jars and lids, and keep them hot. Put a few saucers in the freezer.")
+  steps
+}
+
+fn peel_step() -> Text {
+  cut = if form.picked.marmalade.cut == :thick { "thickly" } else { "finely" }
+  match form.picked.marmalade.peel {
+    some(:whole) => "Shred all of the peel {cut}."
+    some(:half) => "Shred half of the peel {cut}."
+    some(:clear) | none => "Leave the peel out."
+  }
+}
+
+fn simmering(plan: Plan) -> Text {
+  ratios = form.ratios else panic("a plan always has estimates")
+  lots = plan.batch.pan.simmer_lots(plan.fruit_used, ratios.get(:simmering_water))
+  water = if lots.water == 0 { "no water" } else { "{amounts.volume(lots.water)} of water" }
+  if lots.count == 1 { return "with {water}" }
+  "in {lots.count} lots of up to {amounts.weight(lots.fruit)}, each with {water}"
+}
+
+pub fn boiling() -> List<Text> {
+  first = match form.preserve {
+    :jam => "Simmer everything but the sugar until the fruit is soft."
+    :marmalade => "Simmer everything but the sugar until it's tender and half the water has gone. Lift out the bag."
+    :jelly => "Bring everything but the sugar to a simmer."
+  }
+
+  [
+    "{first}",
+    "Add the sugar, and stir over a low heat until it has all dissolved.",
+    "Boil hard, and stay with it. It's ready near 105 °C, when a drop on a cold saucer wrinkles.",
+    "Ladle it into hot jars and put the lids on. Rinse the pan before you use it again.",
+  ]
+}

@@ -1,0 +1,69 @@
+import test_tabs { BrowserTab, css }
+import ../visit { finish, freezer_note, jump_to, start, start_plum_jam, tally, weights }
+
+with test_tabs
+
+fn method(tab: BrowserTab) -> List<Text> { tab.texts(css(".method li")) }
+
+// The guess is 3 L of juice, and this sugar is enough for 1.8 L.
+fn guessed_jelly() -> BrowserTab {
+  tab = start("Plums", "4", "Jelly")
+  tab.click("Not yet")
+  tab.click("Next")
+  finish(tab, "1.35", [(20, 250)], "4")
+  tab
+}
+
+test "she's only told to stone the fruit that's used, and only if she hasn't already" {
+  tab = start_plum_jam()
+  finish(tab, "2.5", [(12, 370)], "6")
+  expect method(tab)[0] == "Stone 3.324 kg of plums, which should leave about 3.125 kg."
+  jump_to(tab, "Prep")
+  tab.click("After stoning")
+  jump_to(tab, "Plan")
+  expect method(tab)[0] == "Weigh out 3.125 kg of plums."
+}
+
+test "a marmalade's method follows her peel and its cut" {
+  tab = start("Lemons", "1", "Marmalade")
+  tab.click("Half of it")
+  tab.click("Thick cut")
+  tab.click("Next")
+  finish(tab, "3", [(12, 250)], "9")
+  expect method(tab)[1]
+    == "Shred half of the peel thickly. Juice, flesh and any peel should come to about 775 g."
+}
+
+test "a guessed jelly says so, and its fruit is simmered in lots that fit the pan" {
+  tab = guessed_jelly()
+  expect tab.is_visible("The 1.8 L of juice is a guess")
+  expect tally(tab) == ["2.4 kg", "1.6 kg", "4 kg"]
+  expect method(tab)[0].starts_with(
+    "Simmer 2.4 kg of plums until soft, in 2 lots of up to 1.2 kg, each with 480 ml of water."
+  )
+}
+
+test "fruit that she froze on the strength of the guess is still set aside once she measures" {
+  tab = guessed_jelly()
+  tab.click("My juice has dripped")
+  expect tab.value("Fruit that it came from") == "2.4 kg"
+  tab.type("Juice in the jug", "2000")
+  jump_to(tab, "Plan")
+  expect not tab.is_visible("My juice has dripped")
+  expect tally(tab) == ["2.16 kg", "1.84 kg", "4 kg"]
+  expect freezer_note(tab) == [
+    "Freeze 1.6 kg of plums and 200 ml of juice (from 240 g of fruit)",
+    "The sugar runs short. Boiling all the juice would take 150 g more sugar.",
+  ]
+  expect method(tab)[0] == "Measure out 1.8 L of juice."
+}
+
+test "a jelly that gave less juice than was guessed is boiled to the last drop" {
+  tab = guessed_jelly()
+  tab.click("My juice has dripped")
+  tab.type("Juice in the jug", "1000")
+  jump_to(tab, "Plan")
+  expect weights(tab) == ["1 L", "750 g"]
+  expect freezer_note(tab)
+    == ["Freeze 1.6 kg of plums", "That's the fruit that didn't go into your juice."]
+}
