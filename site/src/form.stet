@@ -3,6 +3,7 @@ import storage
 import ./rules/amounts
 import ./rules/answers { Answers }
 import ./rules/entries { Entry }
+import ./rules/estimates { Adjustments }
 import ./rules/fruits { Fruit }
 import ./rules/heap { Heap }
 import ./rules/jars { JarSize }
@@ -31,6 +32,10 @@ pub live plan = @given.batch().map(batch => Plan(batch))
 pub fn pick(choice: Fruit) { @store.change(it => it.fruit = choice) }
 
 pub fn change_heap(change: pure fn(edit Heap)) { @store.change(it => it.change_heap(change)) }
+
+pub fn change_adjustments(change: pure fn(edit Adjustments)) {
+  change_heap(it => it.change_adjustments(change))
+}
 
 // If the guessed plan had her freeze some fruit, then her juice most likely came from just the
 // rest. That's filled in for her to check, unless she has already said otherwise.

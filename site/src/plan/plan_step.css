@@ -9,6 +9,7 @@
 
 .overview { grid-column: 1 / -1; display: grid; gap: .9rem }
 .boils { display: grid; grid-template-columns: minmax(0, 1fr); gap: 1.1rem }
+.small-print { grid-column: 1 / -1; max-width: 44rem; margin: 0 auto; color: var(--muted-foreground); font-size: .9rem; text-align: center }
 .more { display: grid; justify-items: start; gap: .7rem }
 
 .bar { height: 1.1rem; overflow: hidden; border-radius: 1rem; background: #a5d5f0 }

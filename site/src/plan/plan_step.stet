@@ -4,6 +4,7 @@ import ../journey
 import ../rules/amounts
 import ../rules/plan { Plan }
 import ./boil_card { BoilCard }
+import ./estimates_panel { EstimatesPanel }
 import ./method { Method }
 import ./wording
 
@@ -29,6 +30,11 @@ pub view PlanStep() {
         <Method title="For each boil" steps={method.boiling()}/>
       </div>
     }
+    <EstimatesPanel/>
+    <p class="small-print">
+      "These are estimates, and not a tested canning recipe. They make no promise about the set, or "
+      "about how long anything keeps. To store jars out of the fridge, follow your local food safety advice."
+    </p>
   </div>
 }
 

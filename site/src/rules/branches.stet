@@ -1,6 +1,7 @@
 // Proofs that a branch she has left has no say in the plan. A plan is made from a Batch alone,
 // so answers that give the same Batch give the same plan.
 import ./answers { Answers }
+import ./estimates { Estimate }
 import ./fruits { Fruit }
 import ./heap { Heap, JellyAnswers }
 import ./kitchen { PanAnswers }
@@ -40,4 +41,20 @@ pub proof fn a_guess_ignores_measured_juice(
 pub proof fn a_pan_is_sized_one_way(pan: PanAnswers, holds: Text, width: Text, depth: Text) {
   claim if pan.sizing == :known { PanAnswers { ..pan, width, depth }.read() == pan.read() }
   claim if pan.sizing == :measured { PanAnswers { ..pan, holds }.read() == pan.read() }
+}
+
+// A slider that's no longer shown, such as the stones' once she has weighed after stoning.
+pub proof fn a_hidden_estimate_has_no_say(
+  heap: Heap,
+  fruit: Fruit,
+  estimate: Estimate,
+  amount: Int,
+) {
+  require not heap.estimates_in_play().has(estimate)
+  claim adjusted(heap, estimate, amount).harvest(fruit) == heap.harvest(fruit)
+}
+
+fn adjusted(take heap: Heap, estimate: Estimate, amount: Int) -> Heap {
+  heap.change_adjustments(adjustments => adjustments[estimate] = amount)
+  heap
 }

@@ -2,7 +2,7 @@
 // each keeps its own answers, so leaving one erases nothing.
 import ./batch { Harvest }
 import ./entries { Entry }
-import ./estimates { Adjustments, Estimates }
+import ./estimates { Adjustments, Estimate, Estimates }
 import ./fruits { Fruit, Preserve }
 import ./recipe { Amount }
 
@@ -48,6 +48,17 @@ pub fn Heap.estimates(self, fruit: Fruit) -> Estimates? {
   }
 
   Estimates { fruit, preserve, adjustments }
+}
+
+// The estimates that make a difference, given her answers.
+pub fn Heap.estimates_in_play(self) -> List<Estimate> {
+  match (@preserve else return []) {
+    :jam if @jam.weighed == :after => [:sugar, :water, :lemon, :boiled_off]
+    :marmalade if @marmalade.peel != :whole => [:scraps, :peel, :sugar, :water, :lemon, :boiled_off]
+    :jam | :marmalade => [:scraps, :sugar, :water, :lemon, :boiled_off]
+    :jelly if @jelly.juice == :measured => [:sugar, :lemon, :boiled_off]
+    :jelly => [:simmering_water, :juice, :sugar, :lemon, :boiled_off]
+  }
 }
 
 pub fn Heap.change_adjustments(edit self, change: fn(edit Adjustments)) {

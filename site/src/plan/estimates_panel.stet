@@ -1,0 +1,58 @@
+import icons { Icon }
+import ../form
+import ../rules/estimates { Estimate, Estimates }
+import ../steps/pan_step { FillSlider }
+
+pub view EstimatesPanel() {
+  ratios = form.ratios else return
+  shown = form.picked.estimates_in_play()
+
+  <aside class="sheet" aria-label="Estimates">
+    <h2>"Estimates"</h2>
+    <p>"Every crop is different, so these are rules of thumb. Slide one, and the plan follows."</p>
+    for estimate in shown { <EstimateSlider estimate={estimate} ratios={ratios}/> }
+    <button
+      disabled={shown.all(estimate => ratios.get(estimate) == ratios.usual(estimate))}
+      on.click={form.change_adjustments(
+        adjustments => adjustments.retain((estimate, _) => not shown.has(estimate))
+      )}
+    >
+      <Icon name={icons.undo_2}/>
+      "Back to the usual recipe"
+    </button>
+    <FillSlider/>
+  </aside>
+}
+
+view EstimateSlider(estimate: Estimate, ratios: Estimates) {
+  label = label_for(estimate, ratios)
+  amount = ratios.get(estimate)
+
+  <label class="slider">
+    <span>{label} <strong>"{amount}{estimate.unit}"</strong></span>
+    <input
+      type="range"
+      aria-label={label}
+      aria-valuetext="{amount}{estimate.unit}"
+      min={estimate.least}
+      max={estimate.most}
+      step={estimate.step}
+      value={amount}
+      on.input={form.change_adjustments(adjustments => adjustments[estimate] = value)}
+    />
+  </label>
+}
+
+fn label_for(estimate: Estimate, ratios: Estimates) -> Text {
+  base = if ratios.preserve == :jelly { "liter" } else { "kilo" }
+  match estimate {
+    :scraps => "Lost as {ratios.fruit.chore.scraps}"
+    :peel => "Share that's peel"
+    :simmering_water => "Water per kilo"
+    :juice => "Juice per kilo"
+    :sugar => "Sugar per {base}"
+    :water => "Water per {base}"
+    :lemon => "Lemon juice per {base}"
+    :boiled_off => "Boils down by"
+  }
+}
