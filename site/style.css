@@ -61,6 +61,11 @@ h1, h2 { letter-spacing: 0 }
 
 @keyframes drop { from { translate: 0 -24px } }
 
+@media print {
+  nav { display: none }
+  .sheet { padding: .5rem 0; background: none; box-shadow: none; print-color-adjust: exact }
+}
+
 @media (prefers-reduced-motion: reduce) {
   * { animation: none !important; transition: none !important }
 }

@@ -31,3 +31,8 @@
   .masthead strong { font-size: 1.3rem }
   .masthead span { display: none }
 }
+
+@media print {
+  .kitchen { background: none }
+  .masthead button { display: none }
+}

@@ -1,8 +1,11 @@
 // Jam for Your Pan turns a heap of fruit into a boiling plan for one particular kitchen.
+import icons { Icon }
+import widgets/dialog
 import ./art/fruit { FruitIcon }
 import ./form
 import ./journey
 import ./plan/plan_step { PlanStep }
+import ./progress
 import ./steps/fruit_step { FruitStep }
 import ./steps/heap_step { HeapStep }
 import ./steps/jam_step { JamStep }
@@ -13,6 +16,24 @@ import ./steps/pan_step { PanStep }
 import ./steps/sugar_step { SugarStep }
 import ./trail { Trail }
 
+action start_over() {
+  skip if running
+
+  detail = "That's every fruit's answers, and your sugar, jars and pan too."
+  is_sure = await dialog.confirm(
+    "Clear your answers?",
+    detail: detail,
+    accept: "Clear them",
+    decline: "Keep them",
+    is_destructive: true,
+  )
+  if is_sure {
+    form.clear()
+    progress.clear()
+    journey.go_to(:fruit)
+  }
+}
+
 view Page() {
   <div class="kitchen fruit-{form.fruit.name}">
     <header class="masthead">
@@ -21,6 +42,16 @@ view Page() {
         <strong>"Jam for Your Pan"</strong>
         <span>"A boiling plan for the pan, sugar and jars you actually have."</span>
       </p>
+      if journey.step == :plan {
+        <button class="ghost" aria-label="Print" on.click={Window.print()}>
+          <Icon name={icons.printer}/><span>"Print"</span>
+        </button>
+      }
+      if form.given.fruit is not none {
+        <button class="ghost" aria-label="Start over" on.click={start_over()}>
+          <Icon name={icons.rotate_ccw}/><span>"Start over"</span>
+        </button>
+      }
     </header>
     <main>
       <Trail/>
@@ -38,5 +69,6 @@ view Page() {
         :plan => <PlanStep/>
       }
     </main>
+    <dialog.ConfirmDialog/>
   </div>
 }

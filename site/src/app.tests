@@ -1,4 +1,5 @@
 import test_tabs { css, open_tab }
+import ./visit { finish, heading, jump_to, start_plum_jam, tally }
 
 with test_tabs
 
@@ -7,4 +8,43 @@ test "the page takes the color of the fruit that she picks, and remembers it" {
   tab.click("Apricots")
   tab.reload()
   expect tab.is_checked("Apricots") and tab.count(css(".kitchen.fruit-apricot")) == 1
+}
+
+test "a tick outlasts a reload, and stays with the weights that she boiled" {
+  tab = start_plum_jam()
+  finish(tab, "2.5", [(12, 370)], "6")
+  tab.click("Boil 1 done")
+  tab.reload()
+  expect tab.is_checked("Boil 1 done") and not tab.is_checked("Boil 2 done")
+  tab.type("Sugar per kilo", "1000")
+  expect not tab.is_checked("Boil 1 done")
+  tab.click("Back to the usual recipe")
+  expect tab.is_checked("Boil 1 done")
+  tab.click("Boil 1 done")
+  expect not tab.is_checked("Boil 1 done")
+}
+
+test "starting over asks first, and then forgets everything" {
+  tab = start_plum_jam()
+  finish(tab, "2.5", [(12, 370)], "6")
+  tab.click("Boil 1 done")
+  tab.click("Start over")
+  tab.click("Keep them")
+  expect heading(tab) == "Plum jam, in 3 boils"
+  tab.click("Start over")
+  tab.click("Clear them")
+  expect heading(tab) == "What have you picked?" and not tab.is_checked("Plums")
+  expect not tab.is_visible("Start over") and tab.stored(:local, "ticks") == "[]"
+}
+
+test "two tabs share one set of answers" {
+  first = start_plum_jam()
+  finish(first, "2.5", [(12, 370)], "6")
+  second = open_tab("/?step=sugar")
+  jump_to(first, "Heap")
+  second.type("Weight of sugar", "1.504")
+  first.type("Weight of fruit", "3")
+  jump_to(first, "Plan")
+  jump_to(second, "Plan")
+  expect tally(first) == ["2 kg", "1 kg", "3 kg"] and tally(second) == tally(first)
 }

@@ -29,6 +29,8 @@ pub live shelf = @supplies.shelf()
 
 pub live plan = @given.batch().map(batch => Plan(batch))
 
+pub fn clear() { @store.set(Answers {}) }
+
 pub fn pick(choice: Fruit) { @store.change(it => it.fruit = choice) }
 
 pub fn change_heap(change: pure fn(edit Heap)) { @store.change(it => it.change_heap(change)) }

@@ -1,10 +1,15 @@
 .boil { display: grid; grid-template-columns: minmax(5.5rem, 1fr) 2.6fr; align-items: center; gap: .7rem clamp(.7rem, 3vw, 1.8rem); break-inside: avoid }
 header, .jars { grid-column: 1 / -1 }
 header { display: flex; flex-wrap: wrap; align-items: baseline; gap: 0 .7rem }
+header label { margin-inline-start: auto }
 h2, p, figure, dl, dd { margin: 0 }
 .share, figcaption { color: var(--muted-foreground); font-size: .9rem }
 .pan :global(svg) { width: 100%; height: auto }
 .pan figcaption { margin: 0; text-align: center }
+
+/* Once a boil is done, the stove goes off. */
+.done .pan :global(:is(.flame, .foam, .bubble, .level)) { display: none }
+.done dl { color: var(--muted-foreground) }
 
 dl { display: block }
 dl div { display: flex; justify-content: space-between; align-items: baseline; gap: .5rem; padding-block: .3rem; border-bottom: 2px dotted var(--deep-tint) }

@@ -1,16 +1,28 @@
 import ../art/jar { Dish, JarPicture }
 import ../art/pan { PanPicture }
 import ../form
+import ../progress
 import ../rules/amounts
 import ../rules/boils { Boil }
 import ../rules/jars { spoonful }
 import ./wording
 
 pub view BoilCard(number: Int, boil: Boil, capacity: Int) {
-  <article class="boil sheet">
+  is_done = progress.is_done(number, boil)
+
+  <article class="boil sheet" class.done={is_done}>
     <header>
       <h2>"Boil {number}"</h2>
       <p class="share">"from {amounts.weight(boil.fruit)} of your heap"</p>
+      <label>
+        <input
+          type="checkbox"
+          aria-label="Boil {number} done"
+          checked={is_done}
+          on.change={progress.set_done(number, boil, checked)}
+        />
+        "Done"
+      </label>
     </header>
     <figure class="pan">
       <PanPicture volume={boil.ingredients.volume()} capacity={capacity}/>
