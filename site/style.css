@@ -13,7 +13,7 @@
 
 h1 { font-size: clamp(1.6rem, 4vw, 2.15rem); line-height: 1.12; outline: none }
 h2 { color: var(--primary-text); font-size: 1.5rem }
-h1, h2 { letter-spacing: 0 }
+h1, h2 { font-family: var(--font-heading); letter-spacing: 0 }
 
 .sheet {
   padding: clamp(1rem, 3vw, 1.5rem) clamp(1rem, 3vw, 1.8rem);
@@ -22,8 +22,8 @@ h1, h2 { letter-spacing: 0 }
   box-shadow: 0 4px 0 var(--deep-tint);
 }
 
-.problem { display: block; color: var(--problem); font-weight: 600 }
-.slider > span { display: flex; justify-content: space-between; gap: .6rem }
+.problem { display: block; color: var(--problem); font-weight: 600; outline: none }
+.slider > span { display: flex; width: 100%; justify-content: space-between; gap: .6rem }
 .slider strong { color: var(--primary-text); white-space: nowrap }
 .pair { display: grid; grid-template-columns: repeat(auto-fit, minmax(12rem, 1fr)); gap: 1rem }
 

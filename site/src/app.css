@@ -1,6 +1,7 @@
 .kitchen {
-  --tint: color-mix(in oklab, var(--skin) 11%, var(--paper));
-  --deep-tint: color-mix(in oklab, var(--skin) 26%, var(--paper));
+  --wall: light-dark(#fffdf8, #302a2d);
+  --tint: color-mix(in oklab, var(--skin) 13%, var(--wall));
+  --deep-tint: color-mix(in oklab, var(--skin) 28%, var(--wall));
   min-height: 100dvh;
   padding-bottom: 2rem;
   background: var(--tint);

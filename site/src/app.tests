@@ -1,5 +1,5 @@
 import test_tabs { css, open_tab }
-import ./visit { finish, heading, jump_to, start_plum_jam, tally }
+import ./visit { finish, heading, jump_to, start, start_plum_jam, tally }
 
 with test_tabs
 
@@ -47,4 +47,25 @@ test "two tabs share one set of answers" {
   jump_to(first, "Plan")
   jump_to(second, "Plan")
   expect tally(first) == ["2 kg", "1 kg", "3 kg"] and tally(second) == tally(first)
+}
+
+test "every step fits a small phone, even with the largest heap and the smallest pan" {
+  set_time_limit(120s)
+  tab = start("Seville oranges", "99.999", "Marmalade")
+  tab.resize(340, 700)
+  tab.click("All of it")
+  tab.click("Next")
+  finish(tab, "100", [(200, 110), (200, 190), (200, 250), (200, 370), (200, 500)], "1")
+  expect tally(tab) == ["52.631 kg", "47.368 kg", "99.999 kg"]
+  for step in ["Fruit", "Heap", "Peel", "Sugar", "Jars", "Pan", "Plan"] {
+    jump_to(tab, step)
+    expect not tab.overflows_horizontally(css("html"))
+  }
+}
+
+test "random use never breaks the page" {
+  set_time_limit(120s)
+  tab = start_plum_jam()
+  finish(tab, "2.5", [(12, 370)], "6")
+  tab.run_random_steps(150)
 }

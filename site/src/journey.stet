@@ -23,7 +23,16 @@ pub fn go_on() {
     go_to(next)
   } else {
     @stopped_at = @step
+    point_out_problem()
   }
+}
+
+// Next is always in sight, but on a short screen the problem may not be.
+action point_out_problem() {
+  restart if running
+
+  await next_draw()
+  Window.focus_match(`[aria-invalid="true"], .problem[tabindex]`, 0)
 }
 
 // If the address were left running ahead of her answers, the first digit that she typed would

@@ -6,7 +6,7 @@ with test_tabs
 test "a step that's unanswered says so, and holds her there" {
   tab = open_tab("/")
   tab.click("Next")
-  expect problems(tab) == ["Pick a fruit to begin."]
+  expect problems(tab) == ["Pick a fruit to begin."] and tab.is_focused(css(".problem"))
   tab.click("Plums")
   tab.click("Next")
   tab.type("Weight of fruit", "3000")
@@ -16,6 +16,7 @@ test "a step that's unanswered says so, and holds her there" {
     "That reads as 3000 kg, and it needs to be from 200 g to 100 kg.",
     "Choose one of these to go on.",
   ]
+  expect tab.is_focused("Weight of fruit")
   tab.type("Weight of fruit", "3000 g")
   tab.click("Jam")
   expect problems(tab).is_empty() and tab.texts(css(".unit")) == ["= 3 kg"]

@@ -16,7 +16,7 @@ dl div { display: flex; justify-content: space-between; align-items: baseline; g
 dt { color: inherit; font-size: 1rem }
 dd { font-size: 1.25rem; font-weight: 700; white-space: nowrap }
 
-.jars > div { display: flex; flex-wrap: wrap; align-items: end; gap: .5em .35em; padding-inline: .5rem; border-bottom: 6px solid #cfa675; border-radius: 0 0 4px 4px }
+.jars > div { display: flex; flex-wrap: wrap; align-items: end; gap: .5em .35em; padding-inline: .5rem; border-bottom: 6px solid #cfa675; border-radius: 0 0 4px 4px; font-size: 1.3rem }
 
 @media (max-width: 44rem) {
   .jars > div { font-size: .85rem }

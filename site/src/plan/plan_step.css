@@ -7,8 +7,8 @@
   gap: 1.1rem;
 }
 
-.overview { grid-column: 1 / -1; display: grid; gap: .9rem }
-.boils { display: grid; grid-template-columns: minmax(0, 1fr); gap: 1.1rem }
+.overview { display: grid; gap: .9rem }
+.cards { display: grid; grid-template-columns: minmax(0, 1fr); gap: 1.1rem }
 .small-print { grid-column: 1 / -1; max-width: 44rem; margin: 0 auto; color: var(--muted-foreground); font-size: .9rem; text-align: center }
 .more { display: grid; justify-items: start; gap: .7rem }
 
@@ -32,6 +32,6 @@
 .freezer { background: var(--ice) }
 .freezer strong, .freezer > :global(svg) { color: var(--ice-text) }
 
-@media (max-width: 54rem) {
+@media print, (max-width: 54rem) {
   .plan { grid-template-columns: minmax(0, 1fr) }
 }

@@ -14,28 +14,32 @@ pub view PlanStep() {
   plan = form.plan else return
 
   <div class="plan">
-    <section class="sheet overview">
-      <hgroup>
-        <h1 tabindex="-1" autofocus>{wording.title(plan, form.fruit, form.preserve)}</h1>
-        <p>{wording.summary(plan)}</p>
-      </hgroup>
-      <Tally plan={plan}/>
-      if plan.fruit_set_aside > 0 { <Freezer plan={plan}/> }
-      if form.juice == :guessed and not plan.boils.is_empty() { <Guess juice={plan.base_used()}/> }
-    </section>
-    if not plan.boils.is_empty() {
-      <div class="boils">
+    <div class="cards">
+      <Overview plan={plan}/>
+      if not plan.boils.is_empty() {
         <Method title="Get ready" steps={method.getting_ready(plan)}/>
         <Boils plan={plan}/>
         <Method title="For each boil" steps={method.boiling()}/>
-      </div>
-    }
+      }
+    </div>
     <EstimatesPanel/>
     <p class="small-print">
       "These are estimates, and not a tested canning recipe. They make no promise about the set, or "
       "about how long anything keeps. To store jars out of the fridge, follow your local food safety advice."
     </p>
   </div>
+}
+
+view Overview(plan: Plan) {
+  <section class="sheet overview">
+    <hgroup>
+      <h1 tabindex="-1" autofocus>{wording.title(plan, form.fruit, form.preserve)}</h1>
+      <p>{wording.summary(plan)}</p>
+    </hgroup>
+    <Tally plan={plan}/>
+    if plan.fruit_set_aside > 0 { <Freezer plan={plan}/> }
+    if form.juice == :guessed and not plan.boils.is_empty() { <Guess juice={plan.base_used()}/> }
+  </section>
 }
 
 view Tally(plan: Plan) {

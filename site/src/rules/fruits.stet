@@ -11,7 +11,7 @@ pub table Chore | order: Str      | doing: Str     | done: Str     | scraps: Str
   stone         | "Stone"         | "stoning"      | "Stoned"      | "stones"
   hull          | "Hull"          | "hulling"      | "Hulled"      | "hulls"
   sort          | "Pick over"     | "picking over" | "Picked-over" | "leaves and bad berries"
-  strip         | "Strip"         | "stripping"    | "Stripped"    | "stalks"
+  strip         | "Destalk"       | "destalking"   | "Destalked"   | "stalks"
   trim          | "Top and tail"  | "trimming"     | "Trimmed"     | "tops and tails"
   core          | "Peel and core" | "coring"       | "Cored"       | "cores and peel"
   shred         | "Shred"         | "shredding"    | "Shredded"    | "pips and membranes"

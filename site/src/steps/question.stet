@@ -42,6 +42,7 @@ pub view AmountField(
   live problem = if @is_readable { objection } else { entry.complaint(text) }
   live has_own_unit = text.lower_ascii().bytes.any(byte => byte is 'a'..='z')
 
+  // A weight gets a phone's whole keyboard, since its number pad has no letters for "lb".
   <label class="amount">
     <strong>{label}</strong>
     <span class="input">
@@ -49,7 +50,7 @@ pub view AmountField(
         aria-label={label}
         aria-description="In {entry.unit}. {hint}"
         aria-invalid={journey.shows_problems and @problem is not none}
-        inputmode="decimal"
+        inputmode={if entry.measure == :weight { "text" } else { "decimal" }}
         autocomplete="off"
         value={text}
         on.input={on.type(value)}
@@ -66,7 +67,9 @@ pub view AmountField(
 }
 
 pub view Problem(text: Str) {
-  if journey.shows_problems { <span class="problem" role="alert">{text}</span> }
+  if journey.shows_problems {
+    <span class="problem" role="alert" tabindex="-1">{text}</span>
+  }
 }
 
 pub view Choices(legend: Str, children: view(), is_answered: Bool = true) {
