@@ -23,6 +23,11 @@ pub fn Answers.heap(self) -> Heap {
 }
 
 pub fn Answers.change_heap(edit self, change: fn(edit Heap)) {
+  // Whatever she does with this fruit, her answers about the others are waiting.
+  claim every other: Fruit {
+    @fruit == other or identical(@heaps.get(other), (old @heaps).get(other))
+  }
+
   fruit = @fruit else return
   change(edit @heaps.get_or_insert(fruit, Heap {}))
 }

@@ -62,6 +62,10 @@ pub fn Heap.estimates_in_play(self) -> List<Estimate> {
 }
 
 pub fn Heap.change_adjustments(edit self, change: fn(edit Adjustments)) {
+  claim @preserve == :jam or identical(@jam, old @jam)
+  claim @preserve == :marmalade or identical(@marmalade, old @marmalade)
+  claim @preserve == :jelly or identical(@jelly, old @jelly)
+
   match (@preserve else return) {
     :jam => change(edit @jam.adjustments)
     :marmalade => change(edit @marmalade.adjustments)
