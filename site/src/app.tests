@@ -34,7 +34,7 @@ test "starting over asks first, and then forgets everything" {
   tab.click("Start over")
   tab.click("Clear them")
   expect heading(tab) == "What have you picked?" and not tab.is_checked("Plums")
-  expect not tab.is_visible("Start over") and tab.stored(:local, "ticks") == "[]"
+  expect not tab.is_visible("Start over") and tab.stored(:local, "ticks") == `{"names":[]}`
 }
 
 test "two tabs share one set of answers" {
