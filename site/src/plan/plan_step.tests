@@ -77,3 +77,13 @@ test "a tiny pan's many boils are shown a dozen at a time" {
   tab.click("Show more boils")
   expect tab.count(css(".boil")) == 15 and not tab.is_visible("Show more boils")
 }
+
+// The two jars take 860 g of plums, in four boils that each make about half a jar.
+test "what fills no jar, and has none to spare, goes in a dish" {
+  tab = start_plum_jam()
+  finish(tab, "5", [(2, 500)], "1")
+  places = ["dish", "jar", "dish", "jar"]
+  expect tab.texts(css(".jars figcaption"))
+    == places.map(place => "about 250 ml in a {place} for the fridge")
+  expect tab.count(css(`[aria-label="A dish"]`)) == 2
+}
