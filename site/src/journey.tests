@@ -1,5 +1,5 @@
 import test_tabs { css, open_tab }
-import ./visit { heading, jump_to, problems, start }
+import ./visit { finish, heading, jump_to, problems, start, start_plum_jam }
 
 with test_tabs
 
@@ -43,4 +43,15 @@ test "an address that's ahead of her answers opens the first open step, and stay
   tab = open_tab("/?step=plan")
   tab.click("Plums")
   expect heading(tab) == "What have you picked?"
+}
+
+test "another fruit starts afresh, and the first one's answers are waiting" {
+  tab = start_plum_jam()
+  finish(tab, "2.5", [(12, 370), (1, 110)], "6")
+  jump_to(tab, "Fruit")
+  tab.click("Quinces")
+  expect tab.texts(css("nav small")) == ["Quinces"]
+  tab.click("Plums")
+  expect tab.texts(css("nav small"))
+    == ["Plums", "4 kg for jam", "before stoning", "2.5 kg", "13 jars", "6 L"]
 }

@@ -30,6 +30,9 @@ test "jars are counted by button or by typing, and line up on the shelf" {
   expect tab.texts(css(".remark")) == [
     "Boiling it all would make about 4.37 L. Your jars hold 1 L, so some will go in the freezer.",
   ]
+  tab.type("500 ml jars", "7")
+  tab.type("370 ml jars", "1")
+  expect tab.has_text(css(".remark"), "Your jars hold 4.37 L, which is enough.")
 }
 
 test "she can't go on with no count, or with one that isn't a number" {
