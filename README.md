@@ -41,6 +41,7 @@ Printing has its own styles, but no test.
 - Simmering fruit for a jelly has no sugar and doesn't climb, so it may fill three quarters of the pan. It's split into lots if need be.
 - Stones, pips and peel that's left out count as fruit used.
 - Fruit that has already dripped can't be frozen whole, so the plan says to freeze the juice, and counts the fruit that it came from as set aside.
+- If a guessed jelly plan froze some fruit, the rest is suggested as what her juice came from. That's worked out afresh each time that she goes from a guess to measured juice, and then stays put if she buys more sugar or jars. Once she has typed in that field or cleared it, it's hers. A weight that an earlier version of the page filled in counts as hers too, since they can't be told apart.
 - Each fruit keeps its own weight and answers. The sugar, jars and pan are shared, and one fruit's plan doesn't use them up for another's.
 - A jar within 10 ml of its size counts as full. A part-filled jar is for the fridge, and isn't topped up by the next boil.
 - The form takes 200 g to 100 kg of fruit, a pan of 1 to 60 liters, and up to 200 jars of each size.

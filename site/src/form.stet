@@ -1,6 +1,5 @@
 // Her answers, which are saved in the browser as she gives them.
 import storage
-import ./rules/amounts
 import ./rules/answers { Answers }
 import ./rules/entries { Entry }
 import ./rules/estimates { Adjustments }
@@ -9,6 +8,7 @@ import ./rules/heap { Heap }
 import ./rules/jars { JarSize }
 import ./rules/kitchen { Kitchen }
 import ./rules/plan as plans { Plan }
+import ./rules/recipe { Amount }
 
 live store = storage.slot("answers", Answers {})
 
@@ -40,19 +40,16 @@ pub fn change_adjustments(change: pure fn(edit Adjustments)) {
 }
 
 // If the guessed plan had her freeze some fruit, then her juice most likely came from just the
-// rest. That's filled in for her to check, unless she has already said otherwise.
+// rest. That's suggested for her to check, in place of whatever an earlier guess suggested.
 pub fn measure_juice() {
-  simmered = match @plan {
-    some(guess) if guess.fruit_used > 0 and guess.fruit_set_aside > 0 =>
-      amounts.weight(guess.fruit_used)
-    else => ""
+  suggested: Amount? = match @plan {
+    some(guess) if guess.fruit_used > 0 and guess.fruit_set_aside > 0 => guess.fruit_used
+    else => none
   }
 
   change_heap(it => {
     it.jelly.juice = :measured
-    if it.jelly.measured.is_blank() and it.jelly.simmered.is_blank() {
-      it.jelly.simmered = copy simmered
-    }
+    it.jelly.suggested = suggested
   })
 }
 

@@ -67,3 +67,56 @@ test "a jelly that gave less juice than was guessed is boiled to the last drop" 
   expect freezer_note(tab)
     == ["Freeze 1.6 kg of plums", "That's the fruit that didn't go into your juice."]
 }
+
+// From the juice step, goes back to a guess with this much sugar, and then on to measure again.
+fn guess_again(tab: BrowserTab, sugar: Str) {
+  tab.click("Not yet")
+  tab.click("Next")
+  tab.type("Weight of sugar", sugar)
+  jump_to(tab, "Plan")
+  tab.reload()
+  tab.click("My juice has dripped")
+}
+
+test "a weight that was filled in from one guess doesn't outlive it" {
+  set_time_limit(120s)
+  tab = guessed_jelly()
+  tab.click("My juice has dripped")
+  tab.type("Juice in the jug", each("", "2000"))
+  guess_again(tab, "5")
+  expect tab.value("Fruit that it came from") == ""
+  tab.type("Juice in the jug", "3000")
+  jump_to(tab, "Plan")
+  expect tally(tab) == ["4 kg", "0 g", "4 kg"] and freezer_note(tab).is_empty()
+}
+
+test "the weight that's filled in is the latest guess's, and says where it came from" {
+  set_time_limit(120s)
+  tab = guessed_jelly()
+  tab.click("My juice has dripped")
+  guess_again(tab, "1.8")
+  expect tab.value("Fruit that it came from") == "3.2 kg"
+  expect tab.texts(css(".amount small"))
+    == ["That's what the guessed plan used. Clear it if you simmered all 4 kg."]
+}
+
+test "a weight that she typed or cleared herself outlasts a new guess" {
+  set_time_limit(120s)
+  typed = each("2.4 kg", "3", "")
+  tab = guessed_jelly()
+  tab.click("My juice has dripped")
+  tab.type("Fruit that it came from", typed)
+  guess_again(tab, "1.8")
+  expect tab.value("Fruit that it came from") == typed
+  expect tab.texts(css(".amount small")) == ["Leave this blank if you simmered all 4 kg."]
+}
+
+test "sugar that's bought after the juice has dripped doesn't thaw the fruit that she froze" {
+  tab = guessed_jelly()
+  tab.click("My juice has dripped")
+  tab.type("Juice in the jug", "2000")
+  tab.click("Next")
+  tab.type("Weight of sugar", "5")
+  jump_to(tab, "Plan")
+  expect tally(tab) == ["2.4 kg", "1.6 kg", "4 kg"]
+}

@@ -22,11 +22,14 @@ pub table Peel | percent_left_out: Int {
 pub data JamAnswers { weighed: Weighed? = none, adjustments: Adjustments = Map() }
 pub data MarmaladeAnswers { peel: Peel? = none, cut: Cut = :fine, adjustments: Adjustments = Map() }
 
-// `simmered` is the fruit that the measured juice came from, and is blank if that was all of it.
+// `simmered` is the fruit that she says the measured juice came from, and is blank if that was all
+// of it. `suggested` is the page's own figure for that, and is kept apart from what she types.
 pub data JellyAnswers {
   juice: Juice? = none,
   measured: Text = "",
   simmered: Text = "",
+  has_typed_simmered: Bool = false,
+  suggested: Amount? = none,
   adjustments: Adjustments = Map(),
 }
 
@@ -115,7 +118,16 @@ fn JellyAnswers.harvest(self, weighed: Amount, ratios: Estimates) -> Harvest? {
 
 // The fruit that the measured juice came from, which can't be more than she has.
 pub fn JellyAnswers.source(self, weighed: Amount) -> Amount? {
-  if @simmered.is_blank() { return weighed }
-  source = try Entry.simmered.read(@simmered)
+  source = if @simmered.is_blank() {
+    @suggestion() else weighed
+  } else {
+    try Entry.simmered.read(@simmered)
+  }
+
   if source <= weighed { source } else { none }
+}
+
+// The suggested weight only stands until she types over it or clears it.
+pub fn JellyAnswers.suggestion(self) -> Amount? {
+  if @has_typed_simmered or not @simmered.is_blank() { none } else { @suggested }
 }

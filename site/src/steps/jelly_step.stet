@@ -44,6 +44,10 @@ view MeasuredJuice() {
 
   weighed = form.weighed else return
   source = @jelly.source(weighed)
+  (simmered, advice) = match @jelly.suggestion() {
+    some(grams) => (amounts.weight(grams), "That's what the guessed plan used. Clear it")
+    none => (@jelly.simmered, "Leave this blank")
+  }
 
   <div class="pair">
     <AmountField
@@ -62,13 +66,16 @@ view MeasuredJuice() {
     <AmountField
       label="Fruit that it came from"
       entry={:simmered}
-      hint="Leave this blank if you simmered all {amounts.weight(weighed)}."
+      hint="{advice} if you simmered all {amounts.weight(weighed)}."
       is_optional
-      text={@jelly.simmered}
+      text={simmered}
       objection={
         if source is none { "You only started with {amounts.weight(weighed)}." } else { none }
       }
-      on.type={form.change_heap(heap => heap.jelly.simmered = copy value)}
+      on.type={form.change_heap(heap => {
+        heap.jelly.simmered = copy value
+        heap.jelly.has_typed_simmered = true
+      })}
     />
   </div>
 }
