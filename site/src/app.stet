@@ -16,6 +16,12 @@ import ./steps/pan_step { PanStep }
 import ./steps/sugar_step { SugarStep }
 import ./trail { Trail }
 
+// No handler, today's or a later one, saves her answers except as one of the changes in
+// rules/changes.stet, or clears them without asking.
+claim never uses Storage.set except [form.save, form.clear, progress.set_done, progress.clear]
+claim before form.clear() { dialog.confirm returned true }
+claim before progress.clear() { dialog.confirm returned true }
+
 action start_over() {
   skip if running
 

@@ -1,14 +1,10 @@
 // Her answers, which are saved in the browser as she gives them.
 import storage
 import ./rules/answers { Answers }
+import ./rules/changes { Change, HeapChange, KitchenChange }
 import ./rules/entries { Entry }
-import ./rules/estimates { Adjustments }
 import ./rules/fruits { Fruit }
-import ./rules/heap { Heap }
-import ./rules/jars { JarSize }
-import ./rules/kitchen { Kitchen }
 import ./rules/plan as plans { Plan }
-import ./rules/recipe { Amount }
 
 live store = storage.slot("answers", Answers {})
 
@@ -31,34 +27,9 @@ pub live plan = @given.batch().map(batch => Plan(batch))
 
 pub fn clear() { @store.set(Answers {}) }
 
-pub fn pick(choice: Fruit) { @store.change(it => it.fruit = choice) }
+pub fn pick(choice: Fruit) { save(:fruit(choice)) }
+pub fn change_heap(change: HeapChange) { save(:heap(change)) }
+pub fn measure_juice() { save(:measure_juice) }
+pub fn change_kitchen(change: KitchenChange) { save(:kitchen(change)) }
 
-pub fn change_heap(change: pure fn(edit Heap)) { @store.change(it => it.change_heap(change)) }
-
-pub fn change_adjustments(change: pure fn(edit Adjustments)) {
-  change_heap(it => it.change_adjustments(change))
-}
-
-// If the guessed plan had her freeze some fruit, then her juice most likely came from just the
-// rest. That's suggested for her to check, in place of whatever an earlier guess suggested.
-pub fn measure_juice() {
-  suggested: Amount? = match @plan {
-    some(guess) if guess.fruit_used > 0 and guess.fruit_set_aside > 0 => guess.fruit_used
-    else => none
-  }
-
-  change_heap(it => {
-    it.jelly.juice = :measured
-    it.jelly.suggested = suggested
-  })
-}
-
-pub fn change_kitchen(change: pure fn(edit Kitchen)) {
-  @store.change(it => change(edit it.kitchen))
-}
-
-pub fn set_jar_count(size: JarSize, count: Str) { change_kitchen(it => it.jars[size] = count) }
-
-pub fn remove_jar_size(size: JarSize) {
-  change_kitchen(it => it.jars.retain((other, _) => other != size))
-}
+fn save(change: Change) { @store.change(it => changes.apply(edit it, change)) }

@@ -13,9 +13,7 @@ pub view EstimatesPanel() {
     for estimate in shown { <EstimateSlider estimate={estimate} ratios={ratios}/> }
     <button
       disabled={shown.all(estimate => ratios.get(estimate) == ratios.usual(estimate))}
-      on.click={form.change_adjustments(
-        adjustments => adjustments.retain((estimate, _) => not shown.has(estimate))
-      )}
+      on.click={form.change_heap(:usual_recipe)}
     >
       <Icon name={icons.undo_2}/>
       "Back to the usual recipe"
@@ -38,7 +36,7 @@ view EstimateSlider(estimate: Estimate, ratios: Estimates) {
       max={estimate.most}
       step={estimate.step}
       value={amount}
-      on.input={form.change_adjustments(adjustments => adjustments[estimate] = value)}
+      on.input={form.change_heap(:estimate(estimate, value))}
     />
   </label>
 }

@@ -14,7 +14,7 @@ pub view HeapStep() {
       entry={:fruit}
       hint="Kilos, or write the unit, as in 800 g or 6 lb 4 oz."
       text={form.picked.weight}
-      on.type={form.change_heap(heap => heap.weight = copy value)}
+      on.type={form.change_heap(:weight(value))}
     />
     <Choices legend="What will they become?" is_answered={form.picked.preserve is not none}>
       for preserve in form.fruit.preserves() {
@@ -23,7 +23,7 @@ pub view HeapStep() {
           label={preserve.label}
           detail={describe(preserve)}
           is_chosen={form.picked.preserve == preserve}
-          on.choose={form.change_heap(heap => heap.preserve = preserve)}
+          on.choose={form.change_heap(:preserve(preserve))}
         />
       }
     </Choices>

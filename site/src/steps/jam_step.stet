@@ -18,14 +18,14 @@ pub view JamStep() {
         label="Before {@chore.doing}"
         detail="Just as they were picked"
         is_chosen={@weighed == :before}
-        on.choose={form.change_heap(heap => heap.jam.weighed = :before)}
+        on.choose={form.change_heap(:weighed(:before))}
       />
       <Choice
         group="weighed"
         label="After {@chore.doing}"
         detail="All ready for the pan"
         is_chosen={@weighed == :after}
-        on.choose={form.change_heap(heap => heap.jam.weighed = :after)}
+        on.choose={form.change_heap(:weighed(:after))}
       />
     </Choices>
     if form.harvest is some(harvest) {

@@ -37,7 +37,9 @@ view Shelf(sizes: List<JarSize>) {
 view JarCounter(size: JarSize) {
   live count = form.supplies.jar_count(size)
 
-  fn add(extra: Int) { form.set_jar_count(size, "{(@count else 0) + extra}") }
+  fn add(extra: Int) {
+    form.change_kitchen(:jar_count(size, "{(@count else 0) + extra}"))
+  }
 
   <li>
     <span><strong>"{size} ml"</strong> <small>{nickname(size)}</small></span>
@@ -46,7 +48,7 @@ view JarCounter(size: JarSize) {
         type="button"
         class="icon ghost"
         aria-label="Remove the {size} ml size"
-        on.click={form.remove_jar_size(size)}
+        on.click={form.change_kitchen(:remove_jar_size(size))}
       >
         <Icon name={icons.x}/>
       </button>
@@ -68,7 +70,7 @@ view JarCounter(size: JarSize) {
       autocomplete="off"
       placeholder="0"
       value={form.supplies.jars.get(size) else ""}
-      on.input={form.set_jar_count(size, value)}
+      on.input={form.change_kitchen(:jar_count(size, value))}
     />
     <button
       type="button"
@@ -97,7 +99,7 @@ view OtherSize() {
 
   fn add() {
     if Entry.jar_size.read(@typed) is some(volume) and JarSize.of(volume) is some(size) {
-      if form.supplies.jar_count(size) == 0 { form.set_jar_count(size, "1") }
+      if form.supplies.jar_count(size) == 0 { form.change_kitchen(:jar_count(size, "1")) }
       @typed = ""
       Window.focus("jars-{size}")
     } else {

@@ -19,7 +19,7 @@ pub view JellyStep() {
         label="Not yet"
         detail="Plan with a guess for now"
         is_chosen={@juice == :guessed}
-        on.choose={form.change_heap(heap => heap.jelly.juice = :guessed)}
+        on.choose={form.change_heap(:guess_juice)}
       />
       <Choice
         group="juice"
@@ -61,7 +61,7 @@ view MeasuredJuice() {
           none
         }
       }
-      on.type={form.change_heap(heap => heap.jelly.measured = copy value)}
+      on.type={form.change_heap(:measured(value))}
     />
     <AmountField
       label="Fruit that it came from"
@@ -72,10 +72,7 @@ view MeasuredJuice() {
       objection={
         if source is none { "You only started with {amounts.weight(weighed)}." } else { none }
       }
-      on.type={form.change_heap(heap => {
-        heap.jelly.simmered = copy value
-        heap.jelly.has_typed_simmered = true
-      })}
+      on.type={form.change_heap(:simmered(value))}
     />
   </div>
 }

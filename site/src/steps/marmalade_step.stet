@@ -22,7 +22,7 @@ pub view MarmaladeStep() {
           label={label}
           detail={detail}
           is_chosen={@chosen.peel == peel}
-          on.choose={form.change_heap(it => it.marmalade.peel = peel)}
+          on.choose={form.change_heap(:peel(peel))}
         />
       }
     </Choices>
@@ -35,7 +35,7 @@ pub view MarmaladeStep() {
             label={label}
             detail={detail}
             is_chosen={@chosen.cut == cut}
-            on.choose={form.change_heap(it => it.marmalade.cut = cut)}
+            on.choose={form.change_heap(:cut(cut))}
           />
         }
       </Choices>

@@ -20,14 +20,14 @@ pub view PanStep() {
         label="I know its size"
         detail="It's often stamped underneath"
         is_chosen={@said.sizing == :known}
-        on.choose={form.change_kitchen(it => it.pan.sizing = :known)}
+        on.choose={form.change_kitchen(:sizing(:known))}
       />
       <Choice
         group="sizing"
         label="I'll measure it"
         detail="A ruler is all you need"
         is_chosen={@said.sizing == :measured}
-        on.choose={form.change_kitchen(it => it.pan.sizing = :measured)}
+        on.choose={form.change_kitchen(:sizing(:measured))}
       />
     </Choices>
     match @said.sizing {
@@ -35,7 +35,7 @@ pub view PanStep() {
         label="It holds, to the brim"
         entry={:pan}
         text={@said.holds}
-        on.type={form.change_kitchen(it => it.pan.holds = copy value)}
+        on.type={form.change_kitchen(:holds(value))}
       />
       :measured => <Measurements/>
     }
@@ -55,13 +55,13 @@ view Measurements() {
       hint="At the bottom, if the sides slope."
       entry={:pan_side}
       text={@said.width}
-      on.type={form.change_kitchen(it => it.pan.width = copy value)}
+      on.type={form.change_kitchen(:width(value))}
     />
     <AmountField
       label="Depth inside"
       entry={:pan_side}
       text={@said.depth}
-      on.type={form.change_kitchen(it => it.pan.depth = copy value)}
+      on.type={form.change_kitchen(:depth(value))}
     />
   </div>
   if @said.capacity() is some(capacity) and @said.read() is none {
@@ -79,7 +79,7 @@ pub view FillSlider() {
       min={pans.lowest_fill}
       max={pans.highest_fill}
       value={@said.fill_percent}
-      on.input={form.change_kitchen(it => it.pan.fill_percent = value)}
+      on.input={form.change_kitchen(:fill_percent(value))}
     />
   </label>
 }

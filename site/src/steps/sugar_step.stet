@@ -14,7 +14,7 @@ pub view SugarStep() {
       entry={:sugar}
       hint="Kilos, or write the unit, as in 750 g."
       text={form.supplies.sugar}
-      on.type={form.change_kitchen(kitchen => kitchen.sugar = copy value)}
+      on.type={form.change_kitchen(:sugar(value))}
     />
     <SugarRemark/>
   </Question>
