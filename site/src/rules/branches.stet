@@ -1,10 +1,14 @@
 // Proofs that a branch she has left has no say in the plan. A plan is made from a Batch alone,
 // so answers that give the same Batch give the same plan.
 import ./answers { Answers }
+import ./batch { Batch }
+import ./changes { Change }
 import ./estimates { Estimate }
 import ./fruits { Fruit }
 import ./heap { Heap, JellyAnswers }
 import ./kitchen { PanAnswers }
+import ./plan { Plan }
+import ./recipe { Amount }
 
 // If two heaps differ only in the branches that she isn't on, they give the same batch.
 pub proof fn other_preserves_have_no_say(one: Answers, other: Answers) {
@@ -22,19 +26,47 @@ spec fn agree_on_branch(one: Heap, other: Heap) -> Bool {
   }
 }
 
+// Nor can a handler carry anything over from those branches, since the heaps still agree after it.
+// A change of fruit or preserve writes nothing but that choice, as changes.stet claims.
+pub proof fn no_change_copies_from_another_branch(one: Answers, other: Answers, change: Change) {
+  require one.fruit == other.fruit and identical(one.kitchen, other.kitchen)
+  require agree_on_branch(one.heap(), other.heap())
+  require change is not :fruit(_) and change is not :heap(:preserve(_))
+  claim agree_on_branch(after(one, change).heap(), after(other, change).heap())
+  claim identical(after(one, change).kitchen, after(other, change).kitchen)
+}
+
+fn after(take given: Answers, change: Change) -> Answers {
+  changes.apply(edit given, change)
+  given
+}
+
 pub proof fn other_fruits_have_no_say(answers: Answers, fruit: Fruit, heaps: Map<Fruit, Heap>) {
   require answers.fruit == fruit and identical(heaps.get(fruit), answers.heaps.get(fruit))
   claim Answers { ..answers, heaps }.batch() == answers.batch()
 }
 
-pub proof fn a_guess_ignores_measured_juice(
-  heap: Heap,
-  fruit: Fruit,
-  measured: Text,
-  simmered: Text,
-) {
-  require heap.jelly.juice == :guessed
-  claim Heap { ..heap, jelly: JellyAnswers { ..heap.jelly, measured, simmered } }.harvest(fruit)
+pub proof fn a_guess_ignores_measured_juice(heap: Heap, fruit: Fruit, jelly: JellyAnswers) {
+  require heap.jelly.juice == :guessed and jelly.juice == :guessed
+  require identical(jelly.adjustments, heap.jelly.adjustments)
+  claim Heap { ..heap, jelly }.harvest(fruit) == heap.harvest(fruit)
+}
+
+// Unless she has said what she simmered, her juice is taken to come from just the fruit that the
+// latest guess used, whatever an earlier one did. If that used none, it's the whole heap.
+pub proof fn only_the_latest_guess_is_suggested(given: Answers, batch: Batch) {
+  spec jelly = given.heap().jelly
+
+  require given.batch() == batch and given.heap().preserve == :jelly and jelly.juice == :guessed
+  require jelly.simmered.is_blank() and not jelly.has_typed_simmered
+
+  claim after(given, :measure_juice).heap().jelly.source(batch.harvest.weighed)
+    == if Plan(batch).fruit_used > 0 { Plan(batch).fruit_used } else { batch.harvest.weighed }
+}
+
+pub proof fn what_she_typed_overrules_a_suggestion(heap: Heap, fruit: Fruit, suggested: Amount?) {
+  require heap.jelly.has_typed_simmered or not heap.jelly.simmered.is_blank()
+  claim Heap { ..heap, jelly: JellyAnswers { ..heap.jelly, suggested } }.harvest(fruit)
     == heap.harvest(fruit)
 }
 

@@ -3,7 +3,7 @@
 import ./answers { Answers }
 import ./estimates { Estimate }
 import ./fruits { Fruit, Preserve }
-import ./heap { Cut, Heap, JellyAnswers, Peel, Weighed }
+import ./heap { Cut, Heap, JellyAnswers, Juice, Peel, Weighed, slider }
 import ./jars { JarSize }
 import ./kitchen { Kitchen, Sizing }
 import ./pan { FillPercent }
@@ -39,6 +39,15 @@ pub fn apply(edit given: Answers, change: Change) {
   claim given.fruit == if change is :fruit(picked) { some(picked) } else { was.fruit }
   claim change is :kitchen(_) or identical(given.kitchen, was.kitchen)
 
+  claim if change is :kitchen(part) { identical(given.kitchen, changed_kitchen(was.kitchen, part)) }
+  claim if change is :heap(part) and was.fruit is not none {
+    identical(given.heap(), changed_heap(was.heap(), part))
+  }
+
+  claim if change is :measure_juice and was.fruit is not none {
+    identical(given.heap(), as_measured(was.heap(), given.heap().jelly.suggested))
+  }
+
   // Picking a fruit erases nothing, and whatever she does with it, the others' answers are waiting.
   claim if change is :fruit(_) | :kitchen(_) { identical(given.heaps, was.heaps) }
   claim every other: Fruit {
@@ -47,13 +56,36 @@ pub fn apply(edit given: Answers, change: Change) {
 
   match change {
     :fruit(picked) => given.fruit = picked
-    :heap(part) => given.change_heap(it => apply_to_heap(edit it, part))
+    :heap(part) => given.change_heap(it => it = changed_heap(it, part))
     :measure_juice => measure_juice(edit given)
-    :kitchen(part) => apply_to_kitchen(edit given.kitchen, part)
+    :kitchen(part) => given.kitchen = changed_kitchen(given.kitchen, part)
   }
 }
 
-fn apply_to_heap(edit now: Heap, change: HeapChange) {
+// Each answer is what she last gave for it. So leaving a branch erases nothing, and fills nothing
+// in.
+fn changed_heap(was: Heap, change: HeapChange) -> Heap {
+  claim result.weight == if change is :weight(typed) { typed } else { was.weight }
+  claim result.preserve == if change is :preserve(chosen) { some(chosen) } else { was.preserve }
+  claim result.jam.weighed
+    == if change is :weighed(chosen) { some(chosen) } else { was.jam.weighed }
+  claim result.marmalade.peel == if change is :peel(peel) { some(peel) } else { was.marmalade.peel }
+  claim result.marmalade.cut == if change is :cut(chosen) { chosen } else { was.marmalade.cut }
+  claim result.jelly.juice
+    == if change is :guess_juice { some(Juice.guessed) } else { was.jelly.juice }
+  claim result.jelly.measured == if change is :measured(typed) { typed } else { was.jelly.measured }
+  claim result.jelly.simmered == if change is :simmered(typed) { typed } else { was.jelly.simmered }
+  claim result.jelly.has_typed_simmered == (change is :simmered(_) or was.jelly.has_typed_simmered)
+  claim result.jelly.suggested == was.jelly.suggested
+  claim every preserve: Preserve, estimate: Estimate {
+    slider(result, preserve, estimate) == match change {
+      :estimate(moved, amount) if was.preserve == preserve and moved == estimate => some(amount)
+      :usual_recipe if was.preserve == preserve and was.estimates_in_play().has(estimate) => none
+      else => slider(was, preserve, estimate)
+    }
+  }
+
+  var now = copy was
   match change {
     :weight(typed) => now.weight = typed
     :preserve(chosen) => now.preserve = chosen
@@ -72,12 +104,19 @@ fn apply_to_heap(edit now: Heap, change: HeapChange) {
       now.change_adjustments(it => it.retain((estimate, _) => not shown.has(estimate)))
     }
   }
+
+  now
 }
 
+// This is the one change that writes a figure that she didn't give.
 fn measure_juice(edit given: Answers) {
   if given.heap().jelly.juice == :measured { return }
   suggested = likely_simmered(given)
   given.change_heap(it => it.jelly = JellyAnswers { ..it.jelly, juice: :measured, suggested })
+}
+
+spec fn as_measured(was: Heap, suggested: Amount?) -> Heap {
+  Heap { ..was, jelly: JellyAnswers { ..was.jelly, juice: :measured, suggested } }
 }
 
 // If the guessed plan had her freeze some fruit, then her juice most likely came from just the
@@ -87,7 +126,23 @@ fn likely_simmered(given: Answers) -> Amount? {
   if guess.fruit_used > 0 and guess.fruit_set_aside > 0 { guess.fruit_used } else { none }
 }
 
-fn apply_to_kitchen(edit now: Kitchen, change: KitchenChange) {
+fn changed_kitchen(was: Kitchen, change: KitchenChange) -> Kitchen {
+  claim result.sugar == if change is :sugar(typed) { typed } else { was.sugar }
+  claim result.pan.sizing == if change is :sizing(chosen) { chosen } else { was.pan.sizing }
+  claim result.pan.holds == if change is :holds(typed) { typed } else { was.pan.holds }
+  claim result.pan.width == if change is :width(typed) { typed } else { was.pan.width }
+  claim result.pan.depth == if change is :depth(typed) { typed } else { was.pan.depth }
+  claim result.pan.fill_percent
+    == if change is :fill_percent(fill) { fill } else { was.pan.fill_percent }
+  claim every size: JarSize {
+    result.jars.get(size) == match change {
+      :jar_count(counted, typed) if counted == size => some(typed)
+      :remove_jar_size(removed) if removed == size => none
+      else => was.jars.get(size)
+    }
+  }
+
+  var now = copy was
   match change {
     :sugar(typed) => now.sugar = typed
     :jar_count(size, typed) => now.jars[size] = typed
@@ -98,4 +153,6 @@ fn apply_to_kitchen(edit now: Kitchen, change: KitchenChange) {
     :depth(typed) => now.pan.depth = typed
     :fill_percent(percent) => now.pan.fill_percent = percent
   }
+
+  now
 }

@@ -53,6 +53,15 @@ pub fn Heap.estimates(self, fruit: Fruit) -> Estimates? {
   Estimates { fruit, preserve, adjustments }
 }
 
+// Where she has moved one of a preserve's sliders to, if she has.
+pub spec fn slider(heap: Heap, preserve: Preserve, estimate: Estimate) -> Int? {
+  match preserve {
+    :jam => heap.jam.adjustments.get(estimate)
+    :marmalade => heap.marmalade.adjustments.get(estimate)
+    :jelly => heap.jelly.adjustments.get(estimate)
+  }
+}
+
 // The estimates that make a difference, given her answers.
 pub fn Heap.estimates_in_play(self) -> List<Estimate> {
   match (@preserve else return []) {
