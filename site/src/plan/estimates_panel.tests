@@ -1,4 +1,4 @@
-import test_tabs { BrowserTab, css }
+import test_tabs { BrowserTab, css, open_tab }
 import ../visit { finish, heading, jump_to, start_plum_jam, tally }
 
 with test_tabs
@@ -46,4 +46,16 @@ test "a detour through jelly leaves the jam plan as it was, and the jelly's is w
     jump_to(tab, "Plan")
     expect tab.texts(css(".plan")) == plan
   }
+}
+
+test "a jam's water slider, moved in a tab that has fallen behind, doesn't water a jelly" {
+  tab = plum_plan()
+  elsewhere = open_tab("/", browser: "other")
+  elsewhere.store(:local, "answers", tab.stored(:local, "answers"))
+  jump_to(elsewhere, "Heap")
+  for label in ["Jelly", "Next", "Not yet"] { elsewhere.click(label) }
+  tab.store(:local, "answers", elsewhere.stored(:local, "answers"), is_heard: false)
+  tab.type("Water per kilo", "500")
+  expect heading(tab) == "Plum jelly, in 2 boils"
+  expect tab.texts(css(".boil:first-of-type dt")) == ["Dripped juice", "Sugar"]
 }

@@ -3,8 +3,8 @@ import json { Json }
 import ./batch { Batch }
 import ./entries { Entry }
 import ./fruits { Fruit }
-import ./heap { Heap }
-import ./kitchen { Kitchen }
+import ./heap { Heap, is_on_her_sliders }
+import ./kitchen { Kitchen, is_her_shelf }
 
 // Each fruit has a heap of its own, since the juice that dripped from her plums says nothing about
 // her quinces.
@@ -40,6 +40,11 @@ pub fn Answers.batch(self) -> Batch? {
       and Entry.sugar.read(@kitchen.sugar) == batch.sugar
       and @kitchen.pan.capacity() == batch.pan.capacity
       and @kitchen.pan.fill_percent == batch.pan.fill_percent
+  }
+
+  claim if result is some(batch) { is_her_shelf(batch.shelf, @kitchen) }
+  claim if result is some(batch) and @fruit is some(picked) {
+    @heap().harvest(picked) == batch.harvest and is_on_her_sliders(batch.recipe, @heap(), picked)
   }
 
   fruit = try @fruit

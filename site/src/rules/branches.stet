@@ -84,6 +84,8 @@ pub proof fn a_hidden_estimate_has_no_say(
 ) {
   require not heap.estimates_in_play().has(estimate)
   claim adjusted(heap, estimate, amount).harvest(fruit) == heap.harvest(fruit)
+  claim adjusted(heap, estimate, amount).estimates(fruit)?.recipe()
+    == heap.estimates(fruit)?.recipe()
 }
 
 fn adjusted(take heap: Heap, estimate: Estimate, amount: Int) -> Heap {

@@ -36,7 +36,7 @@ pub fn Estimates.usual(self, estimate: Estimate) -> Int {
     :simmering_water => simmering_water
     :juice => juice
     :sugar => if is_jelly { 750 } else { sugar }
-    :water => if is_jelly { 0 } else { water }
+    :water => water
     :lemon => lemon
     :boiled_off => if is_jelly { 30 } else { 25 }
   }
@@ -45,7 +45,8 @@ pub fn Estimates.usual(self, estimate: Estimate) -> Int {
 pub fn Estimates.recipe(self) -> Recipe {
   Recipe {
     sugar: @get(:sugar),
-    water: @get(:water),
+    // A jelly has no slider for this, so she couldn't undo a value that had been saved for it.
+    water: if @preserve == :jelly { 0 } else { @get(:water) },
     lemon: @get(:lemon),
     percent_boiled_off: @get(:boiled_off),
   }

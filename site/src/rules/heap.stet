@@ -4,7 +4,7 @@ import ./batch { Harvest }
 import ./entries { Entry }
 import ./estimates { Adjustments, Estimate, Estimates }
 import ./fruits { Fruit, Preserve }
-import ./recipe { Amount }
+import ./recipe { Amount, Recipe }
 
 // More milliliters of juice than this from a gram of fruit is a slip of the finger.
 pub const most_juice_per_gram = 3
@@ -43,6 +43,10 @@ pub data Heap {
 
 // The estimates for the branch that she's on.
 pub fn Heap.estimates(self, fruit: Fruit) -> Estimates? {
+  claim if result is some(ratios) {
+    every estimate: Estimate { ratios.get(estimate) == setting(self, fruit, estimate) }
+  }
+
   preserve = try @preserve
   adjustments = match preserve {
     :jam => @jam.adjustments
@@ -60,6 +64,23 @@ pub spec fn slider(heap: Heap, preserve: Preserve, estimate: Estimate) -> Int? {
     :marmalade => heap.marmalade.adjustments.get(estimate)
     :jelly => heap.jelly.adjustments.get(estimate)
   }
+}
+
+// Where a slider stands on the branch that she's on.
+spec fn setting(heap: Heap, fruit: Fruit, estimate: Estimate) -> Int {
+  preserve = heap.preserve else return 0
+  match slider(heap, preserve, estimate) {
+    some(moved_to) => max(estimate.least, min(moved_to, estimate.most))
+    none => Estimates { fruit, preserve, adjustments: Map() }.usual(estimate)
+  }
+}
+
+// A jelly is boiled with no water, and has no slider for it.
+pub spec fn is_on_her_sliders(recipe: Recipe, heap: Heap, fruit: Fruit) -> Bool {
+  recipe.sugar == setting(heap, fruit, :sugar)
+    and recipe.lemon == setting(heap, fruit, :lemon)
+    and recipe.percent_boiled_off == setting(heap, fruit, :boiled_off)
+    and recipe.water == if heap.preserve == :jelly { 0 } else { setting(heap, fruit, :water) }
 }
 
 // The estimates that make a difference, given her answers.
