@@ -68,6 +68,16 @@ test "a jelly that gave less juice than was guessed is boiled to the last drop" 
     == ["Freeze 1.6 kg of plums", "That's the fruit that didn't go into your juice."]
 }
 
+test "if she simmered the whole heap after all, there's only juice to freeze" {
+  tab = guessed_jelly()
+  tab.click("My juice has dripped")
+  tab.type("Fruit that it came from", "")
+  tab.type("Juice in the jug", "2700")
+  jump_to(tab, "Plan")
+  expect tally(tab) == ["2.666 kg", "1.334 kg", "4 kg"]
+  expect freezer_note(tab)[0] == "Freeze 900 ml of juice (from 1.334 kg of fruit)"
+}
+
 // From the juice step, goes back to a guess with this much sugar, and then on to measure again.
 fn guess_again(tab: BrowserTab, sugar: Str) {
   tab.click("Not yet")

@@ -59,8 +59,8 @@ view Freezer(plan: Plan) {
   <div class="note freezer">
     <Icon name={icons.snowflake}/>
     <p>
-      <strong>"Freeze {wording.what_to_freeze(plan, form.fruit, form.juice == :measured)}"</strong>
-      <span>{wording.why_freeze(plan, form.juice == :measured)}</span>
+      <strong>"Freeze {wording.what_to_freeze(plan.to_freeze(), form.fruit)}"</strong>
+      <span>{wording.why_freeze(plan)}</span>
     </p>
   </div>
 }

@@ -3,7 +3,7 @@ import ../rules/amounts
 import ../rules/boils { Boil }
 import ../rules/fruits { Fruit, Preserve }
 import ../rules/jars { spoonful }
-import ../rules/plan { Plan }
+import ../rules/plan { Freezing, Plan }
 
 pub fn title(plan: Plan, fruit: Fruit, preserve: Preserve) -> Text {
   if plan.boils.is_empty() { return "No {preserve.name} today, but nothing wasted" }
@@ -18,30 +18,22 @@ pub fn summary(plan: Plan) -> Text {
   "About {made} in all, which is {full}. It takes {sugar}."
 }
 
-// Fruit that has already dripped can only be frozen as juice.
-pub fn what_to_freeze(plan: Plan, fruit: Fruit, has_dripped: Bool) -> Text {
-  if not has_dripped {
-    return "{amounts.weight(plan.fruit_set_aside)} of {fruit.plural}"
-  }
-
-  harvest = plan.batch.harvest
+pub fn what_to_freeze(freezing: Freezing, fruit: Fruit) -> Text {
   var parts = List<Text>()
-  if harvest.source < harvest.weighed {
-    parts.push("{amounts.weight(harvest.weighed - harvest.source)} of {fruit.plural}")
+  if freezing.whole > 0 {
+    parts.push("{amounts.weight(freezing.whole)} of {fruit.plural}")
   }
 
-  if plan.fruit_used < harvest.source {
-    juice = amounts.volume(harvest.base - plan.base_used())
-    parts.push(
-      "{juice} of juice (from {amounts.weight(harvest.source - plan.fruit_used)} of fruit)"
-    )
+  if freezing.juice > 0 {
+    juice = amounts.volume(freezing.juice)
+    parts.push("{juice} of juice (from {amounts.weight(freezing.juiced)} of fruit)")
   }
 
   parts.join(" and ")
 }
 
-pub fn why_freeze(plan: Plan, has_dripped: Bool) -> Text {
-  boiling = if has_dripped { "Boiling all the juice" } else { "Boiling it all" }
+pub fn why_freeze(plan: Plan) -> Text {
+  boiling = if plan.batch.harvest.has_dripped { "Boiling all the juice" } else { "Boiling it all" }
   sugar = "{amounts.weight(plan.batch.missing_sugar())} more sugar"
   room = "jars for another {amounts.volume(plan.batch.missing_room())}"
   match (plan.batch.missing_sugar() > 0, plan.batch.missing_room() > 0) {

@@ -8,8 +8,8 @@ pub const least_worth_boiling = 100
 
 // `weighed` is all the fruit that she started with. Of that, `source` gives `base` once it has been
 // stoned, cut or dripped. The two only differ if she made juice from just some of her fruit.
-pub data Harvest { weighed: Amount, source: Amount, base: Amount }
-  where source <= weighed and base > 0
+pub data Harvest { weighed: Amount, source: Amount, base: Amount, has_dripped: Bool = false }
+  where 0 < source <= weighed and base > 0 and (has_dripped or source == weighed)
 
 // How much fruit, as she weighed it, it takes to get this much base.
 pub fn Harvest.fruit_for(self, base: Amount) -> Amount { @source * base / @base }

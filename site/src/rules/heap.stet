@@ -110,6 +110,14 @@ pub fn Heap.change_adjustments(edit self, change: fn(edit Adjustments)) {
 pub fn Heap.harvest(self, fruit: Fruit) -> Harvest? {
   claim if result is some(harvest) { Entry.fruit.read(@weight) == harvest.weighed }
   claim if result is some(harvest) and @preserve != :jelly { harvest.source == harvest.weighed }
+  claim if result is some(harvest) {
+    harvest.has_dripped == (@preserve == :jelly and @jelly.juice == :measured)
+  }
+
+  claim if result is some(harvest) and harvest.has_dripped {
+    Entry.juice.read(@jelly.measured) == harvest.base
+      and @jelly.source(harvest.weighed) == harvest.source
+  }
 
   weighed = try Entry.fruit.read(@weight)
   ratios = try @estimates(fruit)
@@ -143,7 +151,7 @@ fn JellyAnswers.harvest(self, weighed: Amount, ratios: Estimates) -> Harvest? {
   source = try @source(weighed)
   base = try Entry.juice.read(@measured)
   if base > source * most_juice_per_gram { return none }
-  Harvest { weighed, source, base }
+  Harvest { weighed, source, base, has_dripped: true }
 }
 
 // The fruit that the measured juice came from, which can't be more than she has.

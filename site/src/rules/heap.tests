@@ -25,7 +25,8 @@ test "juice is guessed until she says that it's measured" {
 
 test "juice can come from some of the fruit, but not from more than she has" {
   some_of_it = JellyAnswers { juice: :measured, measured: "900", simmered: "1.5" }
-  expect jelly(some_of_it).harvest(:plum) == Harvest { weighed: 4000, source: 1500, base: 900 }
+  expect jelly(some_of_it).harvest(:plum)
+    == Harvest { weighed: 4000, source: 1500, base: 900, has_dripped: true }
   expect jelly(JellyAnswers { ..some_of_it, simmered: "4.001" }).harvest(:plum) is none
   expect jelly(JellyAnswers { ..some_of_it, measured: "9000" }).harvest(:plum) is none
 }

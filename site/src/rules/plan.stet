@@ -13,6 +13,8 @@ pub type Plan {
   // Fruit used plus fruit set aside is what she started with, and the boils have all that's used.
   claim @fruit_used + @fruit_set_aside == @batch.harvest.weighed
   claim @boils.sum(boil => boil.fruit) == @fruit_used
+  claim base_in(@boils) <= @batch.harvest.base
+  claim @fruit_used == @batch.harvest.source * base_in(@boils) / @batch.harvest.base
   // Each boil keeps to the recipe, and starts below the fill line.
   claim every boil in @boils { boils.is_sound(boil, @batch) }
   // Wherever that line is, a boil that climbs to twice its height is still inside the pan.
@@ -23,11 +25,13 @@ pub type Plan {
     @boils.sum(boil => filled(boil.jars, size)) <= empty(@batch.shelf, size)
   }
 
+spec fn base_in(planned: [Boil]) -> Int { planned.sum(boil => boil.ingredients.base) }
+
 pub fn Plan.new(batch: Batch) -> Plan {
   claim result.batch == batch
 
   // Base is only held back if there isn't the sugar or the jars for any more of it.
-  spec boiled = result.boils.sum(boil => boil.ingredients.base)
+  spec boiled = base_in(result.boils)
   claim boiled == batch.harvest.base
     or not has_supplies_for(batch, max(boiled + 1, least_worth_boiling))
   claim if has_supplies_for(batch, batch.harvest.base) { result.fruit_used == batch.harvest.source }
@@ -45,3 +49,28 @@ pub fn Plan.new(batch: Batch) -> Plan {
 pub fn Plan.base_used(self) -> Amount { @boils.sum(boil => boil.ingredients.base) }
 pub fn Plan.sugar_used(self) -> Amount { @boils.sum(boil => boil.ingredients.sugar) }
 pub fn Plan.jars(self) -> List<Jar> { @boils.flat_map(boil => boil.jars) }
+
+// `whole` is fruit as she weighed it, and `juiced` is the fruit that the `juice` came from.
+pub data Freezing { whole: Amount, juice: Amount = 0, juiced: Amount = 0 }
+
+// Fruit that has already dripped can only be frozen as juice.
+pub fn Plan.to_freeze(self) -> Freezing {
+  claim result.whole + result.juiced == @fruit_set_aside
+  claim (result.juice > 0) == (result.juiced > 0)
+
+  // She's never told to freeze fruit that she has simmered, or juice that isn't in her jug.
+  claim if @batch.harvest.has_dripped {
+    result.whole + @batch.harvest.source == @batch.harvest.weighed
+      and result.juice + @base_used() == @batch.harvest.base
+  } else {
+    result.juice == 0
+  }
+
+  harvest = @batch.harvest
+  if not harvest.has_dripped { return Freezing { whole: @fruit_set_aside } }
+  Freezing {
+    whole: harvest.weighed - harvest.source,
+    juice: harvest.base - @base_used(),
+    juiced: harvest.source - @fruit_used,
+  }
+}

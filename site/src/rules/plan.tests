@@ -52,9 +52,20 @@ test "a gram over a panful makes two fair boils, and not a full one and a drop" 
   expect bases(Plan(over)) == [750, 851]
 }
 
+const juiced = Harvest { weighed: 4000, source: 2500, base: 1500, has_dripped: true }
+
 test "fruit that never went into the juice is set aside" {
-  plan = Plan(Batch { ..plums(), harvest: Harvest { weighed: 4000, source: 2500, base: 1500 } })
+  plan = Plan(Batch { ..plums(), harvest: juiced })
   expect plan.fruit_used == 2500 and plan.fruit_set_aside == 1500
+  expect plan.to_freeze() == Freezing { whole: 1500 }
+}
+
+// 800 g of sugar is enough for 1,000 ml, which came from 1,666 g and two thirds.
+test "juice that there's no sugar for is frozen, and no gram is lost to rounding" {
+  expect Plan(Batch { ..plums(sugar: 800), harvest: juiced }).to_freeze()
+    == Freezing { whole: 1500, juice: 500, juiced: 834 }
+  expect Plan(Batch { ..plums(sugar: 0), harvest: juiced }).to_freeze()
+    == Freezing { whole: 1500, juice: 1500, juiced: 2500 }
 }
 
 test "no boil is a scraping, and there's room in the jars for all that's made" (
