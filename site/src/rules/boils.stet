@@ -1,6 +1,6 @@
 // Splitting a batch into boils that fit the pan.
 import ./batch { Batch }
-import ./jars { Jar, JarSize, empty, filled }
+import ./jars { Jar, JarSize, empty, filled, has_one_remainder, remainder, spoonful }
 import ./recipe { Amount, Ingredients, Recipe, less_fits_too }
 
 // `fruit` is this boil's share of the heap, as she weighed it. `over` is what goes into no jar.
@@ -18,6 +18,9 @@ pub fn split(batch: Batch, base: Amount) -> List<Boil> {
     result.sum(boil => filled(boil.jars, size)) <= empty(batch.shelf, size)
   }
 
+  claim every boil in result { is_all_poured(boil, batch.recipe) }
+  claim every at in 0..result.size { fills_all_it_can(result, at, batch.shelf) }
+  claim ends_in_jars(result, batch.shelf)
   claim result.size == panfuls(base, batch.recipe.base_that_fits(batch.pan.room()))
 
   panful = batch.recipe.base_that_fits(batch.pan.room())
@@ -31,6 +34,9 @@ pub fn split(batch: Batch, base: Amount) -> List<Boil> {
       boils.sum(boil => filled(boil.jars, size)) + empty(shelf, size) == empty(batch.shelf, size)
     }
 
+    invariant every boil in boils { is_all_poured(boil, batch.recipe) }
+    invariant every at in 0..boils.size { fills_all_it_can(boils, at, batch.shelf) }
+    invariant done < base or ends_in_jars(boils, batch.shelf)
     invariant boils.size + panfuls(base - done, panful) == panfuls(base, panful)
 
     left = base - done
@@ -52,6 +58,29 @@ pub spec fn is_sound(boil: Boil, batch: Batch) -> Bool {
     and boil.ingredients.volume() <= batch.pan.room()
 }
 
+// Its jars and what's over come to what the recipe makes of its base.
+pub spec fn is_all_poured(boil: Boil, recipe: Recipe) -> Bool {
+  boil.jars.sum(jar => jar.holds) + boil.over == recipe.yield_of(boil.ingredients.base)
+    and has_one_remainder(boil.jars, boil.over)
+}
+
+// What remains of the boil at `at` wouldn't fill any jar that's still empty once it's poured.
+pub spec fn fills_all_it_can(boils: [Boil], at: Int, shelf: [JarSize]) -> Bool {
+  require 0 <= at < boils.size
+
+  every size: Int {
+    boils[..at + 1].sum(boil => filled(boil.jars, size)) == empty(shelf, size)
+      or remainder(boils[at].jars, boils[at].over) + spoonful < size
+  }
+}
+
+pub spec fn ends_in_jars(boils: [Boil], shelf: [JarSize]) -> Bool {
+  last = boils.last() else return true
+  last.over <= spoonful or every size: Int {
+    boils.sum(boil => filled(boil.jars, size)) == empty(shelf, size)
+  }
+}
+
 // `done` is the base that's in earlier boils, and `to_come` is the base for later ones.
 fn make_boil(
   batch: Batch,
@@ -64,6 +93,12 @@ fn make_boil(
   claim result.fruit == batch.harvest.fruit_for(done + share) - batch.harvest.fruit_for(done)
   claim every size: Int {
     filled(result.jars, size) + empty(shelf, size) == empty(old shelf, size)
+  }
+
+  claim is_all_poured(result, batch.recipe)
+  claim to_come > 0 or result.over <= spoonful or shelf.is_empty()
+  claim every size: Int {
+    empty(shelf, size) == 0 or remainder(result.jars, result.over) + spoonful < size
   }
 
   pouring = jars.pour(edit shelf, batch.recipe.yield_of(share), batch.recipe.yield_of(to_come))

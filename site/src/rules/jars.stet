@@ -24,6 +24,10 @@ pub fn pour(edit shelf: List<JarSize>, volume: Amount, to_come: Amount) -> Pouri
     filled(result.jars, size) + empty(shelf, size) == empty(old shelf, size)
   }
 
+  claim has_one_remainder(result.jars, result.over)
+  claim every size in shelf { remainder(result.jars, result.over) + spoonful < size }
+  claim to_come > 0 or result.over <= spoonful or shelf.is_empty()
+
   var pouring = fill_whole_jars(edit shelf, volume)
   smallest = shelf.last() else return pouring
   if spoonful < pouring.over <= smallest and room_in(shelf) - smallest >= to_come {
@@ -40,6 +44,9 @@ fn fill_whole_jars(edit shelf: List<JarSize>, volume: Amount) -> Pouring {
   claim every size: Int {
     filled(result.jars, size) + empty(shelf, size) == empty(old shelf, size)
   }
+
+  claim every jar in result.jars { not is_part_filled(jar) }
+  claim every size in shelf { result.over + spoonful < size }
 
   var jars = List<Jar>(), unused = List<JarSize>(), left = volume
   for size in shelf {
@@ -67,3 +74,15 @@ pub fn room_in(shelf: [JarSize]) -> Amount { shelf.sum() }
 
 pub spec fn filled(jars: [Jar], size: Int) -> Int { jars.count(jar => jar.size == size) }
 pub spec fn empty(shelf: [JarSize], size: Int) -> Int { shelf.count(other => other == size) }
+
+spec fn is_part_filled(jar: Jar) -> Bool { jar.holds + spoonful < jar.size }
+
+// What a boil has left once its full jars are filled.
+pub spec fn remainder(jars: [Jar], over: Int) -> Int {
+  jars.sum(jar => if is_part_filled(jar) { jar.holds } else { 0 }) + over
+}
+
+// That's all in one jar or all in a dish, so no jar could be topped up from the rest of it.
+pub spec fn has_one_remainder(jars: [Jar], over: Int) -> Bool {
+  jars.count(is_part_filled) + Int(over > 0) <= 1
+}
