@@ -5,6 +5,7 @@ import ./art/fruit { FruitIcon }
 import ./form
 import ./journey
 import ./plan/plan_step { PlanStep }
+import ./plan/printing
 import ./progress
 import ./steps/fruit_step { FruitStep }
 import ./steps/heap_step { HeapStep }
@@ -21,6 +22,9 @@ import ./trail { Trail }
 claim never uses Storage.set except [form.save, form.clear, progress.set_done, progress.clear]
 claim before form.clear() { dialog.confirm returned true }
 claim before progress.clear() { dialog.confirm returned true }
+
+// A page test can't see what was on the page at the moment that it printed.
+claim before Window.print() { printing.draw_every_boil returned _ }
 
 action start_over() {
   skip if running
@@ -49,7 +53,7 @@ view Page() {
         <span>"A boiling plan for the pan, sugar and jars you actually have."</span>
       </p>
       if journey.step == :plan {
-        <button class="ghost" aria-label="Print" on.click={Window.print()}>
+        <button class="ghost" aria-label="Print" on.click={printing.print_plan()}>
           <Icon name={icons.printer}/><span>"Print"</span>
         </button>
       }

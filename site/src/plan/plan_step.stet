@@ -6,6 +6,7 @@ import ../rules/plan { Plan }
 import ./boil_card { BoilCard }
 import ./estimates_panel { EstimatesPanel }
 import ./method { Method }
+import ./printing
 import ./wording
 
 const boils_at_a_time = 12
@@ -82,7 +83,8 @@ view Guess(juice: Int) {
 }
 
 view Boils(plan: Plan) {
-  var most_shown = boils_at_a_time
+  var asked_for = boils_at_a_time
+  live most_shown = if printing.is_under_way { plan.boils.size } else { @asked_for }
 
   for index, boil in plan.boils[..min(@most_shown, plan.boils.size)] key index {
     <BoilCard number={index + 1} boil={boil} capacity={plan.batch.pan.capacity}/>
@@ -92,7 +94,7 @@ view Boils(plan: Plan) {
       <p>
         "That's {@most_shown} of {plan.boils.size} boils. Could a neighbor lend you a bigger pan?"
       </p>
-      <button on.click={@most_shown += boils_at_a_time}>"Show more boils"</button>
+      <button on.click={@asked_for += boils_at_a_time}>"Show more boils"</button>
     </div>
   }
 }
