@@ -119,12 +119,33 @@ pub fn Heap.harvest(self, fruit: Fruit) -> Harvest? {
       and @jelly.source(harvest.weighed) == harvest.source
   }
 
+  claim if result is some(harvest) and not harvest.has_dripped {
+    harvest.base == estimated_base(self, fruit, harvest.weighed)
+  }
+
+  // However she slides them, stoning or peeling never gives her more fruit than she weighed.
+  claim if result is some(harvest) and @preserve != :jelly { harvest.base <= harvest.weighed }
+
   weighed = try Entry.fruit.read(@weight)
   ratios = try @estimates(fruit)
   match ratios.preserve {
     :jam => @jam.harvest(weighed, ratios)
     :marmalade => @marmalade.harvest(weighed, ratios)
     :jelly => @jelly.harvest(weighed, ratios)
+  }
+}
+
+spec fn estimated_base(heap: Heap, fruit: Fruit, weighed: Int) -> Int {
+  preserve = heap.preserve else return 0
+  prepared = weighed - weighed * setting(heap, fruit, :scraps) / 100
+  match preserve {
+    :jam => if heap.jam.weighed == :after { weighed } else { prepared }
+    :marmalade => match heap.marmalade.peel {
+      some(:clear) => prepared - weighed * setting(heap, fruit, :peel) / 100
+      some(:half) => prepared - weighed * setting(heap, fruit, :peel) / 200
+      else => prepared
+    }
+    :jelly => weighed * setting(heap, fruit, :juice) / 1000
   }
 }
 
