@@ -1,0 +1,79 @@
+// The claims say nothing of a call that panics, or of answers that are refused. So these tests take
+// the form to its limits, and expect a plan.
+import ./entries { Entry }
+
+type End = least | most
+
+fn at_end(end: End, least: Int, most: Int) -> Int {
+  if end == :least { least } else { most }
+}
+
+fn typed_at(end: End, entry: Entry) -> Text { entry.show(at_end(end, entry.least, entry.most)) }
+
+type Ends { weight: End, sugar: End, jar_size: End, jar_count: End, pan: End, sliders: [End; 8] }
+
+fn answers_at(ends: Ends, fruit: Fruit, preserve: Preserve) -> Answers {
+  var given = Answers {}
+  apply(edit given, :fruit(fruit))
+  apply(edit given, :heap(:weight(typed_at(ends.weight, :fruit))))
+  apply(edit given, :heap(:preserve(preserve)))
+  for part in [HeapChange.weighed(:before), :peel(:clear), :guess_juice] {
+    apply(edit given, :heap(part))
+  }
+
+  for index, estimate in Estimate.all {
+    amount = at_end(ends.sliders[index], estimate.least, estimate.most)
+    apply(edit given, :heap(:estimate(estimate, amount)))
+  }
+
+  size = at_end(ends.jar_size, Entry.jar_size.least, Entry.jar_size.most)
+  apply(edit given, :kitchen(:jar_count(size, typed_at(ends.jar_count, :jar_count))))
+  apply(edit given, :kitchen(:sugar(typed_at(ends.sugar, :sugar))))
+  apply(edit given, :kitchen(:holds(typed_at(ends.pan, :pan))))
+  given
+}
+
+test "answers at the form's limits always give a plan" (
+  ends: Ends,
+  fruit: Fruit,
+  fill: FillPercent,
+) {
+  set_time_limit(120s)
+  for preserve in fruit.preserves() {
+    var given = answers_at(ends, fruit, preserve)
+    apply(edit given, :kitchen(:fill_percent(fill)))
+    made = Plan(given.batch() else panic("every question was answered"))
+    expect made.boils.is_empty() == (ends.sugar == :least or ends.jar_count == :least)
+    expect made.to_freeze().whole + made.fruit_used == at_end(ends.weight, 200, 100_000)
+  }
+}
+
+test "so does the least or the most juice that her fruit could give" (ends: Ends, juice: End) {
+  set_time_limit(120s)
+  var given = answers_at(ends, :apple, :jelly)
+  apply(edit given, :measure_juice)
+  simmered = given.heap().jelly.suggestion() else at_end(ends.weight, 200, 100_000)
+  measured = at_end(juice, 100, min(3 * simmered, 200_000))
+  apply(edit given, :heap(:measured("{measured}")))
+  made = Plan(given.batch() else panic("every question was answered"))
+  expect made.to_freeze().juice + made.base_used() == measured
+}
+
+test "saying again that it has dripped, as a second tab might, keeps what was suggested" {
+  clicks: List<Change> = [
+    :fruit(:plum),
+    :heap(:weight("4")),
+    :heap(:preserve(:jelly)),
+    :heap(:guess_juice),
+    :kitchen(:sugar("1.35")),
+    :kitchen(:jar_count(250, "20")),
+    :kitchen(:holds("4")),
+    :measure_juice,
+    :heap(:measured("2000")),
+    :measure_juice,
+  ]
+  var given = Answers {}
+  for change in clicks { apply(edit given, change) }
+
+  expect given.heap().jelly.suggestion() == 2400
+}
