@@ -13,26 +13,31 @@ It's written in Stet, whose pages are experimental. It has only been tried in Ch
 
 ## The rules that it keeps
 
-These are proved for every plan that's made. That making one never crashes is only tested.
+These are proved for every plan that's made. That fair answers are accepted, and that making a plan never crashes, are only tested, including at the form's limits.
 
 - **Fruit used plus fruit set aside equals what she started with,** to the gram, and the boils' shares add up to the fruit used.
+- What she's to freeze, whole or as juice, adds up to the fruit set aside. Juice that's frozen plus juice that's boiled is what she measured.
 - **No boil overfills her pan.** Its ingredients stay below the fill line, and would still be below the rim at twice their height. Their volume is an estimate (see below).
-- **Answers on a branch that she has left never affect the plan's figures.** That covers another fruit, another preserve, measured juice once she's back to a guess, and the other way of sizing her pan.
-- Changing one fruit's answers leaves the other fruits' alone, and moving an estimate's slider leaves the other preserves' answers alone. That every answer is on the screen again when she returns is only tested.
-- The boils never need more sugar than she has, or more jars of any size than are on the shelf. Turning her counts into that shelf is only tested.
+- **Answers on a branch that she has left never affect the plan's figures.** That covers another fruit, another preserve, measured juice once she's back to a guess, a slider that's no longer shown, and the other way of sizing her pan.
+- One figure does cross over, into a field that she can change: when her juice has dripped, the fruit that the guessed plan used is suggested as what it came from. It's always the latest guess's, and has no say once she has typed there.
+- **Her answers are waiting when she returns.** Each change sets its own answer and leaves all the others alone. No handler saves answers in any other way, or clears them without asking. That each control sends the right change, and shows its answer again, is only tested.
+- The plan is made from her weight, sugar and pan, her count of each size of jar, and the stones, peel, juice and recipe on her sliders.
+- The boils never need more sugar than she has, or more jars of any size than she counted.
+- A boil's jars and what's over come to what the recipe says it makes. What remains after its full jars wouldn't fill any jar that's still empty, and is all in one jar or one dish. The last boil leaves more than 10 ml out of the jars only if none is empty.
 - If there's enough sugar and room in the jars, all the fruit is used, or all that she made juice from. Otherwise it boils as much as they allow, unless that's under 100 g.
 
-The claims are in site/src/rules/. Begin with plan.stet and branches.stet.
+The claims are in site/src/rules/, and at the top of site/src/app.stet. Begin with plan.stet, changes.stet and branches.stet.
 
-These are only tested, mostly against answers worked out by hand:
+The proofs start from an amount as it's read, and stop at the plan's figures. These are only tested, mostly against answers worked out by hand:
 
 - reading typed amounts, and working out a pan's size from a ruler
-- the sums for stones, peel, juice, ingredients and yield
-- sizing boils to fill whole jars where they can, with none so small that it would scorch
-- what the page shows, including the drawings and the method
+- the sums for a recipe's ingredients and yield, which the claims share with the code
+- sizing boils to come out at whole jars where they can, with none so small that it would scorch
+- what the page shows, including the drawings, the method and the words of the freezer note
 - Back, reloads, two tabs at once, and fitting a phone
+- that a printed plan has every boil, though the screen shows twelve at a time. A claim has the Print button wait for them to be drawn. Page breaks aren't tested
 
-Printing has its own styles, but no test.
+Limits on types, such as that no jar holds more than its size and no amount is negative, are checked at run time wherever the compiler hasn't proved them.
 
 ## What's estimated, and what was decided
 
@@ -50,7 +55,7 @@ Printing has its own styles, but no test.
 
 | In site/src/ | What it has |
 |-|-|
-| rules/ | The fruits, her answers and the planner, with no vars or views |
+| rules/ | The fruits, her answers, the changes to them and the planner, with no vars or views |
 | form.stet, journey.stet, progress.stet | The state: her answers, the step that's showing, and the ticks |
 | steps/, plan/, trail.stet | The questions, the plan, and the row of steps |
 | art/ | The drawings |
