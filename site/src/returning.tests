@@ -107,6 +107,33 @@ test "measured juice and its fruit wait while she tries a jam, and so does the j
   expect tab.is_checked("After stoning")
 }
 
+test "a tap on Not yet, on her way to measured juice, has no say in the plan" {
+  set_time_limit(120s)
+  tab = start_plum_jam()
+  finish(tab, "1.5", [(20, 250)], "6")
+  choose(tab, "Heap", ["Jelly", "Next", "Not yet", "Yes, it has"])
+  tab.type("Juice in the jug", "2000")
+  jump_to(tab, "Plan")
+  expect tally(tab) == ["4 kg", "0 g", "4 kg"]
+}
+
+test "the plan for her measured juice waits while she looks at the guess" {
+  set_time_limit(120s)
+  tab = start("Plums", "4", "Jelly")
+  tab.click("Yes, it has")
+  tab.type("Juice in the jug", "2000")
+  tab.click("Next")
+  finish(tab, "1.5", [(20, 250)], "6")
+  measured = whole_plan(tab)
+  choose(tab, "Juice", ["Not yet"])
+  jump_to(tab, "Plan")
+  tab.type("Juice per kilo", "1000")
+  expect tally(tab) == ["2 kg", "2 kg", "4 kg"]
+  tab.click("My juice has dripped")
+  expect tab.value("Fruit that it came from") == ""
+  expect whole_plan(tab) == measured
+}
+
 test "answers that were saved before suggestions were kept apart are still waiting" {
   jelly = `"jelly":{"juice":"measured","measured":"2000","simmered":"3"}`
   heaps = `"heaps":[["plum",{"weight":"4","preserve":"jelly",` + jelly + `}]]`
