@@ -36,6 +36,24 @@ pub proof fn no_change_copies_from_another_branch(one: Answers, other: Answers, 
   claim identical(after(one, change).kitchen, after(other, change).kitchen)
 }
 
+// If she takes one turning and then another, her batch is as if she had only taken the second.
+pub proof fn a_detour_leaves_no_trace(given: Answers, detour: Change, choice: Change) {
+  require are_at_one_fork(detour, choice)
+  claim after(after(given, detour), choice).batch() == after(given, choice).batch()
+}
+
+spec fn are_at_one_fork(one: Change, other: Change) -> Bool {
+  match one {
+    :fruit(_) => other is :fruit(_)
+    :heap(:preserve(_)) => other is :heap(:preserve(_))
+    :heap(:weighed(_)) => other is :heap(:weighed(_))
+    :heap(:peel(_)) => other is :heap(:peel(_))
+    :heap(:guess_juice) | :measure_juice => other is :heap(:guess_juice) | :measure_juice
+    :kitchen(:sizing(_)) => other is :kitchen(:sizing(_))
+    else => false
+  }
+}
+
 fn after(take given: Answers, change: Change) -> Answers {
   changes.apply(edit given, change)
   given
