@@ -18,8 +18,7 @@ These are proved for every plan that's made. That fair answers are accepted, and
 - **Fruit used plus fruit set aside equals what she started with,** to the gram, and the boils' shares add up to the fruit used.
 - What she's to freeze, whole or as juice, adds up to the fruit set aside. Juice that's frozen plus juice that's boiled is what she measured.
 - **No boil overfills her pan.** Its ingredients stay below the fill line, and would still be below the rim at twice their height. Their volume is an estimate (see below).
-- **Answers on a branch that she has left never affect the plan's figures.** That covers another fruit, another preserve, measured juice once she's back to a guess, a slider that's no longer shown, and the other way of sizing her pan.
-- One figure does cross over, into a field that she can change: when her juice has dripped, the fruit that the guessed plan used is suggested as what it came from. It's always the latest guess's, and has no say once she has typed there.
+- **Answers on a branch that she has left never affect the plan's figures.** That covers another fruit, another preserve, a guess once she has measured her juice, measured juice once she's back to a guess, a slider that's no longer shown, and the other way of sizing her pan. Taking one turning and then another gives the same plan as taking only the second.
 - **Her answers are waiting when she returns.** Each change sets its own answer and leaves all the others alone. No handler saves answers in any other way, or clears them without asking. That each control sends the right change, and shows its answer again, is only tested.
 - The plan is made from her weight, sugar and pan, her count of each size of jar, and the stones, peel, juice and recipe on her sliders.
 - The boils never need more sugar than she has, or more jars of any size than she counted.
@@ -46,7 +45,7 @@ Limits on types, such as that no jar holds more than its size and no amount is n
 - Simmering fruit for a jelly has no sugar and doesn't climb, so it may fill three quarters of the pan. It's split into lots if need be.
 - Stones, pips and peel that's left out count as fruit used.
 - Fruit that has already dripped can't be frozen whole, so the plan says to freeze the juice, and counts the fruit that it came from as set aside.
-- If a guessed jelly plan froze some fruit, the rest is suggested as what her juice came from. That's worked out afresh each time that she goes from a guess to measured juice, and then stays put if she buys more sugar or jars. Once she has typed in that field or cleared it, it's hers. A weight that an earlier version of the page filled in counts as hers too, since they can't be told apart.
+- Measured juice is taken to come from the whole heap, unless she says otherwise. If a guess would freeze some fruit, a button offers the rest as what she simmered. It has no say until she presses it.
 - Each fruit keeps its own weight and answers. The sugar, jars and pan are shared, and one fruit's plan doesn't use them up for another's.
 - A jar within 10 ml of its size counts as full. A part-filled jar is for the fridge, and isn't topped up by the next boil.
 - The form takes 200 g to 100 kg of fruit, a pan of 1 to 60 liters, and up to 200 jars of each size.

@@ -29,7 +29,6 @@ pub fn clear() { @store.set(Answers {}) }
 
 pub fn pick(choice: Fruit) { save(:fruit(choice)) }
 pub fn change_heap(change: HeapChange) { save(:heap(change)) }
-pub fn measure_juice() { save(:measure_juice) }
 pub fn change_kitchen(change: KitchenChange) { save(:kitchen(change)) }
 
 fn save(change: Change) { @store.change(it => changes.apply(edit it, change)) }

@@ -134,14 +134,27 @@ test "the plan for her measured juice waits while she looks at the guess" {
   expect whole_plan(tab) == measured
 }
 
-test "answers that were saved before suggestions were kept apart are still waiting" {
-  jelly = `"jelly":{"juice":"measured","measured":"2000","simmered":"3"}`
-  heaps = `"heaps":[["plum",{"weight":"4","preserve":"jelly",` + jelly + `}]]`
-  kitchen = `"kitchen":{"sugar":"5","jars":[[250,"20"]],"pan":{"holds":"9"}}`
+fn open_saved_jelly(jelly: Str, sugar: Str) -> BrowserTab {
+  heaps = `"heaps":[["plum",{"weight":"4","preserve":"jelly","jelly":` + jelly + `}]]`
+  kitchen = `"kitchen":{"sugar":"` + sugar + `","jars":[[250,"20"]],"pan":{"holds":"9"}}`
   tab = open_blank_tab()
   tab.store(:local, "answers", `{"fruit":"plum",` + "{heaps},{kitchen}" + `}`)
   tab.visit("/?step=plan")
+  tab
+}
+
+test "answers that the first version saved are still waiting" {
+  tab = open_saved_jelly(`{"juice":"measured","measured":"2000","simmered":"3"}`, "5")
   expect tally(tab) == ["3 kg", "1 kg", "4 kg"]
   choose(tab, "Juice", ["Not yet", "Yes, it has"])
   expect tab.value("Fruit that it came from") == "3"
+}
+
+test "so are the second version's, and the weight that it filled in is offered instead" {
+  jelly = `{"juice":"measured","measured":"1000","has_typed_simmered":false,"suggested":2400}`
+  tab = open_saved_jelly(jelly, "1.35")
+  expect weights(tab) == ["1 L", "750 g"] and tally(tab) == ["4 kg", "0 g", "4 kg"]
+  choose(tab, "Juice", ["I simmered 2.4 kg"])
+  jump_to(tab, "Plan")
+  expect weights(tab) == ["1 L", "750 g"] and tally(tab) == ["2.4 kg", "1.6 kg", "4 kg"]
 }

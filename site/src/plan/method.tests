@@ -46,6 +46,7 @@ test "a guessed jelly says so, and its fruit is simmered in lots that fit the pa
 test "fruit that she froze on the strength of the guess is still set aside once she measures" {
   tab = guessed_jelly()
   tab.click("My juice has dripped")
+  tab.click("I simmered 2.4 kg")
   expect tab.value("Fruit that it came from") == "2.4 kg"
   tab.type("Juice in the jug", "2000")
   jump_to(tab, "Plan")
@@ -61,6 +62,7 @@ test "fruit that she froze on the strength of the guess is still set aside once 
 test "a jelly that gave less juice than was guessed is boiled to the last drop" {
   tab = guessed_jelly()
   tab.click("My juice has dripped")
+  tab.click("I simmered 2.4 kg")
   tab.type("Juice in the jug", "1000")
   jump_to(tab, "Plan")
   expect weights(tab) == ["1 L", "750 g"]
@@ -71,7 +73,6 @@ test "a jelly that gave less juice than was guessed is boiled to the last drop" 
 test "if she simmered the whole heap after all, there's only juice to freeze" {
   tab = guessed_jelly()
   tab.click("My juice has dripped")
-  tab.type("Fruit that it came from", "")
   tab.type("Juice in the jug", "2700")
   jump_to(tab, "Plan")
   expect tally(tab) == ["2.666 kg", "1.334 kg", "4 kg"]
@@ -88,26 +89,27 @@ fn guess_again(tab: BrowserTab, sugar: Str) {
   tab.click("My juice has dripped")
 }
 
-test "a weight that was filled in from one guess doesn't outlive it" {
+test "a weight that one guess offered doesn't outlive it" {
   set_time_limit(120s)
   tab = guessed_jelly()
   tab.click("My juice has dripped")
   tab.type("Juice in the jug", each("", "2000"))
   guess_again(tab, "5")
-  expect tab.value("Fruit that it came from") == ""
+  expect tab.value("Fruit that it came from") == "" and not tab.is_visible(css(".offer"))
   tab.type("Juice in the jug", "3000")
   jump_to(tab, "Plan")
   expect tally(tab) == ["4 kg", "0 g", "4 kg"] and freezer_note(tab).is_empty()
 }
 
-test "the weight that's filled in is the latest guess's, and says where it came from" {
+test "the weight that's offered is the latest guess's, and says where it came from" {
   set_time_limit(120s)
   tab = guessed_jelly()
   tab.click("My juice has dripped")
   guess_again(tab, "1.8")
-  expect tab.value("Fruit that it came from") == "3.2 kg"
-  expect tab.texts(css(".amount small"))
-    == ["That's what the guessed plan used. Clear it if you simmered all 4 kg."]
+  expect tab.texts(css(".offer > *")) == [
+    "Going by a guess, the plan would simmer 3.2 kg and freeze the rest. Did you do that?",
+    "I simmered 3.2 kg",
+  ]
 }
 
 test "a weight that she typed or cleared herself outlasts a new guess" {
@@ -122,11 +124,17 @@ test "a weight that she typed or cleared herself outlasts a new guess" {
 }
 
 test "sugar that's bought after the juice has dripped doesn't thaw the fruit that she froze" {
+  set_time_limit(120s)
   tab = guessed_jelly()
   tab.click("My juice has dripped")
+  tab.click("I simmered 2.4 kg")
   tab.type("Juice in the jug", "2000")
   tab.click("Next")
   tab.type("Weight of sugar", "5")
+  jump_to(tab, "Plan")
+  expect tally(tab) == ["2.4 kg", "1.6 kg", "4 kg"]
+  jump_to(tab, "Juice")
+  guess_again(tab, "5")
   jump_to(tab, "Plan")
   expect tally(tab) == ["2.4 kg", "1.6 kg", "4 kg"]
 }

@@ -68,7 +68,7 @@ view Freezer(plan: Plan) {
 
 view Guess(juice: Int) {
   fn measure() {
-    form.measure_juice()
+    form.change_heap(:juice(:measured))
     journey.go_to(:branch)
   }
 

@@ -1,14 +1,11 @@
 // Proofs that a branch she has left has no say in the plan. A plan is made from a Batch alone,
 // so answers that give the same Batch give the same plan.
 import ./answers { Answers }
-import ./batch { Batch }
 import ./changes { Change }
 import ./estimates { Estimate }
 import ./fruits { Fruit }
 import ./heap { Heap, JellyAnswers }
 import ./kitchen { PanAnswers }
-import ./plan { Plan }
-import ./recipe { Amount }
 
 // If two heaps differ only in the branches that she isn't on, they give the same batch.
 pub proof fn other_preserves_have_no_say(one: Answers, other: Answers) {
@@ -48,7 +45,7 @@ spec fn are_at_one_fork(one: Change, other: Change) -> Bool {
     :heap(:preserve(_)) => other is :heap(:preserve(_))
     :heap(:weighed(_)) => other is :heap(:weighed(_))
     :heap(:peel(_)) => other is :heap(:peel(_))
-    :heap(:guess_juice) | :measure_juice => other is :heap(:guess_juice) | :measure_juice
+    :heap(:juice(_)) => other is :heap(:juice(_))
     :kitchen(:sizing(_)) => other is :kitchen(:sizing(_))
     else => false
   }
@@ -68,24 +65,6 @@ pub proof fn a_guess_ignores_measured_juice(heap: Heap, fruit: Fruit, jelly: Jel
   require heap.jelly.juice == :guessed and jelly.juice == :guessed
   require identical(jelly.adjustments, heap.jelly.adjustments)
   claim Heap { ..heap, jelly }.harvest(fruit) == heap.harvest(fruit)
-}
-
-// Unless she has said what she simmered, her juice is taken to come from just the fruit that the
-// latest guess used, whatever an earlier one did. If that used none, it's the whole heap.
-pub proof fn only_the_latest_guess_is_suggested(given: Answers, batch: Batch) {
-  spec jelly = given.heap().jelly
-
-  require given.batch() == batch and given.heap().preserve == :jelly and jelly.juice == :guessed
-  require jelly.simmered.is_blank() and not jelly.has_typed_simmered
-
-  claim after(given, :measure_juice).heap().jelly.source(batch.harvest.weighed)
-    == if Plan(batch).fruit_used > 0 { Plan(batch).fruit_used } else { batch.harvest.weighed }
-}
-
-pub proof fn what_she_typed_overrules_a_suggestion(heap: Heap, fruit: Fruit, suggested: Amount?) {
-  require heap.jelly.has_typed_simmered or not heap.jelly.simmered.is_blank()
-  claim Heap { ..heap, jelly: JellyAnswers { ..heap.jelly, suggested } }.harvest(fruit)
-    == heap.harvest(fruit)
 }
 
 pub proof fn a_pan_is_sized_one_way(pan: PanAnswers, holds: Text, width: Text, depth: Text) {

@@ -3,14 +3,12 @@
 import ./answers { Answers }
 import ./estimates { Estimate }
 import ./fruits { Fruit, Preserve }
-import ./heap { Cut, Heap, JellyAnswers, Juice, Peel, Weighed, slider }
+import ./heap { Cut, Heap, Juice, Peel, Weighed, slider }
 import ./jars { JarSize }
 import ./kitchen { Kitchen, Sizing }
 import ./pan { FillPercent }
-import ./plan { Plan }
-import ./recipe { Amount }
 
-pub type Change = fruit(Fruit) | heap(HeapChange) | measure_juice | kitchen(KitchenChange)
+pub type Change = fruit(Fruit) | heap(HeapChange) | kitchen(KitchenChange)
 
 pub type HeapChange =
   | weight(Text)
@@ -18,7 +16,7 @@ pub type HeapChange =
   | weighed(Weighed)
   | peel(Peel)
   | cut(Cut)
-  | guess_juice
+  | juice(Juice)
   | measured(Text)
   | simmered(Text)
   | estimate(Estimate, Int)
@@ -44,10 +42,6 @@ pub fn apply(edit given: Answers, change: Change) {
     identical(given.heap(), changed_heap(was.heap(), part))
   }
 
-  claim if change is :measure_juice and was.fruit is not none {
-    identical(given.heap(), as_measured(was.heap(), given.heap().jelly.suggested))
-  }
-
   // Picking a fruit erases nothing, and whatever she does with it, the others' answers are waiting.
   claim if change is :fruit(_) | :kitchen(_) { identical(given.heaps, was.heaps) }
   claim every other: Fruit {
@@ -57,7 +51,6 @@ pub fn apply(edit given: Answers, change: Change) {
   match change {
     :fruit(picked) => given.fruit = picked
     :heap(part) => given.change_heap(it => it = changed_heap(it, part))
-    :measure_juice => measure_juice(edit given)
     :kitchen(part) => given.kitchen = changed_kitchen(given.kitchen, part)
   }
 }
@@ -70,12 +63,9 @@ fn changed_heap(was: Heap, change: HeapChange) -> Heap {
     == if change is :weighed(chosen) { some(chosen) } else { was.jam.weighed }
   claim result.marmalade.peel == if change is :peel(peel) { some(peel) } else { was.marmalade.peel }
   claim result.marmalade.cut == if change is :cut(chosen) { chosen } else { was.marmalade.cut }
-  claim result.jelly.juice
-    == if change is :guess_juice { some(Juice.guessed) } else { was.jelly.juice }
+  claim result.jelly.juice == if change is :juice(chosen) { some(chosen) } else { was.jelly.juice }
   claim result.jelly.measured == if change is :measured(typed) { typed } else { was.jelly.measured }
   claim result.jelly.simmered == if change is :simmered(typed) { typed } else { was.jelly.simmered }
-  claim result.jelly.has_typed_simmered == (change is :simmered(_) or was.jelly.has_typed_simmered)
-  claim result.jelly.suggested == was.jelly.suggested
   claim every preserve: Preserve, estimate: Estimate {
     slider(result, preserve, estimate) == match change {
       :estimate(moved, amount) if was.preserve == preserve and moved == estimate => some(amount)
@@ -91,12 +81,9 @@ fn changed_heap(was: Heap, change: HeapChange) -> Heap {
     :weighed(chosen) => now.jam.weighed = chosen
     :peel(chosen) => now.marmalade.peel = chosen
     :cut(chosen) => now.marmalade.cut = chosen
-    :guess_juice => now.jelly.juice = :guessed
+    :juice(chosen) => now.jelly.juice = chosen
     :measured(typed) => now.jelly.measured = typed
-    :simmered(typed) => {
-      now.jelly.simmered = typed
-      now.jelly.has_typed_simmered = true
-    }
+    :simmered(typed) => now.jelly.simmered = typed
     :estimate(estimate, amount) => now.change_adjustments(it => it[estimate] = amount)
     :usual_recipe => {
       shown = now.estimates_in_play()
@@ -105,24 +92,6 @@ fn changed_heap(was: Heap, change: HeapChange) -> Heap {
   }
 
   now
-}
-
-// This is the one change that writes a figure that she didn't give.
-fn measure_juice(edit given: Answers) {
-  if given.heap().jelly.juice == :measured { return }
-  suggested = likely_simmered(given)
-  given.change_heap(it => it.jelly = JellyAnswers { ..it.jelly, juice: :measured, suggested })
-}
-
-spec fn as_measured(was: Heap, suggested: Amount?) -> Heap {
-  Heap { ..was, jelly: JellyAnswers { ..was.jelly, juice: :measured, suggested } }
-}
-
-// If the guessed plan had her freeze some fruit, then her juice most likely came from just the
-// rest. That's suggested for her to check, in place of whatever an earlier guess suggested.
-fn likely_simmered(given: Answers) -> Amount? {
-  guess = Plan(try given.batch())
-  if guess.fruit_used > 0 and guess.fruit_set_aside > 0 { guess.fruit_used } else { none }
 }
 
 fn changed_kitchen(was: Kitchen, change: KitchenChange) -> Kitchen {

@@ -1,6 +1,8 @@
 // The claims say nothing of a call that panics, or of answers that are refused. So these tests take
 // the form to its limits, and expect a plan.
 import ./entries { Entry }
+import ./guess
+import ./plan { Plan }
 
 type End = least | most
 
@@ -17,7 +19,7 @@ fn answers_at(ends: Ends, fruit: Fruit, preserve: Preserve) -> Answers {
   apply(edit given, :fruit(fruit))
   apply(edit given, :heap(:weight(typed_at(ends.weight, :fruit))))
   apply(edit given, :heap(:preserve(preserve)))
-  for part in [HeapChange.weighed(:before), :peel(:clear), :guess_juice] {
+  for part in [HeapChange.weighed(:before), :peel(:clear), :juice(:guessed)] {
     apply(edit given, :heap(part))
   }
 
@@ -51,29 +53,11 @@ test "answers at the form's limits always give a plan" (
 test "so does the least or the most juice that her fruit could give" (ends: Ends, juice: End) {
   set_time_limit(120s)
   var given = answers_at(ends, :apple, :jelly)
-  apply(edit given, :measure_juice)
-  simmered = given.heap().jelly.suggestion() else at_end(ends.weight, 200, 100_000)
+  apply(edit given, :heap(:juice(:measured)))
+  simmered = guess.fruit_to_simmer(given) else at_end(ends.weight, 200, 100_000)
+  apply(edit given, :heap(:simmered("{simmered} g")))
   measured = at_end(juice, 100, min(3 * simmered, 200_000))
   apply(edit given, :heap(:measured("{measured}")))
   made = Plan(given.batch() else panic("every question was answered"))
   expect made.to_freeze().juice + made.base_used() == measured
-}
-
-test "saying again that it has dripped, as a second tab might, keeps what was suggested" {
-  clicks: List<Change> = [
-    :fruit(:plum),
-    :heap(:weight("4")),
-    :heap(:preserve(:jelly)),
-    :heap(:guess_juice),
-    :kitchen(:sugar("1.35")),
-    :kitchen(:jar_count(250, "20")),
-    :kitchen(:holds("4")),
-    :measure_juice,
-    :heap(:measured("2000")),
-    :measure_juice,
-  ]
-  var given = Answers {}
-  for change in clicks { apply(edit given, change) }
-
-  expect given.heap().jelly.suggestion() == 2400
 }

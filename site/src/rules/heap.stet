@@ -1,5 +1,6 @@
 // Her answers about one kind of fruit. Jam, marmalade and jelly are *branches* of the form, and
 // each keeps its own answers, so leaving one erases nothing.
+import json { Json }
 import ./batch { Harvest }
 import ./entries { Entry }
 import ./estimates { Adjustments, Estimate, Estimates }
@@ -23,15 +24,15 @@ pub data JamAnswers { weighed: Weighed? = none, adjustments: Adjustments = Map()
 pub data MarmaladeAnswers { peel: Peel? = none, cut: Cut = :fine, adjustments: Adjustments = Map() }
 
 // `simmered` is the fruit that she says the measured juice came from, and is blank if that was all
-// of it. `suggested` is the page's own figure for that, and is kept apart from what she types.
+// of it.
 pub data JellyAnswers {
   juice: Juice? = none,
   measured: Text = "",
   simmered: Text = "",
-  has_typed_simmered: Bool = false,
-  suggested: Amount? = none,
   adjustments: Adjustments = Map(),
 }
+
+pub JellyAnswers is Json { removed = ["has_typed_simmered", "suggested"] }
 
 pub data Heap {
   weight: Text = "",
@@ -177,16 +178,6 @@ fn JellyAnswers.harvest(self, weighed: Amount, ratios: Estimates) -> Harvest? {
 
 // The fruit that the measured juice came from, which can't be more than she has.
 pub fn JellyAnswers.source(self, weighed: Amount) -> Amount? {
-  source = if @simmered.is_blank() {
-    @suggestion() else weighed
-  } else {
-    try Entry.simmered.read(@simmered)
-  }
-
+  source = if @simmered.is_blank() { weighed } else { try Entry.simmered.read(@simmered) }
   if source <= weighed { source } else { none }
-}
-
-// The suggested weight only stands until she types over it or clears it.
-pub fn JellyAnswers.suggestion(self) -> Amount? {
-  if @has_typed_simmered or not @simmered.is_blank() { none } else { @suggested }
 }

@@ -39,10 +39,3 @@ test "an adjustment belongs to its branch" {
   heap.preserve = :jam
   expect heap.estimates(:plum)?.get(:sugar) == 600
 }
-
-test "a suggested weight gives way to hers, and can't be more than she has either" {
-  suggested = JellyAnswers { suggested: 2400 }
-  expect suggested.source(4000) == 2400 and suggested.source(2399) is none
-  expect JellyAnswers { ..suggested, simmered: "3" }.source(4000) == 3000
-  expect JellyAnswers { ..suggested, has_typed_simmered: true }.source(4000) == 4000
-}

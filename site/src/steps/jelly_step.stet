@@ -1,6 +1,7 @@
 import ../art/preparing { JellyBag }
 import ../form
 import ../rules/amounts
+import ../rules/guess
 import ./question { AmountField, Choice, Choices, Question, Remark }
 
 pub view JellyStep() {
@@ -19,14 +20,14 @@ pub view JellyStep() {
         label="Not yet"
         detail="Plan with a guess for now"
         is_chosen={@juice == :guessed}
-        on.choose={form.change_heap(:guess_juice)}
+        on.choose={form.change_heap(:juice(:guessed))}
       />
       <Choice
         group="juice"
         label="Yes, it has"
         detail="It's in the jug, ready to measure"
         is_chosen={@juice == :measured}
-        on.choose={form.measure_juice()}
+        on.choose={form.change_heap(:juice(:measured))}
       />
     </Choices>
     if @juice == :measured {
@@ -44,10 +45,6 @@ view MeasuredJuice() {
 
   weighed = form.weighed else return
   source = @jelly.source(weighed)
-  (simmered, advice) = match @jelly.suggestion() {
-    some(grams) => (amounts.weight(grams), "That's what the guessed plan used. Clear it")
-    none => (@jelly.simmered, "Leave this blank")
-  }
 
   <div class="pair">
     <AmountField
@@ -66,13 +63,24 @@ view MeasuredJuice() {
     <AmountField
       label="Fruit that it came from"
       entry={:simmered}
-      hint="{advice} if you simmered all {amounts.weight(weighed)}."
+      hint="Leave this blank if you simmered all {amounts.weight(weighed)}."
       is_optional
-      text={simmered}
+      text={@jelly.simmered}
       objection={
         if source is none { "You only started with {amounts.weight(weighed)}." } else { none }
       }
       on.type={form.change_heap(:simmered(value))}
     />
+  </div>
+  if guess.fruit_to_simmer(form.given) is some(grams) { <Offer weight={amounts.weight(grams)}/> }
+}
+
+// Only she knows whether she followed the guess, so its weight has no say until she takes it.
+view Offer(weight: Text) {
+  <div class="offer">
+    <p>"Going by a guess, the plan would simmer {weight} and freeze the rest. Did you do that?"</p>
+    <button type="button" on.click={form.change_heap(:simmered(weight))}>
+      "I simmered {weight}"
+    </button>
   </div>
 }
