@@ -70,6 +70,21 @@ test "a marmalade has its water and lemon juice" {
     == ["About 1.92 L in all, which is 7 full jars. It takes 1.55 kg of your 3 kg of sugar."]
 }
 
+// There's 1 kg of juice and flesh, 4 kg of pips and membranes, 500 ml of water and 60 ml of lemon
+// juice. That's 5.56 L, and 1.6 L fit below the fill line.
+test "a marmalade's bag of pips takes room in the pan" {
+  set_time_limit(120s)
+  tab = start("Seville oranges", "10", "Marmalade")
+  tab.click("No peel")
+  tab.click("Next")
+  finish(tab, "10", [(50, 370)], "4")
+  tab.type("Lost as pips and membranes", "40")
+  tab.type("Share that's peel", "50")
+  tab.type("Water per kilo", "500")
+  tab.type("Sugar per kilo", "400")
+  expect heading(tab) == "Seville orange marmalade, in 4 boils"
+}
+
 test "a tiny pan's many boils are shown a dozen at a time" {
   tab = start_plum_jam()
   finish(tab, "5", [(50, 110)], "1")
