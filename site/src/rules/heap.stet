@@ -150,6 +150,11 @@ spec fn estimated_base(heap: Heap, fruit: Fruit, weighed: Int) -> Int {
   }
 }
 
+// A marmalade's pips and membranes aren't thrown away, but simmered with it in a bag.
+pub spec fn pips_in_muslin(heap: Heap, fruit: Fruit, weighed: Int) -> Int {
+  if heap.preserve == :marmalade { weighed * setting(heap, fruit, :scraps) / 100 } else { 0 }
+}
+
 fn JamAnswers.harvest(self, weighed: Amount, ratios: Estimates) -> Harvest? {
   lost = match try @weighed {
     :before => weighed * ratios.get(:scraps) / 100
