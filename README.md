@@ -17,7 +17,7 @@ These are proved for every plan that's made. That fair answers are accepted, and
 
 - **Fruit used plus fruit set aside equals what she started with,** to the gram, and the boils' shares add up to the fruit used.
 - What she's to freeze, whole or as juice, adds up to the fruit set aside. Juice that's frozen plus juice that's boiled is what she measured.
-- **No boil overfills her pan.** Its ingredients stay below the fill line, and would still be below the rim at twice their height. Their volume is an estimate (see below).
+- **No boil overfills her pan.** Its ingredients, and a marmalade's bag of pips, stay below the fill line, and would still fit at twice their volume. Their volume is an estimate (see below).
 - **Answers on a branch that she has left never affect the plan's figures.** That covers another fruit, another preserve, a guess once she has measured her juice, measured juice once she's back to a guess, a slider that's no longer shown, and the other way of sizing her pan. Taking one turning and then another gives the same plan as taking only the second.
 - **Her answers are waiting when she returns.** Each change sets its own answer and leaves all the others alone. No handler saves answers in any other way, or clears them without asking. That each control sends the right change, and shows its answer again, is only tested.
 - The plan is made from her weight, sugar and pan, her count of each size of jar, and the stones, peel, juice and recipe on her sliders.
@@ -41,7 +41,7 @@ Limits on types, such as that no jar holds more than its size and no amount is n
 ## What's estimated, and what was decided
 
 - The ratios are rules of thumb, and not tested canning recipes. Nothing is promised about the set or shelf life.
-- A gram of fruit is taken to fill a milliliter, and 8 g of dissolved sugar to fill 5 ml. Half of the water is taken to simmer away before the sugar goes in. A boil is taken to double in height at most, so the fill line can be from 20% to 45%. Real jam still needs watching.
+- A gram of fruit is taken to fill a milliliter, and 8 g of dissolved sugar to fill 5 ml. Half of the water is taken to simmer away before the sugar goes in, and the bag of pips comes out then. A boil is taken to double in height at most, so the fill line can be from 20% to 45%. Real jam still needs watching.
 - Simmering fruit for a jelly has no sugar and doesn't climb, so it may fill three quarters of the pan. It's split into lots if need be.
 - Stones, pips and peel that's left out count as fruit used.
 - Fruit that has already dripped can't be frozen whole, so the plan says to freeze the juice, and counts the fruit that it came from as set aside.

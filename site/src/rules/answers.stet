@@ -3,8 +3,9 @@ import json { Json }
 import ./batch { Batch }
 import ./entries { Entry }
 import ./fruits { Fruit }
-import ./heap { Heap, is_on_her_sliders }
+import ./heap { Heap, is_on_her_sliders, pips_in_muslin }
 import ./kitchen { Kitchen, is_her_shelf }
+import ./recipe { Recipe }
 
 // Each fruit has a heap of its own, since the juice that dripped from her plums says nothing about
 // her quinces.
@@ -47,10 +48,17 @@ pub fn Answers.batch(self) -> Batch? {
     @heap().harvest(picked) == batch.harvest and is_on_her_sliders(batch.recipe, @heap(), picked)
   }
 
+  claim if result is some(batch) and @fruit is some(picked) {
+    batch.harvest.pips == pips_in_muslin(@heap(), picked, batch.harvest.weighed)
+      and batch.recipe.pips * batch.harvest.base >= batch.harvest.pips * 1000
+  }
+
   fruit = try @fruit
+  harvest = try @heap().harvest(fruit)
+  ratios = try @heap().estimates(fruit)
   Batch {
-    harvest: try @heap().harvest(fruit),
-    recipe: (try @heap().estimates(fruit)).recipe(),
+    harvest,
+    recipe: Recipe { ..ratios.recipe(), pips: harvest.pips_per_kilo() },
     sugar: try Entry.sugar.read(@kitchen.sugar),
     shelf: try @kitchen.shelf(),
     pan: try @kitchen.pan.read(),

@@ -33,10 +33,16 @@ pub proof fn no_change_copies_from_another_branch(one: Answers, other: Answers, 
   claim identical(after(one, change).kitchen, after(other, change).kitchen)
 }
 
-// If she takes one turning and then another, her batch is as if she had only taken the second.
+// If she takes one turning and then another, her answers are as if she had only taken the second.
+// So is her batch, by `other_preserves_have_no_say`.
 pub proof fn a_detour_leaves_no_trace(given: Answers, detour: Change, choice: Change) {
+  spec roundabout = after(after(given, detour), choice)
+  spec direct = after(given, choice)
+
   require are_at_one_fork(detour, choice)
-  claim after(after(given, detour), choice).batch() == after(given, choice).batch()
+
+  claim roundabout.fruit == direct.fruit and identical(roundabout.kitchen, direct.kitchen)
+  claim identical(roundabout.heap(), direct.heap())
 }
 
 spec fn are_at_one_fork(one: Change, other: Change) -> Bool {

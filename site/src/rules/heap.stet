@@ -124,6 +124,8 @@ pub fn Heap.harvest(self, fruit: Fruit) -> Harvest? {
     harvest.base == estimated_base(self, fruit, harvest.weighed)
   }
 
+  claim if result is some(harvest) { harvest.pips == pips_in_muslin(self, fruit, harvest.weighed) }
+
   // However she slides them, stoning or peeling never gives her more fruit than she weighed.
   claim if result is some(harvest) and @preserve != :jelly { harvest.base <= harvest.weighed }
 
@@ -167,7 +169,7 @@ fn JamAnswers.harvest(self, weighed: Amount, ratios: Estimates) -> Harvest? {
 fn MarmaladeAnswers.harvest(self, weighed: Amount, ratios: Estimates) -> Harvest? {
   pips = weighed * ratios.get(:scraps) / 100
   peel_left_out = weighed * ratios.get(:peel) * (try @peel).percent_left_out / 10_000
-  Harvest { weighed, source: weighed, base: weighed - pips - peel_left_out }
+  Harvest { weighed, source: weighed, base: weighed - pips - peel_left_out, pips }
 }
 
 fn JellyAnswers.harvest(self, weighed: Amount, ratios: Estimates) -> Harvest? {

@@ -6,20 +6,22 @@
 pub type Amount = Int where it >= 0
 pub type WaterRate = Int where 0 <= it <= 3000
 
-// Sugar, water and lemon juice are given for 1,000 of base.
+// Sugar, water, lemon juice and a marmalade's bag of pips are given for 1,000 of base.
 pub data Recipe {
   sugar: Int where 400 <= it <= 2500,
   water: WaterRate,
   lemon: Int where 0 <= it <= 150,
+  pips: Int where 0 <= it <= 4000 = 0,
   percent_boiled_off: Int where 5 <= it <= 50,
 }
 
-pub data Ingredients { base: Amount, sugar: Amount, water: Amount, lemon: Amount }
+pub data Ingredients { base: Amount, sugar: Amount, water: Amount, lemon: Amount, pips: Amount = 0 }
 
 // The most room that the ingredients take before they climb. That's either at the start, or once
-// half of the water has simmered away and the sugar is in. Dissolved, 8 g of sugar fill 5 ml.
+// half of the water has simmered away, the pips are out and the sugar is in. Dissolved, 8 g of
+// sugar fill 5 ml.
 pub fn Ingredients.volume(self) -> Amount {
-  claim result >= @base + @lemon + @water
+  claim result >= @base + @lemon + @water + @pips
   claim 8 * result >= 8 * (@base + @lemon) + 4 * @water + 5 * @sugar
 
   (@eighths() + 7) / 8
@@ -27,7 +29,7 @@ pub fn Ingredients.volume(self) -> Amount {
 
 // The same volume in eighths of a milliliter, which needs no rounding.
 fn Ingredients.eighths(self) -> Amount {
-  8 * (@base + @lemon) + max(8 * @water, 4 * @water + 5 * @sugar)
+  8 * (@base + @lemon) + max(8 * (@water + @pips), 4 * @water + 5 * @sugar)
 }
 
 // Amounts are rounded down, so that several boils never need more than one big one would.
@@ -37,6 +39,7 @@ pub fn Recipe.ingredients(self, base: Amount) -> Ingredients {
     sugar: base * @sugar / 1000,
     water: base * @water / 1000,
     lemon: base * @lemon / 1000,
+    pips: base * @pips / 1000,
   }
 }
 
@@ -61,7 +64,8 @@ pub fn Recipe.room_needed(self, base: Amount) -> Amount { (base * @yield_rate() 
 
 // The most base whose ingredients, before they're rounded, take no more than `room`.
 pub fn Recipe.base_that_fits(self, room: Amount) -> Amount {
-  claim result >= room / 5
+  claim result >= room / 9
+  claim (result + 1) * @ingredients(1000).volume() > room * 1000
 
   room * 8000 / @ingredients(1000).eighths()
 }
