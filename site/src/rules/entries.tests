@@ -38,6 +38,19 @@ test "jars are counted whole" {
   expect Entry.jar_count.read("12") == 12 and Entry.jar_count.read("1.5") is none
 }
 
+test "a stray space in a count of jars doesn't make a sum of it" {
+  expect Entry.jar_count.read("1 2") is none
+}
+
+test "a weight that's copied from the bag in two units isn't counted twice" {
+  expect Entry.sugar.read(each("1 kg 2.2 lb", "4 lb 1.81 kg", "1 kg 1000 g", "0.5 kg 500 g"))
+    is none
+}
+
+test "a comma or a full stop after the pounds doesn't make a fraction of the ounces" {
+  expect Entry.fruit.read(each("6 lb,12 oz", "6lb.12oz")) is none
+}
+
 test "a complaint shows how the text was read" {
   expect Entry.fruit.complaint("3000")
     == "That reads as 3000 kg, and it needs to be from 200 g to 100 kg."
