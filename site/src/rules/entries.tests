@@ -51,6 +51,28 @@ test "a comma or a full stop after the pounds doesn't make a fraction of the oun
   expect Entry.fruit.read(each("6 lb,12 oz", "6lb.12oz")) is none
 }
 
+test "two numbers are one amount just when they're whole units and then part of another" {
+  units = ["", "kg", "g", "lb", "oz", "l", "ml", "cm", "mm", "in"]
+  (entry, large, small) = (each(Entry.all), each(units), each(units))
+  parts_in_one = match (entry.measure, large, small) {
+    (:weight, "kg", "g") | (:volume, "l", "ml") => 1000
+    (:weight, "lb", "oz") => 16
+    (:length, "cm", "mm") => 10
+    else => 0
+  }
+
+  for wholes in ["0", "2", "2.5", "2,5"] {
+    for gap in [" ", ",", "."] {
+      for parts in [0, 9, 10, 15, 16, 999, 1000] {
+        is_one_number = large.is_empty() and gap != " "
+        if is_one_number { continue }
+        is_one_amount = wholes.size == 1 and gap == " " and parts < parts_in_one
+        expect (entry.parse("{wholes}{large}{gap}{parts}{small}") is not none) == is_one_amount
+      }
+    }
+  }
+}
+
 test "a complaint shows how the text was read" {
   expect Entry.fruit.complaint("3000")
     == "That reads as 3000 kg, and it needs to be from 200 g to 100 kg."
