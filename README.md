@@ -48,6 +48,7 @@ Limits on types, such as that no jar holds more than its size and no amount is n
 - Measured juice is taken to come from the whole heap, unless she says otherwise. If a guess would freeze some fruit, a button offers the rest as what she simmered. It has no say until she presses it.
 - Each fruit keeps its own weight and answers. The sugar, jars and pan are shared, and one fruit's plan doesn't use them up for another's.
 - A jar within 10 ml of its size counts as full. A part-filled jar is for the fridge, and isn't topped up by the next boil.
+- Two numbers in a field have to be whole units and then part of another, as in `6 lb 4 oz` or `1 kg 500 g`. Any other pair, such as `1 kg 2.2 lb`, is queried.
 - The form takes 200 g to 100 kg of fruit, a pan of 1 to 60 liters, and up to 200 jars of each size.
 
 ## The code

@@ -3,7 +3,7 @@ import json { Json }
 import ./batch { Batch }
 import ./entries { Entry }
 import ./fruits { Fruit }
-import ./heap { Heap, is_on_her_sliders, pips_in_muslin }
+import ./heap { Heap, is_answered, is_on_her_sliders, pips_in_muslin }
 import ./kitchen { Kitchen, is_her_shelf }
 import ./recipe { Recipe }
 
@@ -35,6 +35,13 @@ pub fn Answers.change_heap(edit self, change: fn(edit Heap)) {
 
 // Everything that the plan is made from, or none while a question is still open.
 pub fn Answers.batch(self) -> Batch? {
+  claim (result is not none)
+    == (@fruit is not none
+      and is_answered(@heap())
+      and Entry.sugar.read(@kitchen.sugar) is not none
+      and @kitchen.shelf() is not none
+      and @kitchen.pan.read() is not none)
+
   // The plan's promises are about this batch, so it has to hold just what she said.
   claim if result is some(batch) {
     Entry.fruit.read(@heap().weight) == batch.harvest.weighed

@@ -85,13 +85,13 @@ pub proof fn a_hidden_estimate_has_no_say(
   estimate: Estimate,
   amount: Int,
 ) {
-  require not heap.estimates_in_play().has(estimate)
-  claim adjusted(heap, estimate, amount).harvest(fruit) == heap.harvest(fruit)
-  claim adjusted(heap, estimate, amount).estimates(fruit)?.recipe()
-    == heap.estimates(fruit)?.recipe()
-}
+  spec moved = changes.changed_heap(heap, :estimate(estimate, amount))
 
-fn adjusted(take heap: Heap, estimate: Estimate, amount: Int) -> Heap {
-  heap.change_adjustments(adjustments => adjustments[estimate] = amount)
-  heap
+  require not heap.estimates_in_play().has(estimate)
+
+  claim if moved.harvest(fruit) returns now and heap.harvest(fruit) returns was { now == was }
+  claim moved.estimates(fruit)?.recipe() == heap.estimates(fruit)?.recipe()
+
+  prove moved.weight == heap.weight and moved.preserve == heap.preserve
+  prove moved.jelly.measured == heap.jelly.measured and moved.jelly.simmered == heap.jelly.simmered
 }

@@ -56,7 +56,7 @@ pub fn apply(edit given: Answers, change: Change) {
 }
 
 // Each answer is what she last gave for it, so leaving a branch erases and fills in nothing.
-fn changed_heap(was: Heap, change: HeapChange) -> Heap {
+pub fn changed_heap(was: Heap, change: HeapChange) -> Heap {
   claim result.weight == if change is :weight(typed) { typed } else { was.weight }
   claim result.preserve == if change is :preserve(chosen) { some(chosen) } else { was.preserve }
   claim result.jam.weighed

@@ -47,16 +47,31 @@ pub fn Entry.show(self, amount: Int) -> Text {
 
 fn Entry.parse(self, text: Str) -> Int? {
   terms = terms_in(text.lower_ascii())
-  if terms.is_empty() or terms.size > 2 { return none }
-
-  var millionths = 0
-  for term in terms {
-    unit = if term.unit.is_empty() and terms.size == 1 { @unit } else { term.unit[..] }
-    size = try unit_size(@measure, unit)
-    millionths += size * (try thousandths_in(term.number, is_whole: size == 1000))
+  millionths = match terms {
+    [only] if only.unit.is_empty() => try Term { ..only, unit: @unit }.millionths(@measure)
+    [only] => try only.millionths(@measure)
+    [wholes, part] => try add_part(@measure, wholes, part)
+    else => return none
   }
 
   (millionths + 500_000) / 1_000_000
+}
+
+const units_with_parts = [("kg", "g"), ("lb", "oz"), ("l", "ml"), ("cm", "mm")]
+
+// Two numbers are only one amount if they're whole units and then part of another, as in
+// "6 lb 4 oz". Anything else may be a slip, or the same amount said twice, as in "1 kg 2.2 lb".
+fn add_part(measure: Measure, wholes: Term, part: Term) -> Int? {
+  (large, small) = (try unit_size(measure, wholes.unit), try unit_size(measure, part.unit))
+  are_paired = units_with_parts.any(
+    pair => unit_size(measure, pair.0) == large and unit_size(measure, pair.1) == small
+  )
+  if not are_paired or wholes.number.to_int() is none or not part.number[0].is_digit() {
+    return none
+  }
+
+  extra = try part.millionths(measure)
+  if extra < large * 1000 { (try wholes.millionths(measure)) + extra } else { none }
 }
 
 // A unit's size, in thousandths of a g, ml or mm.
@@ -75,6 +90,12 @@ table unit_size(measure: Measure, unit: Str) -> Int? {
 }
 
 type Term { number: Text = "", unit: Text = "" }
+
+// The amount, in millionths of a g, ml or mm.
+fn Term.millionths(self, measure: Measure) -> Int? {
+  size = try unit_size(measure, @unit)
+  size * (try thousandths_in(@number, is_whole: size == 1000))
+}
 
 // Cuts text into numbers, each with whatever follows it as its unit.
 fn terms_in(text: Str) -> List<Term> {

@@ -109,6 +109,7 @@ pub fn Heap.change_adjustments(edit self, change: fn(edit Adjustments)) {
 
 // What the heap gives for the pan, or none until its questions are answered.
 pub fn Heap.harvest(self, fruit: Fruit) -> Harvest? {
+  claim (result is not none) == is_answered(self)
   claim if result is some(harvest) { Entry.fruit.read(@weight) == harvest.weighed }
   claim if result is some(harvest) and @preserve != :jelly { harvest.source == harvest.weighed }
   claim if result is some(harvest) {
@@ -136,6 +137,23 @@ pub fn Heap.harvest(self, fruit: Fruit) -> Harvest? {
     :marmalade => @marmalade.harvest(weighed, ratios)
     :jelly => @jelly.harvest(weighed, ratios)
   }
+}
+
+pub spec fn is_answered(heap: Heap) -> Bool {
+  weighed = Entry.fruit.read(heap.weight) else return false
+  preserve = heap.preserve else return false
+  match preserve {
+    :jam => heap.jam.weighed is not none
+    :marmalade => heap.marmalade.peel is not none
+    :jelly if heap.jelly.juice == :measured => could_have_dripped(heap.jelly, weighed)
+    :jelly => heap.jelly.juice == :guessed
+  }
+}
+
+spec fn could_have_dripped(jelly: JellyAnswers, weighed: Amount) -> Bool {
+  source = jelly.source(weighed) else return false
+  juice = Entry.juice.read(jelly.measured) else return false
+  juice <= source * most_juice_per_gram
 }
 
 spec fn estimated_base(heap: Heap, fruit: Fruit, weighed: Int) -> Int {
