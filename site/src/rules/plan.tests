@@ -24,6 +24,14 @@ test "boils are sized to fill whole jars, so only the last has one part filled" 
   expect plan.fruit_set_aside == 0 and plan.sugar_used() == 2880
 }
 
+// Half of this makes 984 ml, which is just short of two big jars.
+test "they're sized to fill whole jars when she has two sizes too" {
+  var batch = plums(shelf: List.filled(6, 500))
+  batch.shelf.grow_by(12, 190)
+  batch.harvest = Harvest { weighed: 1640, source: 1640, base: 1640 }
+  expect Plan(batch).boils[0].jars == [Jar { size: 500, holds: 500 }, Jar { size: 500, holds: 499 }]
+}
+
 test "fruit is set aside when the sugar runs short" {
   plan = Plan(plums(sugar: 1440))
   expect plan.fruit_used == 2000 and plan.fruit_set_aside == 2000
