@@ -136,7 +136,8 @@ fn choose_share(recipe: Recipe, shelf: List<JarSize>, range: ShareRange) -> Amou
 
   (below, above) = jars.whole_jars_around(shelf, recipe.yield_of(range.even))
   [recipe.base_to_make(below), recipe.base_to_make(above)]
-      .filter(share => range.least <= share <= range.most)
+      .map(share => share.clamp(range.least, range.most))
+      .filter(share => jars.is_whole_jars(shelf, recipe.yield_of(share)))
       .min_by(share => (share - range.even).abs())
     else range.even
 }

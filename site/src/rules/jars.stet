@@ -66,8 +66,18 @@ fn fill_whole_jars(edit shelf: List<JarSize>, volume: Amount) -> Pouring {
 // Returns a volume just below `volume` and one just above it, each of which fills whole jars.
 pub fn whole_jars_around(shelf: List<JarSize>, volume: Amount) -> (Amount, Amount) {
   var left = copy shelf
-  below = fill_whole_jars(edit left, volume).jars.sum(jar => jar.size)
-  (below, below + (left.last() else 0))
+  used = fill_whole_jars(edit left, volume).jars
+  below = used.sum(jar => jar.size)
+
+  // A jar that was passed over gets its turn before any smaller one.
+  above =
+    left.map(size => size + used.sum(jar => if jar.size >= size { jar.size } else { 0 })).min()
+  (below, above else below)
+}
+
+pub fn is_whole_jars(take shelf: List<JarSize>, volume: Amount) -> Bool {
+  pouring = fill_whole_jars(edit shelf, volume)
+  pouring.over <= spoonful and not pouring.jars.is_empty()
 }
 
 pub fn room_in(shelf: [JarSize]) -> Amount { shelf.sum() }

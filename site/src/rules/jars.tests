@@ -36,3 +36,4 @@ test "with no jars, it's all over" {
 
 expect whole_jars_around([500, 500, 250, 110], 800) == (750, 860)
 expect whole_jars_around([500], 800) == (500, 500)
+expect whole_jars_around([500, 500, 190, 190, 190], 984) == (880, 1000)
