@@ -45,6 +45,15 @@ test "fruit is set aside when the jars run short" {
   expect plan.batch.missing_sugar() == 0 and plan.batch.missing_room() == 3240
 }
 
+test "no jam goes in a dish while a jar stands empty all day" {
+  var batch = plums(shelf: List.filled(11, 500))
+  batch.shelf.grow_by(4, 370)
+  batch.harvest = Harvest { weighed: 7900, source: 7900, base: 7900 }
+  batch.recipe = Recipe { sugar: 800, water: 100, lemon: 0, percent_boiled_off: 25 }
+  plan = Plan(batch)
+  expect plan.jars().size == 15 and plan.boils.count(boil => boil.over > 10) == 1
+}
+
 test "with no jars, or next to no sugar, it's all set aside" {
   for batch in [plums(shelf: []), plums(sugar: 0), plums(sugar: 79)] {
     expect Plan(batch).boils.is_empty() and Plan(batch).fruit_set_aside == 4000
