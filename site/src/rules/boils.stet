@@ -75,8 +75,7 @@ pub spec fn fills_all_it_can(boils: [Boil], at: Int, shelf: [JarSize]) -> Bool {
 }
 
 pub spec fn ends_in_jars(boils: [Boil], shelf: [JarSize]) -> Bool {
-  last = boils.last() else return true
-  last.over <= spoonful or every size: Int {
+  (every boil in boils { boil.over <= spoonful }) or every size: Int {
     boils.sum(boil => filled(boil.jars, size)) == empty(shelf, size)
   }
 }

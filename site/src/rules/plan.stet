@@ -27,7 +27,7 @@ pub type Plan {
   // A boil's jars and what's over come to what it makes, and a jar that it could fill is filled.
   claim every boil in @boils { boils.is_all_poured(boil, @batch.recipe) }
   claim every at in 0..@boils.size { boils.fills_all_it_can(@boils, at, @batch.shelf) }
-  // She doesn't end the day with the last of it in a dish, beside an empty jar.
+  // She doesn't end the day with any of it in a dish, beside an empty jar.
   claim boils.ends_in_jars(@boils, @batch.shelf)
 
 spec fn base_in(planned: [Boil]) -> Int { planned.sum(boil => boil.ingredients.base) }
