@@ -22,7 +22,7 @@ These are proved for every plan that's made. That fair answers are accepted, and
 - **Her answers are waiting when she returns.** Each change sets its own answer and leaves all the others alone. No handler saves answers in any other way, or clears them without asking. That each control sends the right change, and shows its answer again, is only tested.
 - The plan is made from her weight, sugar and pan, her count of each size of jar, and the stones, peel, juice and recipe on her sliders.
 - The boils never need more sugar than she has, or more jars of any size than she counted.
-- A boil's jars and what's over come to what the recipe says it makes. What remains after its full jars wouldn't fill any jar that's still empty, and is all in one jar or one dish. The last boil leaves more than 10 ml out of the jars only if none is empty.
+- A boil's jars and what's over come to what the recipe says it makes. What remains after its full jars wouldn't fill any jar that's still empty, and is all in one jar or one dish. A boil leaves more than 10 ml out of the jars only if the plan uses every jar.
 - If there's enough sugar and room in the jars, all the fruit is used, or all that she made juice from. Otherwise it boils as much as they allow, unless that's under 100 g.
 
 The claims are in site/src/rules/, and at the top of site/src/app.stet. Begin with plan.stet, changes.stet and branches.stet.

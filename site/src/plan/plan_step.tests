@@ -97,7 +97,7 @@ test "a tiny pan's many boils are shown a dozen at a time" {
 test "what fills no jar, and has none to spare, goes in a dish" {
   tab = start_plum_jam()
   finish(tab, "5", [(2, 500)], "1")
-  places = ["dish", "jar", "dish", "jar"]
+  places = ["jar", "jar", "dish", "dish"]
   expect tab.texts(css(".jars figcaption"))
     == places.map(place => "about 250 ml in a {place} for the fridge")
   expect tab.count(css(`[aria-label="A dish"]`)) == 2

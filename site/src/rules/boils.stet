@@ -1,6 +1,8 @@
 // Splitting a batch into boils that fit the pan.
 import ./batch { Batch }
-import ./jars { Jar, JarSize, empty, filled, has_one_remainder, remainder, spoonful }
+import ./jars {
+  Jar, JarSize, empty, filled, has_one_remainder, is_part_filled, remainder, spoonful,
+}
 import ./recipe { Amount, Ingredients, Recipe, less_fits_too }
 
 // `fruit` is this boil's share of the heap, as she weighed it. `over` is what goes into no jar.
@@ -36,17 +38,100 @@ pub fn split(batch: Batch, base: Amount) -> List<Boil> {
 
     invariant every boil in boils { is_all_poured(boil, batch.recipe) }
     invariant every at in 0..boils.size { fills_all_it_can(boils, at, batch.shelf) }
-    invariant done < base or ends_in_jars(boils, batch.shelf)
+    invariant every boil in boils { has_only_full_jars(boil, shelf) }
     invariant boils.size + panfuls(base - done, panful) == panfuls(base, panful)
 
     left = base - done
     share = choose_share(batch.recipe, shelf, share_range(left, panful))
     proof less_fits_too(batch.recipe, batch.pan.room(), share)
-    boils.push(make_boil(batch, edit shelf, done, share, left - share))
+    boils.push(make_boil(batch, edit shelf, done, share))
     done += share
   }
 
-  boils
+  jar_what_is_over(boils, edit shelf)
+}
+
+// Once every boil has had its full jars, any that are still empty take what each has over.
+fn jar_what_is_over(boils: [Boil], edit shelf: List<JarSize>) -> List<Boil> {
+  proved require every boil in boils { has_only_full_jars(boil, shelf) }
+  claim result.size == boils.size
+  claim every at in 0..boils.size { is_same_boil(result[at], boils[at]) }
+  claim every size: Int {
+    taken(result, size) + empty(shelf, size) == taken(boils, size) + empty(old shelf, size)
+  }
+
+  claim every at in 0..boils.size {
+    every size: Int {
+      taken(result[..at + 1], size) >= taken(boils[..at + 1], size)
+    }
+  }
+
+  claim have_same_totals(result, boils)
+  claim shelf.is_empty() or every boil in result { boil.over <= spoonful }
+
+  var jarred = List<Boil>()
+  for done, boil in boils {
+    invariant jarred.size == done
+    invariant every other in boils { has_only_full_jars(other, shelf) }
+    invariant every at in 0..done { is_same_boil(jarred[at], boils[at]) }
+    invariant every size: Int {
+      taken(jarred, size) + empty(shelf, size)
+        == taken(boils[..done], size) + empty(old shelf, size)
+    }
+
+    invariant every size: Int { empty(shelf, size) <= empty(old shelf, size) }
+    invariant every at in 0..done {
+      every size: Int {
+        taken(jarred[..at + 1], size) >= taken(boils[..at + 1], size)
+      }
+    }
+
+    invariant have_same_totals(jarred, boils[..done])
+    invariant shelf.is_empty() or every other in jarred { other.over <= spoonful }
+
+    jarred.push(with_smallest_jar(boil, edit shelf))
+  }
+
+  jarred
+}
+
+fn with_smallest_jar(boil: Boil, edit shelf: List<JarSize>) -> Boil {
+  proved require has_only_full_jars(boil, shelf)
+  claim is_same_boil(result, boil)
+  claim every size: Int {
+    filled(result.jars, size) + empty(shelf, size)
+        == filled(boil.jars, size) + empty(old shelf, size)
+      and empty(shelf, size) <= empty(old shelf, size)
+  }
+
+  claim every size in shelf { (old shelf).has(size) }
+  claim shelf.size <= old shelf.size
+  claim shelf.is_empty() or result.over <= spoonful
+
+  if boil.over <= spoonful { return boil }
+  size = shelf.pop() else return boil
+  Boil { ..boil, jars: boil.jars + [Jar { size, holds: boil.over }], over: 0 }
+}
+
+spec fn taken(boils: [Boil], size: Int) -> Int { boils.sum(boil => filled(boil.jars, size)) }
+
+// What it has over wouldn't fill any jar on the shelf.
+spec fn has_only_full_jars(boil: Boil, shelf: [JarSize]) -> Bool {
+  (every jar in boil.jars { not is_part_filled(jar) })
+    and every size in shelf { boil.over + spoonful < size }
+}
+
+spec fn is_same_boil(now: Boil, was: Boil) -> Bool {
+  now.ingredients == was.ingredients
+    and now.jars.sum(jar => jar.holds) + now.over == was.jars.sum(jar => jar.holds) + was.over
+    and remainder(now.jars, now.over) == remainder(was.jars, was.over)
+    and has_one_remainder(now.jars, now.over)
+}
+
+spec fn have_same_totals(now: [Boil], was: [Boil]) -> Bool {
+  now.sum(boil => boil.fruit) == was.sum(boil => boil.fruit)
+    and now.sum(boil => boil.ingredients.base) == was.sum(boil => boil.ingredients.base)
+    and now.sum(boil => boil.ingredients.sugar) == was.sum(boil => boil.ingredients.sugar)
 }
 
 spec fn panfuls(base: Int, panful: Int) -> Int { (base + panful - 1) / max(panful, 1) }
@@ -80,14 +165,8 @@ pub spec fn ends_in_jars(boils: [Boil], shelf: [JarSize]) -> Bool {
   }
 }
 
-// `done` is the base that's in earlier boils, and `to_come` is the base for later ones.
-fn make_boil(
-  batch: Batch,
-  edit shelf: List<JarSize>,
-  done: Amount,
-  share: Amount,
-  to_come: Amount,
-) -> Boil {
+// `done` is the base that's in earlier boils.
+fn make_boil(batch: Batch, edit shelf: List<JarSize>, done: Amount, share: Amount) -> Boil {
   claim result.ingredients == batch.recipe.ingredients(share)
   claim result.fruit == batch.harvest.fruit_for(done + share) - batch.harvest.fruit_for(done)
   claim every size: Int {
@@ -95,12 +174,12 @@ fn make_boil(
   }
 
   claim is_all_poured(result, batch.recipe)
-  claim to_come > 0 or result.over <= spoonful or shelf.is_empty()
+  claim has_only_full_jars(result, shelf) and every size in shelf { (old shelf).has(size) }
   claim every size: Int {
     empty(shelf, size) == 0 or remainder(result.jars, result.over) + spoonful < size
   }
 
-  pouring = jars.pour(edit shelf, batch.recipe.yield_of(share), batch.recipe.yield_of(to_come))
+  pouring = jars.pour(edit shelf, batch.recipe.yield_of(share))
   Boil {
     // A difference of running totals loses no gram to rounding.
     fruit: batch.harvest.fruit_for(done + share) - batch.harvest.fruit_for(done),

@@ -16,30 +16,8 @@ pub fn Jar.is_full(self) -> Bool { @size - @holds <= spoonful }
 // `over` is what went into no jar.
 pub data Pouring { jars: List<Jar>, over: Amount }
 
-// Pours `volume` into jars, which it takes off the shelf. What won't fill a jar goes in the
-// smallest that's left, unless later boils need that jar for the volume that's `to_come`.
-pub fn pour(edit shelf: List<JarSize>, volume: Amount, to_come: Amount) -> Pouring {
-  claim result.jars.sum(jar => jar.holds) + result.over == volume
-  claim every size: Int {
-    filled(result.jars, size) + empty(shelf, size) == empty(old shelf, size)
-  }
-
-  claim has_one_remainder(result.jars, result.over)
-  claim every size in shelf { remainder(result.jars, result.over) + spoonful < size }
-  claim to_come > 0 or result.over <= spoonful or shelf.is_empty()
-
-  var pouring = fill_whole_jars(edit shelf, volume)
-  smallest = shelf.last() else return pouring
-  if spoonful < pouring.over <= smallest and room_in(shelf) - smallest >= to_come {
-    pouring.jars.push(Jar { size: smallest, holds: pouring.over })
-    pouring.over = 0
-    _ = shelf.pop()
-  }
-
-  pouring
-}
-
-fn fill_whole_jars(edit shelf: List<JarSize>, volume: Amount) -> Pouring {
+// Pours `volume` into the jars that it will fill, and takes those off the shelf.
+pub fn pour(edit shelf: List<JarSize>, volume: Amount) -> Pouring {
   claim result.jars.sum(jar => jar.holds) + result.over == volume
   claim every size: Int {
     filled(result.jars, size) + empty(shelf, size) == empty(old shelf, size)
@@ -66,7 +44,7 @@ fn fill_whole_jars(edit shelf: List<JarSize>, volume: Amount) -> Pouring {
 // Returns a volume just below `volume` and one just above it, each of which fills whole jars.
 pub fn whole_jars_around(shelf: List<JarSize>, volume: Amount) -> (Amount, Amount) {
   var left = copy shelf
-  used = fill_whole_jars(edit left, volume).jars
+  used = pour(edit left, volume).jars
   below = used.sum(jar => jar.size)
 
   // A jar that was passed over gets its turn before any smaller one.
@@ -75,8 +53,9 @@ pub fn whole_jars_around(shelf: List<JarSize>, volume: Amount) -> (Amount, Amoun
   (below, above else below)
 }
 
-pub fn is_whole_jars(take shelf: List<JarSize>, volume: Amount) -> Bool {
-  pouring = fill_whole_jars(edit shelf, volume)
+pub fn is_whole_jars(shelf: List<JarSize>, volume: Amount) -> Bool {
+  var left = copy shelf
+  pouring = pour(edit left, volume)
   pouring.over <= spoonful and not pouring.jars.is_empty()
 }
 
@@ -85,7 +64,7 @@ pub fn room_in(shelf: [JarSize]) -> Amount { shelf.sum() }
 pub spec fn filled(jars: [Jar], size: Int) -> Int { jars.count(jar => jar.size == size) }
 pub spec fn empty(shelf: [JarSize], size: Int) -> Int { shelf.count(other => other == size) }
 
-spec fn is_part_filled(jar: Jar) -> Bool { jar.holds + spoonful < jar.size }
+pub spec fn is_part_filled(jar: Jar) -> Bool { jar.holds + spoonful < jar.size }
 
 // What a boil has left once its full jars are filled.
 pub spec fn remainder(jars: [Jar], over: Int) -> Int {
