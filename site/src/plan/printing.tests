@@ -52,3 +52,11 @@ test "a printed plan has what to freeze, the method and the small print, but not
   expect tab.texts(css(".method h2")) == ["Get ready", "For each boil"]
   expect tab.has_text(css(".small-print"), "not a tested canning recipe")
 }
+
+test "nothing follows a printed plan's last line, to spill onto a blank sheet" {
+  set_time_limit(120s)
+  tab = fifteen_boils()
+  tab.set_printing(true)
+  (sheet, last_line) = (tab.bounding_box(css("html")), tab.bounding_box(css(".small-print")))
+  expect sheet.y + sheet.height - (last_line.y + last_line.height) < 1.0
+}
