@@ -34,6 +34,6 @@
 }
 
 @media print {
-  .kitchen { background: none }
+  .kitchen { padding-bottom: 0; background: none }
   .masthead button { display: none }
 }
