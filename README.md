@@ -11,6 +11,17 @@ Pick one of fifteen fruits, weigh it, and choose jam, marmalade or jelly. Answer
 
 It's written in Stet, whose pages are experimental. It has only been tried in Chromium.
 
+## Questions for the owner
+
+The spec doesn't settle these.
+
+1. **Should a ticked boil be taken out of the plan?** Now a tick is only a mark on those weights. If she buys more sugar after boil 1, the whole heap is planned again, and the tick may go. If she weighs a new heap of the same fruit, boils with the same weights are already ticked. Instead, ticked boils could be fixed, with a button to begin a new heap.
+2. **Should one fruit's plan use up sugar and jars for the next?** Now two fruits' plans can each count on the same sugar. Instead, the page could subtract what ticked boils took.
+3. **Should the fill line apply to simmering a jelly's fruit?** Now that may fill three quarters of the pan, since it has no sugar. Keeping to the line would take about twice as many lots.
+4. **Are fewer boils better than fuller jars?** Now it makes as few as the pan allows, and no boil tops up another's jar. So two 500 ml jars and a 1 L pan give two half jars and two dishes. Instead, it could add a boil, top up, or freeze more.
+5. **Should a jelly's juice follow its water slider?** Now the guess stays the same whatever water she adds, and more than 3 L of measured juice a kilo is refused, even if she added 3 L of water. Both could move with the slider.
+6. **Should a small batch in a big pan get a warning?** Now 200 g of fruit is planned in a 60 L pan, where it would scorch.
+
 ## The rules that it keeps
 
 These are proved for every plan that's made. That fair answers are accepted, and that making a plan never crashes, are only tested, including at the form's limits.
@@ -19,22 +30,23 @@ These are proved for every plan that's made. That fair answers are accepted, and
 - What she's to freeze, whole or as juice, adds up to the fruit set aside. Juice that's frozen plus juice that's boiled is what she measured.
 - **No boil overfills her pan.** Its ingredients, and a marmalade's bag of pips, stay below the fill line, and would still fit at twice their volume. Their volume is an estimate (see below).
 - **Answers on a branch that she has left never affect the plan's figures.** That covers another fruit, another preserve, a guess once she has measured her juice, measured juice once she's back to a guess, a slider that's no longer shown, and the other way of sizing her pan. Taking one turning and then another gives the same plan as taking only the second.
-- **Her answers are waiting when she returns.** Each change sets its own answer and leaves all the others alone. No handler saves answers in any other way, or clears them without asking. That each control sends the right change, and shows its answer again, is only tested.
+- **Her answers are waiting when she returns.** Each change sets its own answer and leaves all the others alone. No handler goes around the functions that save in form.stet and progress.stet, or starts over without asking. That those functions save the right thing, and that each control sends the right change and shows its answer again, is only tested.
 - The plan is made from her weight, sugar and pan, her count of each size of jar, and the stones, peel, juice and recipe on her sliders.
 - The boils never need more sugar than she has, or more jars of any size than she counted.
 - A boil's jars and what's over come to what the recipe says it makes. What remains after its full jars wouldn't fill any jar that's still empty, and is all in one jar or one dish. A boil leaves more than 10 ml out of the jars only if the plan uses every jar.
 - If there's enough sugar and room in the jars, all the fruit is used, or all that she made juice from. Otherwise it boils as much as they allow, unless that's under 100 g.
 
-The claims are in site/src/rules/, and at the top of site/src/app.stet. Begin with plan.stet, changes.stet and branches.stet.
+The claims are in site/src/rules/, and at the top of site/src/app.stet. Begin with plan.stet, headroom.stet, changes.stet and branches.stet.
 
 The proofs start from an amount as it's read, and stop at the plan's figures. These are only tested, mostly against answers worked out by hand:
 
 - reading typed amounts, and working out a pan's size from a ruler
 - the sums for a recipe's ingredients and yield, which the claims share with the code
-- sizing boils to come out at whole jars where they can, with none so small that it would scorch
+- sizing each boil but the last, in turn, to come out at whole jars if it can, and never splitting off a scraping
+- that a jelly's simmering lots are worked out from her fruit and her water slider, and the weight that's offered from a guess
 - what the page shows, including the drawings, the method and the words of the freezer note
-- Back, reloads, two tabs at once, and fitting a phone
-- that a printed plan has every boil, though the screen shows twelve at a time. A claim has the Print button wait for them to be drawn. Page breaks aren't tested
+- Back, reloads, two tabs at once, and fitting a phone. Tabs share one choice of fruit, so a change in a tab that hasn't yet heard of a new choice goes to the new fruit
+- that a printed plan has every boil, though the screen shows twelve at a time. A claim has the Print button wait for them to be drawn. Where its pages break isn't tested
 
 Limits on types, such as that no jar holds more than its size and no amount is negative, are checked at run time wherever the compiler hasn't proved them.
 

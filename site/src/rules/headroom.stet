@@ -24,6 +24,8 @@ pub proof fn all_that_goes_in_fits(given: Answers, fruit: Fruit, plan: Plan, boi
   }
 
   prove is_sound(boil, plan.batch) and plan.batch.pan.room() == fill_line
+
+  // The planner rounds its rate of pips up, so it allows for at least this bag.
   a_rate_covers_each_share(harvest.pips, harvest.base, plan.batch.recipe.pips, amount.base)
   prove bag <= amount.pips
 }
