@@ -1,5 +1,5 @@
 import test_tabs { BrowserTab, css, open_tab }
-import ../visit { finish, heading, jump_to, start_plum_jam, tally }
+import ../visit { finish, freezer_note, heading, jump_to, start, start_plum_jam, tally, weights }
 
 with test_tabs
 
@@ -58,4 +58,84 @@ test "a jam's water slider, moved in a tab that has fallen behind, doesn't water
   tab.type("Water per kilo", "500")
   expect heading(tab) == "Plum jelly, in 2 boils"
   expect tab.texts(css(".boil:first-of-type dt")) == ["Dripped juice", "Sugar"]
+}
+
+fn guessed_jelly(fruit: Str, kilos: Str, sugar: Str) -> BrowserTab {
+  tab = start(fruit, kilos, "Jelly")
+  tab.click("Not yet")
+  tab.click("Next")
+  finish(tab, sugar, [(20, 250)], "9")
+  tab
+}
+
+// Where the two sliders stand, which has to be what their labels say too.
+fn water_and_juice(tab: BrowserTab) -> List<Text> {
+  values = [tab.value("Water per kilo"), tab.value("Juice per kilo")]
+  expect tab.texts(css(".slider strong"))[..2] == values.map(amount => "{amount} ml")
+  values
+}
+
+test "a jelly's guess follows its water" {
+  set_time_limit(120s)
+  tab = guessed_jelly("Lemons", "1", "5")
+  tab.type("Water per kilo", "0")
+  expect weights(tab) == ["300 ml", "225 g"] and water_and_juice(tab) == ["0", "300"]
+  expect tab.has_text(css(".method li", text: "Simmer 1 kg"), "with no water")
+  tab.type("Water per kilo", "3000")
+  expect weights(tab) == ["1.8 L", "1.35 kg"] and water_and_juice(tab) == ["3000", "1800"]
+}
+
+test "so does the fruit that she freezes, and all else that's said of the guess" {
+  set_time_limit(120s)
+  tab = guessed_jelly("Plums", "4", "2.25")
+  expect water_and_juice(tab) == ["400", "750"] and tally(tab) == ["4 kg", "0 g", "4 kg"]
+  tab.type("Water per kilo", "1000")
+  expect water_and_juice(tab) == ["1000", "1050"] and tally(tab) == ["2.857 kg", "1.143 kg", "4 kg"]
+  expect freezer_note(tab) == [
+    "Freeze 1.143 kg of plums",
+    "The sugar runs short. Boiling it all would take 900 g more sugar.",
+  ]
+  jump_to(tab, "Juice")
+  expect tab.texts(css(".drawing text")) == ["4.2 L?"]
+  expect tab.has_text(css(".remark"), "might give 4.2 L.")
+  tab.click("Yes, it has")
+  expect tab.is_visible("I simmered 2.857 kg")
+}
+
+test "the guess is rounded down to 10 ml, and stops at the end of its slider" {
+  set_time_limit(120s)
+  tab = guessed_jelly("Plums", "4", "2.25")
+  for (water, juice) in [("350", "720"), ("450", "770"), ("3000", "2000")] {
+    tab.type("Water per kilo", water)
+    expect water_and_juice(tab) == [water, juice]
+  }
+}
+
+test "her own figure for the juice stands, until she goes back to the usual recipe" {
+  set_time_limit(120s)
+  tab = guessed_jelly("Plums", "4", "2.25")
+  tab.type("Juice per kilo", "800")
+  tab.type("Water per kilo", "1000")
+  tab.reload()
+  expect water_and_juice(tab) == ["1000", "800"]
+  tab.click("Back to the usual recipe")
+  expect water_and_juice(tab) == ["400", "750"]
+  tab.type("Water per kilo", "1000")
+  expect water_and_juice(tab) == ["1000", "1050"]
+}
+
+test "she can go back to the usual recipe even if her own figure is the usual one" {
+  set_time_limit(120s)
+  tab = guessed_jelly("Plums", "4", "2.25")
+  tab.type("Juice per kilo", "800")
+  tab.type("Juice per kilo", "750")
+  tab.type("Water per kilo", "1000")
+  expect water_and_juice(tab) == ["1000", "750"]
+  tab.type("Water per kilo", "400")
+  expect not tab.is_disabled("Back to the usual recipe")
+  tab.click("Back to the usual recipe")
+  tab.type("Water per kilo", "1000")
+  expect water_and_juice(tab) == ["1000", "1050"]
+  tab.type("Water per kilo", "400")
+  expect tab.is_disabled("Back to the usual recipe")
 }
