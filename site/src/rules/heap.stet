@@ -67,13 +67,30 @@ pub spec fn slider(heap: Heap, preserve: Preserve, estimate: Estimate) -> Int? {
   }
 }
 
-// Where a slider stands on the branch that she's on.
-spec fn setting(heap: Heap, fruit: Fruit, estimate: Estimate) -> Int {
+// Where a slider stands on the branch that she's on. Until she moves the juice's, it gains or loses
+// half of what the water's does, and is rounded down to 10 ml.
+pub spec fn setting(heap: Heap, fruit: Fruit, estimate: Estimate) -> Int {
   preserve = heap.preserve else return 0
+  unmoved = Estimates { fruit, preserve, adjustments: Map() }
   match slider(heap, preserve, estimate) {
-    some(moved_to) => max(estimate.least, min(moved_to, estimate.most))
-    none => Estimates { fruit, preserve, adjustments: Map() }.usual(estimate)
+    some(moved_to) => on_slider(estimate, moved_to)
+    none if estimate == :juice => {
+      usual_water = unmoved.usual(:simmering_water)
+      water = on_slider(:simmering_water, slider(heap, preserve, :simmering_water) else usual_water)
+      juice = if water >= usual_water {
+        unmoved.usual(:juice) + (water - usual_water) / 2
+      } else {
+        unmoved.usual(:juice) - (usual_water - water + 1) / 2
+      }
+
+      on_slider(:juice, juice - juice % 10)
+    }
+    none => unmoved.usual(estimate)
   }
+}
+
+spec fn on_slider(estimate: Estimate, amount: Int) -> Int {
+  max(estimate.least, min(amount, estimate.most))
 }
 
 // A jelly is boiled with no water, and has no slider for it.

@@ -1,0 +1,41 @@
+// Proofs that a jelly's juice agrees with what went into the pan. A gram counts as a milliliter.
+import ./answers { Answers }
+import ./batch { Batch, Harvest, least_worth_boiling }
+import ./fruits { Fruit }
+import ./heap { setting, slider }
+import ./recipe { Amount }
+
+// That holds for the whole heap, and for the part of it that her supplies let her simmer.
+pub proof fn a_guess_is_no_more_than_went_in(given: Answers, fruit: Fruit, batch: Batch) {
+  spec harvest = batch.harvest
+  spec water = setting(given.heap(), fruit, :simmering_water)
+  spec per_kilo = setting(given.heap(), fruit, :juice)
+
+  require given.fruit == fruit and given.batch() == batch
+  require given.heap().preserve == :jelly and given.heap().jelly.juice == :guessed
+  require slider(given.heap(), :jelly, :juice) is none
+
+  claim if given.batch() returns _ { harvest.base <= with_water(harvest.weighed, water) }
+  claim if given.batch() returns _ and batch.base_to_boil() returns juice {
+    juice <= with_water(harvest.source * juice / harvest.base, water)
+  }
+
+  prove 0 <= water and 0 < per_kilo <= 600 + water / 2 and per_kilo <= 2000
+  prove harvest.base == harvest.source * per_kilo / 1000
+  rounding_takes_little(harvest, batch.base_to_boil(), per_kilo, water)
+}
+
+spec fn with_water(fruit: Int, water_per_kilo: Int) -> Int { fruit + fruit * water_per_kilo / 1000 }
+
+// The fruit for some of the juice is rounded down, but the guess leaves far more than a gram spare.
+proof fn rounding_takes_little(harvest: Harvest, juice: Amount, per_kilo: Int, water: Int) {
+  spec fruit = harvest.source * juice / harvest.base
+
+  require 0 <= water and 0 < per_kilo <= 600 + water / 2 and per_kilo <= 2000
+  require harvest.base == harvest.source * per_kilo / 1000
+
+  claim harvest.base <= with_water(harvest.source, water)
+  claim juice < least_worth_boiling or juice <= with_water(fruit, water)
+
+  prove (fruit + 1) * per_kilo > juice * 1000
+}
