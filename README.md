@@ -19,7 +19,7 @@ The spec doesn't settle these.
 2. **Should one fruit's plan use up sugar and jars for the next?** Now two fruits' plans can each count on the same sugar. Instead, the page could subtract what ticked boils took.
 3. **Should the fill line apply to simmering a jelly's fruit?** Now that may fill three quarters of the pan, since it has no sugar. Keeping to the line would take about twice as many lots.
 4. **Are fewer boils better than fuller jars?** Now it makes as few as the pan allows, and no boil tops up another's jar. So two 500 ml jars and a 1 L pan give two half jars and two dishes. Instead, it could add a boil, top up, or freeze more.
-5. **Should a jelly's juice follow its water slider?** Now the guess stays the same whatever water she adds, and more than 3 L of measured juice a kilo is refused, even if she added 3 L of water. Both could move with the slider.
+5. **Should the limit on measured juice allow for her water?** Now more than 3 L a kilo is refused, even if she added 3 L of water.
 6. **Should a small batch in a big pan get a warning?** Now 200 g of fruit is planned in a 60 L pan, where it would scorch.
 
 ## The rules that it keeps
@@ -32,11 +32,13 @@ These are proved for every plan that's made. That fair answers are accepted, and
 - **Answers on a branch that she has left never affect the plan's figures.** That covers another fruit, another preserve, a guess once she has measured her juice, measured juice once she's back to a guess, a slider that's no longer shown, and the other way of sizing her pan. Taking one turning and then another gives the same plan as taking only the second.
 - **Her answers are waiting when she returns.** Each change sets its own answer and leaves all the others alone. No handler goes around the functions that save in form.stet and progress.stet, or starts over without asking. That those functions save the right thing, and that each control sends the right change and shows its answer again, is only tested.
 - The plan is made from her weight, sugar and pan, her count of each size of jar, and the stones, peel, juice and recipe on her sliders.
+- **A guess that she hasn't set herself is never more juice than the fruit and water that went in,** counting a gram as a milliliter. That holds for the whole heap, and for the part that her supplies let her simmer. The water is what her slider gives for that fruit.
+- Until she moves "Juice per kilo", it's the fruit's usual juice, plus or minus half of any water above or below the usual. That's rounded down to 10 ml, and kept within the slider's 200 to 2000 ml. Once she moves it, her figure stands whatever the water, until she goes back to the usual recipe.
 - The boils never need more sugar than she has, or more jars of any size than she counted.
 - A boil's jars and what's over come to what the recipe says it makes. What remains after its full jars wouldn't fill any jar that's still empty, and is all in one jar or one dish. A boil leaves more than 10 ml out of the jars only if the plan uses every jar.
 - If there's enough sugar and room in the jars, all the fruit is used, or all that she made juice from. Otherwise it boils as much as they allow, unless that's under 100 g.
 
-The claims are in site/src/rules/, and at the top of site/src/app.stet. Begin with plan.stet, headroom.stet, changes.stet and branches.stet.
+The claims are in site/src/rules/, and at the top of site/src/app.stet. Begin with plan.stet, headroom.stet, dripping.stet, changes.stet and branches.stet.
 
 The proofs start from an amount as it's read, and stop at the plan's figures. These are only tested, mostly against answers worked out by hand:
 

@@ -12,7 +12,7 @@ pub view EstimatesPanel() {
     <p>"Every crop is different, so these are rules of thumb. Slide one, and the plan follows."</p>
     for estimate in shown { <EstimateSlider estimate={estimate} ratios={ratios}/> }
     <button
-      disabled={shown.all(estimate => ratios.get(estimate) == ratios.usual(estimate))}
+      disabled={shown.all(estimate => ratios.is_as_usual(estimate))}
       on.click={form.change_heap(:usual_recipe)}
     >
       <Icon name={icons.undo_2}/>

@@ -80,7 +80,8 @@ test "a jelly's guess follows its water" {
   tab = guessed_jelly("Lemons", "1", "5")
   tab.type("Water per kilo", "0")
   expect weights(tab) == ["300 ml", "225 g"] and water_and_juice(tab) == ["0", "300"]
-  expect tab.has_text(css(".method li", text: "Simmer 1 kg"), "with no water")
+  expect tab.texts(css(".method li"))[0]
+    .starts_with("Simmer 1 kg of lemons until soft, with no water.")
   tab.type("Water per kilo", "3000")
   expect weights(tab) == ["1.8 L", "1.35 kg"] and water_and_juice(tab) == ["3000", "1800"]
 }

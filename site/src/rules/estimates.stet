@@ -19,11 +19,28 @@ pub type Adjustments = Map<Estimate, Int>
 
 pub data Estimates { fruit: Fruit, preserve: Preserve, adjustments: Adjustments }
 
-// Adjustments come from the browser's storage, so they're kept in range here.
 pub fn Estimates.get(self, estimate: Estimate) -> Int {
   claim estimate.least <= result <= estimate.most
 
-  (@adjustments.get(estimate) else @usual(estimate)).clamp(estimate.least, estimate.most)
+  @moved_or(estimate, if estimate == :juice { @juice_for_water() } else { @usual(estimate) })
+}
+
+// Adjustments come from the browser's storage, so they're kept in range here.
+fn Estimates.moved_or(self, estimate: Estimate, unmoved: Int) -> Int {
+  (@adjustments.get(estimate) else unmoved).clamp(estimate.least, estimate.most)
+}
+
+// Half of the water is taken to simmer away, so the juice gains or loses the other half.
+fn Estimates.juice_for_water(self) -> Int {
+  usual_water = @usual(:simmering_water)
+  extra_water = @moved_or(:simmering_water, usual_water) - usual_water
+  (@usual(:juice) + extra_water.floor_div(2)) / 10 * 10
+}
+
+// Her own figure for the juice no longer follows the water, even if it's the usual one.
+pub fn Estimates.is_as_usual(self, estimate: Estimate) -> Bool {
+  if estimate == :juice and @adjustments.has(:juice) { return false }
+  @get(estimate) == @usual(estimate)
 }
 
 pub fn Estimates.usual(self, estimate: Estimate) -> Int {

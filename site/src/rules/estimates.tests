@@ -18,3 +18,15 @@ test "an adjustment replaces the usual value, within its range" {
   jam.adjustments[:lemon] = 9000
   expect jam.recipe() == Recipe { sugar: 650, water: 100, lemon: 150, percent_boiled_off: 25 }
 }
+
+test "at every stop of the water slider, the guess is at a stop of its own, and never falls" {
+  var jelly = Estimates { fruit: each(Fruit.all), preserve: :jelly, adjustments: Map() }
+  expect jelly.get(:juice) == jelly.usual(:juice)
+  var previous = 0
+  for water in 0..=3000 by 50 {
+    jelly.adjustments[:simmering_water] = water
+    juice = jelly.get(:juice)
+    expect previous <= juice <= 1000 + water and juice % Estimate.juice.step == 0
+    previous = juice
+  }
+}
