@@ -1,5 +1,5 @@
 import test_tabs { css }
-import ../visit { heading, problems, start }
+import ../visit { finish, heading, jump_to, problems, start, tally, weights }
 
 with test_tabs
 
@@ -46,4 +46,37 @@ test "juice that's missing, or that her fruit couldn't have given, is queried" {
   expect problems(tab) == ["That's more than 4 kg of fruit could give."]
   tab.type("Fruit that it came from", "10")
   expect problems(tab) == ["You only started with 4 kg."]
+}
+
+test "4 L of juice from a kilo is accepted and no more, wherever she left the guess's water" {
+  set_time_limit(120s)
+  tab = start("Lemons", "1", "Jelly")
+  tab.click("Not yet")
+  tab.click("Next")
+  finish(tab, "5", [(20, 250)], "9")
+  tab.type("Water per kilo", each("0", "3000"))
+  tab.click("My juice has dripped")
+  tab.type("Juice in the jug", "4001")
+  tab.click("Next")
+  expect problems(tab) == ["That's more than 1 kg of fruit could give."]
+  tab.type("Juice in the jug", "3200")
+  expect problems(tab).is_empty()
+  jump_to(tab, "Plan")
+  expect heading(tab) == "Lemon jelly, in 2 boils" and tally(tab) == ["1 kg", "0 g", "1 kg"]
+  expect weights(tab) == ["1.703 L", "1.277 kg", "1.497 L", "1.122 kg"]
+  jump_to(tab, "Juice")
+  tab.type("Juice in the jug", "4000")
+  jump_to(tab, "Plan")
+  expect tab.texts(css(".method li"))[0] == "Measure out 4 L of juice."
+}
+
+test "so is 400 L from the largest heap" {
+  tab = start("Lemons", "100", "Jelly")
+  tab.click("Yes, it has")
+  tab.type("Juice in the jug", "400001")
+  tab.click("Next")
+  expect problems(tab) == ["That reads as 400.001 L, and it needs to be from 100 ml to 400 L."]
+  tab.type("Juice in the jug", "400 L")
+  tab.click("Next")
+  expect tab.is_visible("Weight of sugar")
 }
