@@ -1,8 +1,10 @@
 // Proofs that a jelly's juice agrees with what went into the pan. A gram counts as a milliliter.
 import ./answers { Answers }
 import ./batch { Batch, Harvest, least_worth_boiling }
+import ./entries { Entry }
+import ./estimates { Adjustments, Estimate }
 import ./fruits { Fruit }
-import ./heap { setting, slider }
+import ./heap { Heap, JellyAnswers, setting, slider }
 import ./recipe { Amount }
 
 // That holds for the whole heap, and for the part of it that her supplies let her simmer.
@@ -23,6 +25,24 @@ pub proof fn a_guess_is_no_more_than_went_in(given: Answers, fruit: Fruit, batch
   prove 0 <= water and 0 < per_kilo <= 600 + water / 2 and per_kilo <= 2000
   prove harvest.base == harvest.source * per_kilo / 1000
   rounding_takes_little(harvest, batch.base_to_boil(), per_kilo, water)
+}
+
+// The field's own limit never stops her short of what her fruit and water could give.
+claim Entry.juice.most >= with_water(Entry.fruit.most, Estimate.simmering_water.most)
+
+// Wherever she left the guess's sliders, measured juice is accepted or refused alike, and is boiled
+// to the same recipe.
+pub proof fn measured_juice_ignores_the_guess(heap: Heap, fruit: Fruit, adjustments: Adjustments) {
+  spec moved = Heap { ..heap, jelly: JellyAnswers { ..heap.jelly, adjustments } }
+
+  require heap.preserve == :jelly and heap.jelly.juice == :measured
+  require every estimate: Estimate {
+    estimate is :simmering_water | :juice
+      or adjustments.get(estimate) == heap.jelly.adjustments.get(estimate)
+  }
+
+  claim if moved.harvest(fruit) returns now and heap.harvest(fruit) returns was { now == was }
+  claim moved.estimates(fruit)?.recipe() == heap.estimates(fruit)?.recipe()
 }
 
 spec fn with_water(fruit: Int, water_per_kilo: Int) -> Int { fruit + fruit * water_per_kilo / 1000 }

@@ -167,10 +167,11 @@ pub spec fn is_answered(heap: Heap) -> Bool {
   }
 }
 
+// It's no more than its fruit and the most water that the page offers.
 spec fn could_have_dripped(jelly: JellyAnswers, weighed: Amount) -> Bool {
   source = jelly.source(weighed) else return false
   juice = Entry.juice.read(jelly.measured) else return false
-  juice <= source * most_juice_per_gram
+  juice <= source + source * Estimate.simmering_water.most / 1000
 }
 
 spec fn estimated_base(heap: Heap, fruit: Fruit, weighed: Int) -> Int {

@@ -39,3 +39,19 @@ test "an adjustment belongs to its branch" {
   heap.preserve = :jam
   expect heap.estimates(:plum)?.get(:sugar) == 600
 }
+
+type Grams = Int where 200 <= it <= 100_000
+
+test "measured juice is accepted up to all that could have gone in the pan, and no further" (
+  source: Grams,
+  is_whole_heap: Bool,
+  adjustments: Adjustments,
+) {
+  (weight, simmered) = if is_whole_heap { ("{source} g", "") } else { ("100", "{source} g") }
+  var heap = Heap { ..jelly(JellyAnswers { juice: :measured, simmered, adjustments }), weight }
+  all_of_it = source + source * Estimate.simmering_water.most / 1000
+  heap.jelly.measured = "{all_of_it}"
+  expect base_of(heap, :lemon) == all_of_it
+  heap.jelly.measured = "{all_of_it + 1}"
+  expect base_of(heap, :lemon) is none
+}
