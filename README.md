@@ -19,8 +19,7 @@ The spec doesn't settle these.
 2. **Should one fruit's plan use up sugar and jars for the next?** Now two fruits' plans can each count on the same sugar. Instead, the page could subtract what ticked boils took.
 3. **Should the fill line apply to simmering a jelly's fruit?** Now that may fill three quarters of the pan, since it has no sugar. Keeping to the line would take about twice as many lots.
 4. **Are fewer boils better than fuller jars?** Now it makes as few as the pan allows, and no boil tops up another's jar. So two 500 ml jars and a 1 L pan give two half jars and two dishes. Instead, it could add a boil, top up, or freeze more.
-5. **Should the limit on measured juice allow for her water?** Now more than 3 L a kilo is refused, even if she added 3 L of water.
-6. **Should a small batch in a big pan get a warning?** Now 200 g of fruit is planned in a 60 L pan, where it would scorch.
+5. **Should a small batch in a big pan get a warning?** Now 200 g of fruit is planned in a 60 L pan, where it would scorch.
 
 ## The rules that it keeps
 
@@ -34,6 +33,7 @@ These are proved for every plan that's made. That fair answers are accepted, and
 - The plan is made from her weight, sugar and pan, her count of each size of jar, and the stones, peel, juice and recipe on her sliders.
 - **A guess that she hasn't set herself is never more juice than the fruit and water that went in,** counting a gram as a milliliter. That holds for the whole heap, and for the part that her supplies let her simmer. The water is what her slider gives for that fruit.
 - Until she moves "Juice per kilo", it's the fruit's usual juice, plus or minus half of any water above or below the usual. That's rounded down to 10 ml, and kept within the slider's 200 to 2000 ml. Once she moves it, her figure stands whatever the water, until she goes back to the usual recipe.
+- Measured juice is accepted from 100 ml up to 4 L for each kilo that it came from, which is the fruit and the most water that the page offers. More is refused. **Once she has measured it, the guess's sliders have no say in her plan, or in whether it's accepted.**
 - The boils never need more sugar than she has, or more jars of any size than she counted.
 - A boil's jars and what's over come to what the recipe says it makes. What remains after its full jars wouldn't fill any jar that's still empty, and is all in one jar or one dish. A boil leaves more than 10 ml out of the jars only if the plan uses every jar.
 - If there's enough sugar and room in the jars, all the fruit is used, or all that she made juice from. Otherwise it boils as much as they allow, unless that's under 100 g.

@@ -56,7 +56,7 @@ test "so does the least or the most juice that her fruit could give" (ends: Ends
   apply(edit given, :heap(:juice(:measured)))
   simmered = guess.fruit_to_simmer(given) else at_end(ends.weight, 200, 100_000)
   apply(edit given, :heap(:simmered("{simmered} g")))
-  measured = at_end(juice, 100, min(3 * simmered, 200_000))
+  measured = at_end(juice, 100, 4 * simmered)
   apply(edit given, :heap(:measured("{measured}")))
   made = Plan(given.batch() else panic("every question was answered"))
   expect made.to_freeze().juice + made.base_used() == measured

@@ -13,7 +13,7 @@ pub table Entry | measure: Measure | unit: Str | least: Int        | most: Int {
   fruit         | :weight          | "kg"      | 200               | 100_000
   simmered      | :weight          | "kg"      | 10                | 100_000
   sugar         | :weight          | "kg"      | 0                 | 100_000
-  juice         | :volume          | "ml"      | 100               | 200_000
+  juice         | :volume          | "ml"      | 100               | 400_000
   pan           | :volume          | "liters"  | pan.smallest_pan  | pan.largest_pan
   pan_side      | :length          | "cm"      | 40                | 800
   jar_size      | :volume          | "ml"      | jars.smallest_jar | jars.largest_jar

@@ -7,8 +7,9 @@ import ./estimates { Adjustments, Estimate, Estimates }
 import ./fruits { Fruit, Preserve }
 import ./recipe { Amount, Recipe }
 
-// More milliliters of juice than this from a gram of fruit is a slip of the finger.
-pub const most_juice_per_gram = 3
+// A gram of fruit and the most water that the page offers come to this many milliliters. Any more
+// juice is a slip of the finger.
+pub const most_juice_per_gram = 4
 
 pub type Weighed = before | after
 pub type Cut = fine | thick
