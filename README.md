@@ -11,16 +11,6 @@ Pick one of fifteen fruits, weigh it, and choose jam, marmalade or jelly. Answer
 
 It's written in Stet, whose pages are experimental. It has only been tried in Chromium.
 
-## Questions for the owner
-
-The spec doesn't settle these.
-
-1. **Should a ticked boil be taken out of the plan?** Now a tick is only a mark on those weights. If she buys more sugar after boil 1, the whole heap is planned again, and the tick may go. If she weighs a new heap of the same fruit, boils with the same weights are already ticked. Instead, ticked boils could be fixed, with a button to begin a new heap.
-2. **Should one fruit's plan use up sugar and jars for the next?** Now two fruits' plans can each count on the same sugar. Instead, the page could subtract what ticked boils took.
-3. **Should the fill line apply to simmering a jelly's fruit?** Now that may fill three quarters of the pan, since it has no sugar. Keeping to the line would take about twice as many lots.
-4. **Are fewer boils better than fuller jars?** Now it makes as few as the pan allows, and no boil tops up another's jar. So two 500 ml jars and a 1 L pan give two half jars and two dishes. Instead, it could add a boil, top up, or freeze more.
-5. **Should a small batch in a big pan get a warning?** Now 200 g of fruit is planned in a 60 L pan, where it would scorch.
-
 ## The rules that it keeps
 
 These are proved for every plan that's made. That fair answers are accepted, and that making a plan never crashes, are only tested, including at the form's limits.
@@ -57,11 +47,14 @@ Limits on types, such as that no jar holds more than its size and no amount is n
 - The ratios are rules of thumb, and not tested canning recipes. Nothing is promised about the set or shelf life.
 - A gram of fruit is taken to fill a milliliter, and 8 g of dissolved sugar to fill 5 ml. Half of the water is taken to simmer away before the sugar goes in, and the bag of pips comes out then. A boil is taken to double in height at most, so the fill line can be from 20% to 45%. Real jam still needs watching.
 - Simmering fruit for a jelly has no sugar and doesn't climb, so it may fill three quarters of the pan. It's split into lots if need be.
+- A boil that's less than a tenth of what the pan holds may scorch, and its card says so, on paper too. It suggests a smaller pan, of the fewest whole liters in which the boil wouldn't pass her own fill percentage, or only warns if that's no smaller than her pan. The warning changes no figure, and stops nothing.
 - Stones, pips and peel that's left out count as fruit used.
 - Fruit that has already dripped can't be frozen whole, so the plan says to freeze the juice, and counts the fruit that it came from as set aside.
 - Measured juice is taken to come from the whole heap, unless she says otherwise. If a guess would freeze some fruit, a button offers the rest as what she simmered. It has no say until she presses it.
 - Each fruit keeps its own weight and answers. The sugar, jars and pan are shared, and one fruit's plan doesn't use them up for another's.
-- A jar within 10 ml of its size counts as full. A part-filled jar is for the fridge, and isn't topped up by the next boil.
+- A tick is only a mark on a boil's weights, and takes nothing out of the plan. If she buys more sugar after boil 1, the whole heap is planned again, and the tick may go. If she weighs a new heap of the same fruit, boils with the same weights are already ticked.
+- The plan has as few boils as the pan allows, and no boil tops up another's jar. So two 500 ml jars and a 1 L pan give two half jars and two dishes.
+- A jar within 10 ml of its size counts as full. A part-filled jar is for the fridge.
 - Two numbers in a field have to be whole units and then part of another, as in `6 lb 4 oz` or `1 kg 500 g`. Any other pair, such as `1 kg 2.2 lb`, is queried.
 - The form takes 200 g to 100 kg of fruit, a pan of 1 to 60 liters, and up to 200 jars of each size.
 
