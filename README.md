@@ -18,6 +18,7 @@ These are proved for every plan that's made. That fair answers are accepted, and
 - **Fruit used plus fruit set aside equals what she started with,** to the gram, and the boils' shares add up to the fruit used.
 - What she's to freeze, whole or as juice, adds up to the fruit set aside. Juice that's frozen plus juice that's boiled is what she measured.
 - **No boil overfills her pan.** Its ingredients, and a marmalade's bag of pips, stay below the fill line, and would still fit at twice their volume. Their volume is an estimate (see below).
+- **A boil never overfills the pan that's suggested for it.** All that goes in stays below her own fill percentage of that pan. That pan is smaller than hers, and no fewer whole liters would do. If none is suggested, no smaller pan of whole liters would do.
 - **Answers on a branch that she has left never affect the plan's figures.** That covers another fruit, another preserve, a guess once she has measured her juice, measured juice once she's back to a guess, a slider that's no longer shown, and the other way of sizing her pan. Taking one turning and then another gives the same plan as taking only the second.
 - **Her answers are waiting when she returns.** Each change sets its own answer and leaves all the others alone. No handler goes around the functions that save in form.stet and progress.stet, or starts over without asking. That those functions save the right thing, and that each control sends the right change and shows its answer again, is only tested.
 - The plan is made from her weight, sugar and pan, her count of each size of jar, and the stones, peel, juice and recipe on her sliders.

@@ -23,6 +23,11 @@ pub proof fn all_that_goes_in_fits(given: Answers, fruit: Fruit, plan: Plan, boi
     at_first <= fill_line and with_sugar <= fill_line
   }
 
+  // The same goes for a smaller pan that's suggested for it.
+  claim if given.batch() returns _ and plan.batch.pan.smaller_for(amount.volume()) returns some(smaller) {
+    max(at_first, with_sugar) * 100 <= smaller.capacity * given.kitchen.pan.fill_percent
+  }
+
   prove is_sound(boil, plan.batch) and plan.batch.pan.room() == fill_line
 
   // The planner rounds its rate of pips up, so it allows for at least this bag.

@@ -22,6 +22,30 @@ pub fn Pan.room(self) -> Amount {
   @capacity * @fill_percent / 100
 }
 
+// So thin a layer may scorch.
+pub fn Pan.is_shallow_with(self, volume: Amount) -> Bool { volume * 10 < @capacity }
+
+// The pan of the fewest whole liters that has this volume below the same fill line, or none if
+// that's no smaller than this one.
+pub fn Pan.smaller_for(self, volume: Amount) -> Pan? {
+  require volume > 0
+  claim if result is some(smaller) {
+    smaller.fill_percent == @fill_percent
+      and smaller.capacity % 1000 == 0
+      and smaller.capacity < @capacity
+      and volume * 100 <= smaller.capacity * @fill_percent
+  }
+
+  claim every liters: Int {
+    if liters * 1000 < (result?.capacity else @capacity) {
+      volume * 100 > liters * 1000 * @fill_percent
+    }
+  }
+
+  capacity = volume.ceil_div(10 * @fill_percent) * 1000
+  if capacity < @capacity { Pan { ..self, capacity } } else { none }
+}
+
 // What a pan with straight sides holds, from its size in millimeters. It's rounded down to 100 ml,
 // since it's safer to think a pan smaller than it is.
 pub fn capacity_of(width: Amount, depth: Amount) -> Amount {
