@@ -1,3 +1,4 @@
+import icons { Icon }
 import ../art/jar { Dish, JarPicture }
 import ../art/pan { PanPicture }
 import ../form
@@ -5,10 +6,12 @@ import ../progress
 import ../rules/amounts
 import ../rules/boils { Boil }
 import ../rules/jars { spoonful }
+import ../rules/pan as pans { Pan }
 import ./wording
 
-pub view BoilCard(number: Int, boil: Boil, capacity: Int) {
+pub view BoilCard(number: Int, boil: Boil, pan: Pan) {
   is_done = progress.is_done(number, boil)
+  volume = boil.ingredients.volume()
 
   <article class="boil sheet" class.done={is_done}>
     <header>
@@ -25,16 +28,20 @@ pub view BoilCard(number: Int, boil: Boil, capacity: Int) {
       </label>
     </header>
     <figure class="pan">
-      <PanPicture volume={boil.ingredients.volume()} capacity={capacity}/>
-      <figcaption>
-        "{amounts.volume(boil.ingredients.volume())} of {amounts.volume(capacity)}"
-      </figcaption>
+      <PanPicture volume={volume} capacity={pan.capacity}/>
+      <figcaption>"{amounts.volume(volume)} of {amounts.volume(pan.capacity)}"</figcaption>
     </figure>
     <dl>
       for (name, amount) in wording.ingredients(boil, form.fruit, form.preserve) key name {
         <div><dt>{name}</dt><dd>{amount}</dd></div>
       }
     </dl>
+    if pan.is_shallow_with(volume) {
+      <p class="shallow">
+        <Icon name={icons.triangle_alert}/>
+        <span>{wording.may_scorch(pan.smaller_for(volume))}</span>
+      </p>
+    }
     <figure class="jars">
       <div>
         for index, jar in boil.jars key index {

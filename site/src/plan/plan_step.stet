@@ -87,7 +87,7 @@ view Boils(plan: Plan) {
   live most_shown = if printing.is_under_way { plan.boils.size } else { @asked_for }
 
   for index, boil in plan.boils[..min(@most_shown, plan.boils.size)] key index {
-    <BoilCard number={index + 1} boil={boil} capacity={plan.batch.pan.capacity}/>
+    <BoilCard number={index + 1} boil={boil} pan={plan.batch.pan}/>
   }
   if plan.boils.size > @most_shown {
     <div class="sheet more">

@@ -3,6 +3,7 @@ import ../rules/amounts
 import ../rules/boils { Boil }
 import ../rules/fruits { Fruit, Preserve }
 import ../rules/jars { spoonful }
+import ../rules/pan { Pan }
 import ../rules/plan { Freezing, Plan }
 
 pub fn title(plan: Plan, fruit: Fruit, preserve: Preserve) -> Text {
@@ -58,6 +59,12 @@ pub fn ingredients(boil: Boil, fruit: Fruit, preserve: Preserve) -> List<(Text, 
   if amount.water > 0 { lines.push(("Water", amounts.volume(amount.water))) }
   if amount.lemon > 0 { lines.push(("Lemon juice", amounts.volume(amount.lemon))) }
   lines
+}
+
+pub fn may_scorch(smaller: Pan?) -> Text {
+  warning = "This boil is so shallow that it may scorch."
+  suggested = smaller else return warning
+  "{warning} Try it in a smaller pan, of at least {amounts.volume(suggested.capacity)}."
 }
 
 pub fn jars_filled(boil: Boil) -> Text {
