@@ -2,7 +2,7 @@
 
 A step-by-step form that turns a heap of fruit into a boiling plan for the pan, sugar and jars you actually have.
 
-Pick one of fifteen fruits, weigh it, and choose jam, marmalade or jelly. Answer a question about stones, peel or juice, and then say what sugar, jars and pan you have. The plan splits the batch into boils that leave headroom, draws the jars that each should fill, and says what to freeze if supplies run short. Sliders beside it adjust the ratios, and you can tick off the boils as you go. Weights can be typed as `2.5`, `800 g` or `6 lb 4 oz`, and the plan is metric. Answers are saved in your browser, and sent nowhere.
+Pick one of fifteen fruits, weigh it, and choose jam, marmalade or jelly. Answer a question about stones, peel or juice, and then say what sugar, jars and pan you have. The plan splits the batch into boils that leave headroom, draws the jars that each should fill, warns of one that's shallow enough to scorch, and says what to freeze if supplies run short. Sliders beside it adjust the ratios, and you can tick off the boils as you go. Weights can be typed as `2.5`, `800 g` or `6 lb 4 oz`, and the plan is metric. Answers are saved in your browser, and sent nowhere.
 
     stet run --watch    # serves the page, and needs Node 22.15 or later
     stet test           # some tests need Chromium
@@ -18,11 +18,11 @@ These are proved for every plan that's made. That fair answers are accepted, and
 - **Fruit used plus fruit set aside equals what she started with,** to the gram, and the boils' shares add up to the fruit used.
 - What she's to freeze, whole or as juice, adds up to the fruit set aside. Juice that's frozen plus juice that's boiled is what she measured.
 - **No boil overfills her pan.** Its ingredients, and a marmalade's bag of pips, stay below the fill line, and would still fit at twice their volume. Their volume is an estimate (see below).
-- **A boil never overfills the pan that's suggested for it.** All that goes in stays below her own fill percentage of that pan. That pan is smaller than hers, and no fewer whole liters would do. If none is suggested, no smaller pan of whole liters would do.
+- **A boil never overfills the pan that's suggested for it.** All that goes in comes to no more than her own fill percentage of that pan. That pan is smaller than hers, and no fewer whole liters would do. If a warning suggests none, no smaller pan of whole liters would do. Which boils get the warning is only tested.
 - **Answers on a branch that she has left never affect the plan's figures.** That covers another fruit, another preserve, a guess once she has measured her juice, measured juice once she's back to a guess, a slider that's no longer shown, and the other way of sizing her pan. Taking one turning and then another gives the same plan as taking only the second.
 - **Her answers are waiting when she returns.** Each change sets its own answer and leaves all the others alone. No handler goes around the functions that save in form.stet and progress.stet, or starts over without asking. That those functions save the right thing, and that each control sends the right change and shows its answer again, is only tested.
 - The plan is made from her weight, sugar and pan, her count of each size of jar, and the stones, peel, juice and recipe on her sliders.
-- **A guess that she hasn't set herself is never more juice than the fruit and water that went in,** counting a gram as a milliliter. That holds for the whole heap, and for the part that her supplies let her simmer. The water is what her slider gives for that fruit.
+- **A guess that she hasn't set herself is never more juice than the fruit and water that went in,** counting a gram as a milliliter. That holds for the whole heap, and for the part that her supplies let her simmer, with the water per kilo that's on her slider.
 - Until she moves "Juice per kilo", it's the fruit's usual juice, plus or minus half of any water above or below the usual. That's rounded down to 10 ml, and kept within the slider's 200 to 2000 ml. Once she moves it, her figure stands whatever the water, until she goes back to the usual recipe.
 - Measured juice is accepted from 100 ml up to 4 L for each kilo that it came from, which is the fruit and the most water that the page offers. More is refused. **Once she has measured it, the guess's sliders have no say in her plan, or in whether it's accepted.**
 - The boils never need more sugar than she has, or more jars of any size than she counted.
@@ -37,7 +37,7 @@ The proofs start from an amount as it's read, and stop at the plan's figures. Th
 - the sums for a recipe's ingredients and yield, which the claims share with the code
 - sizing each boil but the last, in turn, to come out at whole jars if it can, and never splitting off a scraping
 - that a jelly's simmering lots are worked out from her fruit and her water slider, and the weight that's offered from a guess
-- what the page shows, including the drawings, the method and the words of the freezer note
+- what the page shows, including the drawings, the method, the words of the freezer note and of a shallow boil's warning, and when "Back to the usual recipe" can be pressed
 - Back, reloads, two tabs at once, and fitting a phone. Tabs share one choice of fruit, so a change in a tab that hasn't yet heard of a new choice goes to the new fruit
 - that a printed plan has every boil, though the screen shows twelve at a time. A claim has the Print button wait for them to be drawn. Where its pages break isn't tested
 
@@ -51,6 +51,7 @@ Limits on types, such as that no jar holds more than its size and no amount is n
 - A boil that's less than a tenth of what the pan holds may scorch, and its card says so, on paper too. It suggests a smaller pan, of the fewest whole liters in which the boil wouldn't pass her own fill percentage, or only warns if that's no smaller than her pan. The warning changes no figure, and stops nothing.
 - Stones, pips and peel that's left out count as fruit used.
 - Fruit that has already dripped can't be frozen whole, so the plan says to freeze the juice, and counts the fruit that it came from as set aside.
+- Less than 100 ml of measured juice is queried, which catches a `2` that was meant as liters. A guess can be less than that, from a few hundred grams of fruit and little water.
 - Measured juice is taken to come from the whole heap, unless she says otherwise. If a guess would freeze some fruit, a button offers the rest as what she simmered. It has no say until she presses it.
 - Each fruit keeps its own weight and answers. The sugar, jars and pan are shared, and one fruit's plan doesn't use them up for another's.
 - A tick is only a mark on a boil's weights, and takes nothing out of the plan. If she buys more sugar after boil 1, the whole heap is planned again, and the tick may go. If she weighs a new heap of the same fruit, boils with the same weights are already ticked.
