@@ -7,7 +7,8 @@ import ./fruits { Fruit }
 import ./heap { Heap, JellyAnswers, setting, slider }
 import ./recipe { Amount }
 
-// That holds for the whole heap, and for the part of it that her supplies let her simmer.
+// Unless she has set it herself, a guess is no more than its fruit and water. That holds for the
+// whole heap, and for the part of it that her supplies let her simmer.
 pub proof fn a_guess_is_no_more_than_went_in(given: Answers, fruit: Fruit, batch: Batch) {
   spec harvest = batch.harvest
   spec water = setting(given.heap(), fruit, :simmering_water)
@@ -22,8 +23,8 @@ pub proof fn a_guess_is_no_more_than_went_in(given: Answers, fruit: Fruit, batch
     juice <= with_water(harvest.source * juice / harvest.base, water)
   }
 
-  prove 0 <= water and 0 < per_kilo <= 600 + water / 2 and per_kilo <= 2000
-  prove harvest.base == harvest.source * per_kilo / 1000
+  // Of all the fruits, gooseberries and blackcurrants give the most, at 600 ml with no water.
+  prove per_kilo <= 600 + water / 2
   rounding_takes_little(harvest, batch.base_to_boil(), per_kilo, water)
 }
 

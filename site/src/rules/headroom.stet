@@ -24,7 +24,8 @@ pub proof fn all_that_goes_in_fits(given: Answers, fruit: Fruit, plan: Plan, boi
   }
 
   // The same goes for a smaller pan that's suggested for it.
-  claim if given.batch() returns _ and plan.batch.pan.smaller_for(amount.volume()) returns some(smaller) {
+  claim if given.batch() returns _
+      and plan.batch.pan.smaller_for(amount.volume()) returns some(smaller) {
     max(at_first, with_sugar) * 100 <= smaller.capacity * given.kitchen.pan.fill_percent
   }
 
