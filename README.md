@@ -43,18 +43,29 @@ The proofs start from an amount as it's read, and stop at the plan's figures. Th
 
 Limits on types, such as that no jar holds more than its size and no amount is negative, are checked at run time wherever the compiler hasn't proved them.
 
+## Boils that are done
+
+- "Done" keeps a boil's weights, its share of the heap, its pan and its jars. Only the next boil can be ticked, and only the latest unticked. A boil from guessed juice can't be ticked.
+- A tick takes the boil's sugar and jars out of her cupboard, a part-filled jar included, and does so once. Unticking puts them back, up to the form's limits. What she types on the Sugar and Jars steps is what she has now.
+- On the latest done card she can correct its jars of each size, from none up to those it has plus the empty ones. It then has just those jars, full, and the cupboard follows, up to the form's limits.
+- The rest is her heap less the done boils' shares, and her measured juice less theirs. However little that is, it's planned like any heap, with her present sugar, jars, pan and sliders.
+- But a tick alone changes no other boil, and nothing that she's to freeze. She stays on the plan that she last ticked from whenever her pan and sliders are as they were, and her cupboard is as its ticks left it. Correcting a count of jars, or ticking another fruit's boil, changes the cupboard, so the rest is planned afresh.
+- "Used", the title and the total of jars include the done boils. The sentence on sugar and "Get ready" cover only those still to do.
+- While a fruit has a done boil, its weight, its preserve and its answers on stones, peel or juice can't be changed. A marmalade's cut counts as an answer on peel.
+- "Start a new heap" asks first, and forgets that fruit's done boils, weight and answers on juice. Its sliders and other answers stay, and nothing goes back in the cupboard. "Start over" clears every fruit's.
+- Ticks that were saved when a tick was only a mark are dropped, and take nothing from the cupboard.
+
 ## What's estimated, and what was decided
 
 - The ratios are rules of thumb, and not tested canning recipes. Nothing is promised about the set or shelf life.
 - A gram of fruit is taken to fill a milliliter, and 8 g of dissolved sugar to fill 5 ml. Half of the water is taken to simmer away before the sugar goes in, and the bag of pips comes out then. A boil is taken to double in height at most, so the fill line can be from 20% to 45%. Real jam still needs watching.
 - Simmering fruit for a jelly has no sugar and doesn't climb, so it may fill three quarters of the pan. It's split into lots if need be.
-- A boil that's less than a tenth of what the pan holds may scorch, and its card says so, on paper too. It suggests a smaller pan, of the fewest whole liters in which the boil wouldn't pass her own fill percentage, or only warns if that's no smaller than her pan. The warning changes no figure, and stops nothing.
+- A boil that's less than a tenth of what the pan holds may scorch, and its card says so, on paper too. It suggests a smaller pan, of the fewest whole liters in which the boil wouldn't pass her own fill percentage, or only warns if that's no smaller than her pan. That pan is for the boil alone, and not for a jelly's simmering. The warning changes no figure, and stops nothing.
 - Stones, pips and peel that's left out count as fruit used.
 - Fruit that has already dripped can't be frozen whole, so the plan says to freeze the juice, and counts the fruit that it came from as set aside.
 - Less than 100 ml of measured juice is queried, which catches a `2` that was meant as liters. A guess can be less than that, from a few hundred grams of fruit and little water.
 - Measured juice is taken to come from the whole heap, unless she says otherwise. If a guess would freeze some fruit, a button offers the rest as what she simmered. It has no say until she presses it.
-- Each fruit keeps its own weight and answers. The sugar, jars and pan are shared, and one fruit's plan doesn't use them up for another's.
-- A tick is only a mark on a boil's weights, and takes nothing out of the plan. If she buys more sugar after boil 1, the whole heap is planned again, and the tick may go. If she weighs a new heap of the same fruit, boils with the same weights are already ticked.
+- Each fruit keeps its own weight, answers and done boils. The sugar, jars and pan are shared, and it's a tick, not a plan, that uses them up.
 - The plan has as few boils as the pan allows, and no boil tops up another's jar. So two 500 ml jars and a 1 L pan give two half jars and two dishes.
 - A jar within 10 ml of its size counts as full. A part-filled jar is for the fridge.
 - Two numbers in a field have to be whole units and then part of another, as in `6 lb 4 oz` or `1 kg 500 g`. Any other pair, such as `1 kg 2.2 lb`, is queried.
