@@ -1,9 +1,10 @@
 // All of her answers, and the batch that they add up to.
 import json { Json }
 import ./batch { Batch }
+import ./done { DoneBoil, fruit_in }
 import ./entries { Entry }
 import ./fruits { Fruit }
-import ./heap { Heap, is_answered, is_on_her_sliders, pips_in_muslin }
+import ./heap { Heap, could_have_given, is_answered, is_on_her_sliders, pips_in_muslin }
 import ./kitchen { Kitchen, is_her_shelf }
 import ./recipe { Recipe }
 
@@ -33,18 +34,22 @@ pub fn Answers.change_heap(edit self, change: fn(edit Heap)) {
   change(edit @heaps.get_or_insert(fruit, Heap {}))
 }
 
-// Everything that the plan is made from, or none while a question is still open.
-pub fn Answers.batch(self) -> Batch? {
+// Everything that the rest of her heap is planned from, or none while a question is still open.
+pub fn Answers.batch(self) -> Batch? { @batch_after(@heap().done) }
+
+// What these boils leave of her heap, with her present sugar, jars, pan and sliders.
+pub fn Answers.batch_after(self, done: [DoneBoil]) -> Batch? {
   claim (result is not none)
     == (@fruit is not none
       and is_answered(@heap())
+      and could_have_given(@heap(), done)
       and Entry.sugar.read(@kitchen.sugar) is not none
       and @kitchen.shelf() is not none
       and @kitchen.pan.read() is not none)
 
   // The plan's promises are about this batch, so it has to hold just what she said.
   claim if result is some(batch) {
-    Entry.fruit.read(@heap().weight) == batch.harvest.weighed
+    Entry.fruit.read(@heap().weight) == batch.harvest.weighed + fruit_in(done)
       and Entry.sugar.read(@kitchen.sugar) == batch.sugar
       and @kitchen.pan.capacity() == batch.pan.capacity
       and @kitchen.pan.fill_percent == batch.pan.fill_percent
@@ -52,7 +57,8 @@ pub fn Answers.batch(self) -> Batch? {
 
   claim if result is some(batch) { is_her_shelf(batch.shelf, @kitchen) }
   claim if result is some(batch) and @fruit is some(picked) {
-    @heap().harvest(picked) == batch.harvest and is_on_her_sliders(batch.recipe, @heap(), picked)
+    @heap().rest_after(picked, done) == batch.harvest
+      and is_on_her_sliders(batch.recipe, @heap(), picked)
   }
 
   claim if result is some(batch) and @fruit is some(picked) {
@@ -61,7 +67,7 @@ pub fn Answers.batch(self) -> Batch? {
   }
 
   fruit = try @fruit
-  harvest = try @heap().harvest(fruit)
+  harvest = try @heap().rest_after(fruit, done)
   ratios = try @heap().estimates(fruit)
   Batch {
     harvest,

@@ -6,22 +6,26 @@ import ./recipe { Amount, Recipe }
 // If supplies would only stretch to less base than this, it isn't worth lighting the stove.
 pub const least_worth_boiling = 100
 
-// `weighed` is all the fruit that she started with. Of that, `source` gives `base` once it has been
+// `weighed` is all the fruit that's to be planned for. Of that, `source` gives `base` once it has been
 // stoned, cut or dripped. The two only differ if she made juice from just some of her fruit.
-// `pips` are no part of the base, but are simmered with it.
+// `pips` are no part of the base, but are simmered with it. There's no base once it's all been boiled.
 pub data Harvest {
   weighed: Amount,
   source: Amount,
   base: Amount,
   pips: Amount = 0,
   has_dripped: Bool = false,
-} where 0 < source <= weighed and base > 0 and (has_dripped or source == weighed)
+} where source <= weighed and (source > 0) == (base > 0) and (has_dripped or source == weighed)
 
 // How much fruit, as she weighed it, it takes to get this much base.
-pub fn Harvest.fruit_for(self, base: Amount) -> Amount { @source * base / @base }
+pub fn Harvest.fruit_for(self, base: Amount) -> Amount {
+  if @base == 0 { 0 } else { @source * base / @base }
+}
 
 // This rounds up, so that a boil always has room for its share of the pips.
-pub fn Harvest.pips_per_kilo(self) -> Amount { (@pips * 1000).ceil_div(@base) }
+pub fn Harvest.pips_per_kilo(self) -> Amount {
+  if @base == 0 { 0 } else { (@pips * 1000).ceil_div(@base) }
+}
 
 pub data Batch { harvest: Harvest, recipe: Recipe, sugar: Amount, shelf: List<JarSize>, pan: Pan }
 

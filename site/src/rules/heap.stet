@@ -2,6 +2,7 @@
 // each keeps its own answers, so leaving one erases nothing.
 import json { Json }
 import ./batch { Harvest }
+import ./done { DoneBoil, base_in, fruit_in }
 import ./entries { Entry }
 import ./estimates { Adjustments, Estimate, Estimates }
 import ./fruits { Fruit, Preserve }
@@ -41,6 +42,7 @@ pub data Heap {
   jam: JamAnswers = JamAnswers {},
   marmalade: MarmaladeAnswers = MarmaladeAnswers {},
   jelly: JellyAnswers = JellyAnswers {},
+  done: List<DoneBoil> = [],
 }
 
 // The estimates for the branch that she's on.
@@ -155,6 +157,55 @@ pub fn Heap.harvest(self, fruit: Fruit) -> Harvest? {
     :marmalade => @marmalade.harvest(weighed, ratios)
     :jelly => @jelly.harvest(weighed, ratios)
   }
+}
+
+// What's left for the pan after these boils, however little that is. It's none until the heap's
+// questions are answered, or if the boils can't have come from it.
+pub fn Heap.rest_after(self, fruit: Fruit, done: [DoneBoil]) -> Harvest? {
+  claim (result is not none) == (is_answered(self) and could_have_given(self, done))
+  claim if done.is_empty() { result == @harvest(fruit) }
+  claim if result is some(rest) { Entry.fruit.read(@weight) == rest.weighed + fruit_in(done) }
+  claim if result is some(rest) {
+    rest.has_dripped == (@preserve == :jelly and @jelly.juice == :measured)
+  }
+
+  claim if result is some(rest) and rest.has_dripped {
+    Entry.juice.read(@jelly.measured) == rest.base + base_in(done)
+      and @jelly.source(Entry.fruit.read(@weight) else 0) == rest.source + fruit_in(done)
+  }
+
+  claim if result is some(rest) and not rest.has_dripped {
+    rest.base == estimated_base(self, fruit, rest.weighed)
+  }
+
+  claim if result is some(rest) { rest.pips == pips_in_muslin(self, fruit, rest.weighed) }
+
+  whole = try @harvest(fruit)
+  if done.is_empty() { return whole }
+  weighed = try Amount.of(whole.weighed - fruit_in(done))
+  ratios = try @estimates(fruit)
+  match ratios.preserve {
+    :jam => @jam.harvest(weighed, ratios)
+    :marmalade => @marmalade.harvest(weighed, ratios)
+    :jelly => {
+      source = try Amount.of(whole.source - fruit_in(done))
+      base = try Amount.of(whole.base - base_in(done))
+      if not whole.has_dripped or (source > 0) != (base > 0) { return none }
+      Harvest { weighed, source, base, has_dripped: true }
+    }
+  }
+}
+
+// The boils take no more than she had. A jelly's are from measured juice, which runs out with its
+// fruit.
+pub spec fn could_have_given(heap: Heap, done: [DoneBoil]) -> Bool {
+  if done.is_empty() { return true }
+  weighed = Entry.fruit.read(heap.weight) else return false
+  if heap.preserve != :jelly { return fruit_in(done) <= weighed }
+  simmered = heap.jelly.source(weighed) else return false
+  measured = Entry.juice.read(heap.jelly.measured) else return false
+  (source, juice) = (simmered - fruit_in(done), measured - base_in(done))
+  heap.jelly.juice == :measured and ((source > 0 and juice > 0) or (source == 0 and juice == 0))
 }
 
 pub spec fn is_answered(heap: Heap) -> Bool {

@@ -1,3 +1,7 @@
+import ./boils { Boil }
+import ./pan { Pan }
+import ./recipe { Ingredients }
+
 fn base_of(heap: Heap, fruit: Fruit) -> Int? { heap.harvest(fruit)?.base }
 
 fn jelly(answers: JellyAnswers) -> Heap { Heap { weight: "4", preserve: :jelly, jelly: answers } }
@@ -54,4 +58,38 @@ test "measured juice is accepted up to all that could have gone in the pan, and 
   expect base_of(heap, :lemon) == all_of_it
   heap.jelly.measured = "{all_of_it + 1}"
   expect base_of(heap, :lemon) is none
+}
+
+fn boiled(fruit: Amount, base: Amount) -> DoneBoil {
+  ingredients = Ingredients { base, sugar: 0, water: 0, lemon: 0 }
+  DoneBoil {
+    boil: Boil { fruit, ingredients, jars: [], over: 0 },
+    pan: Pan { capacity: 6000, fill_percent: 40 },
+  }
+}
+
+test "the rest is her heap less the done boils' shares, stoned by her present slider" {
+  var heap = Heap { weight: "4", preserve: :jam, jam: JamAnswers { weighed: :before } }
+  done = [boiled(1015, 955)]
+  expect heap.rest_after(:plum, done) == Harvest { weighed: 2985, source: 2985, base: 2806 }
+  heap.jam.adjustments[:scraps] = 20
+  expect heap.rest_after(:plum, done)?.base == 2388
+}
+
+test "the rest can be less than the form would take, or nothing, but no less than that" {
+  heap = Heap { weight: "2", preserve: :marmalade, marmalade: MarmaladeAnswers { peel: :clear } }
+  expect heap.rest_after(:orange, [boiled(1000, 600), boiled(980, 588)])
+    == Harvest { weighed: 20, source: 20, base: 12, pips: 1 }
+  expect heap.rest_after(:orange, [boiled(2000, 1200)])?.pips_per_kilo() == 0
+  expect heap.rest_after(:orange, [boiled(2001, 1200)]) is none
+}
+
+test "the rest of a jelly is her measured juice less theirs, and any fruit that she didn't simmer" {
+  var heap = jelly(JellyAnswers { juice: :measured, measured: "1500", simmered: "3" })
+  expect heap.rest_after(:plum, [boiled(2900, 1450)])
+    == Harvest { weighed: 1100, source: 100, base: 50, has_dripped: true }
+  expect heap.rest_after(:plum, [boiled(3000, 1500)])
+    == Harvest { weighed: 1000, source: 0, base: 0, has_dripped: true }
+  heap.jelly.juice = :guessed
+  expect heap.rest_after(:plum, [boiled(2900, 1450)]) is none
 }

@@ -14,7 +14,7 @@ pub type Plan {
   claim @fruit_used + @fruit_set_aside == @batch.harvest.weighed
   claim @boils.sum(boil => boil.fruit) == @fruit_used
   claim base_in(@boils) <= @batch.harvest.base
-  claim @fruit_used == @batch.harvest.source * base_in(@boils) / @batch.harvest.base
+  claim @fruit_used == @batch.harvest.source * base_in(@boils) / max(@batch.harvest.base, 1)
   // Each boil keeps to the recipe, and starts below the fill line.
   claim every boil in @boils { boils.is_sound(boil, @batch) }
   // Wherever that line is, a boil that climbs to twice its height is still inside the pan.

@@ -69,6 +69,14 @@ test "a gram over a panful makes two fair boils, and not a full one and a drop" 
   expect bases(Plan(over)) == [750, 851]
 }
 
+test "a single gram is boiled, and a harvest with nothing left has no boils" {
+  expect bases(Plan(Batch { ..plums(), harvest: Harvest { weighed: 1, source: 1, base: 1 } }))
+    == [1]
+  spent = Harvest { weighed: 500, source: 0, base: 0, has_dripped: true }
+  plan = Plan(Batch { ..plums(), harvest: spent })
+  expect plan.boils.is_empty() and plan.to_freeze() == Freezing { whole: 500 }
+}
+
 const juiced = Harvest { weighed: 4000, source: 2500, base: 1500, has_dripped: true }
 
 test "fruit that never went into the juice is set aside" {

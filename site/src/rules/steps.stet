@@ -16,7 +16,7 @@ pub fn first_open(given: Answers) -> Step {
   fruit = given.fruit else return :fruit
   heap = given.heap()
   if Entry.fruit.read(heap.weight) is none or heap.preserve is none { return :heap }
-  if heap.harvest(fruit) is none { return :branch }
+  if heap.rest_after(fruit, heap.done) is none { return :branch }
   if Entry.sugar.read(given.kitchen.sugar) is none { return :sugar }
   if given.kitchen.shelf() is none { return :jars }
   if given.kitchen.pan.read() is none { return :pan }
