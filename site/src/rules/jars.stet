@@ -61,6 +61,8 @@ pub fn is_whole_jars(shelf: List<JarSize>, volume: Amount) -> Bool {
 
 pub fn room_in(shelf: [JarSize]) -> Amount { shelf.sum() }
 
+pub fn count_of(jars: [Jar], size: JarSize) -> Amount { jars.count(jar => jar.size == size) }
+
 pub spec fn filled(jars: [Jar], size: Int) -> Int { jars.count(jar => jar.size == size) }
 pub spec fn empty(shelf: [JarSize], size: Int) -> Int { shelf.count(other => other == size) }
 
