@@ -7,8 +7,9 @@ import ./heap { Cut, Heap, Juice, Peel, Weighed, slider }
 import ./jars { JarSize }
 import ./kitchen { Kitchen, Sizing }
 import ./pan { FillPercent }
+import ./ticks { BoilChange, Card }
 
-pub type Change = fruit(Fruit) | heap(HeapChange) | kitchen(KitchenChange)
+pub type Change = fruit(Fruit) | heap(HeapChange) | kitchen(KitchenChange) | boil(Card, BoilChange)
 
 pub type HeapChange =
   | weight(Text)
@@ -35,7 +36,7 @@ pub type KitchenChange =
 pub fn apply(edit given: Answers, change: Change) {
   spec was = old given
   claim given.fruit == if change is :fruit(picked) { some(picked) } else { was.fruit }
-  claim change is :kitchen(_) or identical(given.kitchen, was.kitchen)
+  claim change is :kitchen(_) | :boil(_, _) or identical(given.kitchen, was.kitchen)
 
   claim if change is :kitchen(part) { identical(given.kitchen, changed_kitchen(was.kitchen, part)) }
   claim if change is :heap(part) and was.fruit is not none {
@@ -52,6 +53,7 @@ pub fn apply(edit given: Answers, change: Change) {
     :fruit(picked) => given.fruit = picked
     :heap(part) => given.change_heap(it => it = changed_heap(it, part))
     :kitchen(part) => given.kitchen = changed_kitchen(given.kitchen, part)
+    :boil(card, part) => if ticks.changed(given, card, part) is some(now) { given = now }
   }
 }
 

@@ -2,7 +2,7 @@
 // each keeps its own answers, so leaving one erases nothing.
 import json { Json }
 import ./batch { Harvest }
-import ./done { DoneBoil, base_in, fruit_in }
+import ./done { Basis, DoneBoil, base_in, fruit_in }
 import ./entries { Entry }
 import ./estimates { Adjustments, Estimate, Estimates }
 import ./fruits { Fruit, Preserve }
@@ -43,7 +43,10 @@ pub data Heap {
   marmalade: MarmaladeAnswers = MarmaladeAnswers {},
   jelly: JellyAnswers = JellyAnswers {},
   done: List<DoneBoil> = [],
+  basis: Basis? = none,
 }
+
+pub fn Heap.is_guessed(self) -> Bool { @preserve == :jelly and @jelly.juice == :guessed }
 
 // The estimates for the branch that she's on.
 pub fn Heap.estimates(self, fruit: Fruit) -> Estimates? {

@@ -1,0 +1,139 @@
+import ./changes { Change, HeapChange }
+import ./entries { Entry }
+import ./estimates { Estimate }
+import ./fruits { Preserve }
+import ./heap { Peel, Weighed }
+import ./jars { JarSize }
+import ./plan { Plan }
+
+fn after(take given: Answers, all: [Change]) -> Answers {
+  for change in all { changes.apply(edit given, change) }
+  given
+}
+
+fn plums() -> Answers {
+  after(Answers {}, [
+    :fruit(:plum),
+    :heap(:weight("6")),
+    :heap(:preserve(:jam)),
+    :heap(:weighed(:after)),
+    :kitchen(:sugar("4")),
+    :kitchen(:jar_count(370, "20")),
+    :kitchen(:holds("6")),
+  ])
+}
+
+fn progress_of(given: Answers) -> Progress {
+  Progress.of(given) else panic("every question was answered")
+}
+
+fn card(given: Answers, number: Int) -> Card { Card { fruit: given.fruit else Fruit.plum, number } }
+
+fn tick_next(given: Answers) -> Answers {
+  so_far = progress_of(given)
+  after(given, [:boil(card(given, so_far.done.size + 1), :tick(so_far.to_do[0]))])
+}
+
+fn untick_latest(given: Answers) -> Answers {
+  after(given, [:boil(card(given, given.heap().done.size), :untick)])
+}
+
+test "only the next boil can be ticked, and only the latest unticked" {
+  two_done = tick_next(tick_next(plums()))
+  third = progress_of(two_done).to_do[0]
+  for number in 0..=5 {
+    expect (changed(two_done, card(two_done, number), :tick(third)) is not none) == (number == 3)
+    expect (changed(two_done, card(two_done, number), :untick) is not none) == (number == 2)
+  }
+
+  expect changed(plums(), card(plums(), 0), :untick) is none
+}
+
+test "a tab that's behind can't tick a boil again, a boil that has changed, or another fruit's" {
+  seen = Change.boil(card(plums(), 1), :tick(progress_of(plums()).to_do[0]))
+  expect after(plums(), [seen, seen]) == tick_next(plums())
+  sweeter = after(plums(), [:heap(:estimate(:sugar, 1000))])
+  expect after(sweeter, [seen]) == sweeter
+  var damsons = tick_next(plums())
+  damsons.heaps[:damson] = damsons.heap()
+  damsons.fruit = :damson
+  expect after(damsons, [:boil(card(plums(), 1), :untick)]) == damsons
+}
+
+test "a boil from guessed juice can't be ticked" {
+  guessed = after(plums(), [:heap(:preserve(:jelly)), :heap(:juice(:guessed))])
+  expect tick_next(guessed) == guessed
+}
+
+type Grams = Int where 200 <= it <= 9000
+type Count = Int where 0 <= it <= 25
+type Liters = Int where 2 <= it <= 9
+
+type Setup {
+  preserve: Preserve,
+  weighed: Weighed,
+  peel: Peel,
+  weight: Grams,
+  juice: Grams,
+  sugar: Grams,
+  counts: [Count; 3],
+  pan: Liters,
+}
+
+fn Setup.answers(self) -> Answers {
+  after(Answers {}, [
+    :fruit(if @preserve == :marmalade { :orange } else { :plum }),
+    :heap(:weight("{@weight} g")),
+    :heap(:preserve(@preserve)),
+    :heap(:weighed(@weighed)),
+    :heap(:peel(@peel)),
+    :heap(:juice(:measured)),
+    :heap(:simmered("{min(@weight, 5000)} g")),
+    :heap(:measured("{min(@juice, 4 * @weight)}")),
+    :kitchen(:sugar("{@sugar} g")),
+    :kitchen(:jar_count(110, "{@counts[0]}")),
+    :kitchen(:jar_count(340, "{@counts[1]}")),
+    :kitchen(:jar_count(500, "{@counts[2]}")),
+    :kitchen(:holds("{@pan}")),
+  ])
+}
+
+test "ticks alone change no boil and nothing to freeze, and unticks retrace them" (setup: Setup) {
+  set_time_limit(120s)
+  var given = setup.answers(), earlier = List<Progress>()
+  first = progress_of(given)
+  for _ in first.to_do {
+    earlier.push(progress_of(given))
+    given = tick_next(given)
+    now = progress_of(given)
+    expect now.done.size == earlier.size and now.all_boils() == first.to_do
+    expect now.plan.to_freeze() == first.plan.to_freeze()
+  }
+
+  for was in reverse earlier {
+    given = untick_latest(given)
+    expect progress_of(given) == was
+  }
+}
+
+test "after any other change the rest is planned afresh, until that change is undone" (
+  setup: Setup,
+) {
+  set_time_limit(120s)
+  if progress_of(setup.answers()).to_do.is_empty() { return }
+  given = tick_next(setup.answers())
+  rest = progress_of(given).rest
+  jars_left = given.kitchen.jar_count(110) else panic("it was counted")
+  there_and_back: List<(Change, Change)> = [
+    (:kitchen(:sugar("{rest.sugar + 1} g")), :kitchen(:sugar("{rest.sugar} g"))),
+    (:kitchen(:jar_count(110, "{jars_left + 1}")), :kitchen(:jar_count(110, "{jars_left}"))),
+    (:kitchen(:fill_percent(39)), :kitchen(:fill_percent(40))),
+    (:heap(:estimate(:boiled_off, 10)), :heap(:usual_recipe)),
+  ]
+
+  for (there, back) in there_and_back {
+    now = progress_of(after(given, [there]))
+    expect now.to_do == Plan(now.rest).boils and now.done == given.heap().done
+    expect progress_of(after(given, [there, back])) == progress_of(given)
+  }
+}
