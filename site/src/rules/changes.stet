@@ -3,13 +3,18 @@
 import ./answers { Answers }
 import ./estimates { Estimate }
 import ./fruits { Fruit, Preserve }
-import ./heap { Cut, Heap, Juice, Peel, Weighed, slider }
+import ./heap { Cut, Heap, JellyAnswers, Juice, Peel, Weighed, slider }
 import ./jars { JarSize }
 import ./kitchen { Kitchen, Sizing }
 import ./pan { FillPercent }
 import ./ticks { BoilChange, Card }
 
-pub type Change = fruit(Fruit) | heap(HeapChange) | kitchen(KitchenChange) | boil(Card, BoilChange)
+pub type Change =
+  | fruit(Fruit)
+  | heap(HeapChange)
+  | kitchen(KitchenChange)
+  | boil(Card, BoilChange)
+  | new_heap(Fruit)
 
 pub type HeapChange =
   | weight(Text)
@@ -35,26 +40,51 @@ pub type KitchenChange =
 
 pub fn apply(edit given: Answers, change: Change) {
   spec was = old given
-  claim given.fruit == if change is :fruit(picked) { some(picked) } else { was.fruit }
+  claim given.fruit == if change is :fruit(picked) | :new_heap(picked) { some(picked) } else { was.fruit }
   claim change is :kitchen(_) | :boil(_, _) or identical(given.kitchen, was.kitchen)
 
   claim if change is :kitchen(part) { identical(given.kitchen, changed_kitchen(was.kitchen, part)) }
   claim if change is :heap(part) and was.fruit is not none {
-    identical(given.heap(), changed_heap(was.heap(), part))
+    identical(given.heap(), if is_locked(was.heap(), part) { was.heap() } else { changed_heap(was.heap(), part) })
+  }
+
+  claim if change is :new_heap(picked) {
+    identical(given.heap(), started_anew(was.heaps.get(picked) else Heap {}))
   }
 
   // Picking a fruit erases nothing, and whatever she does with it, the others' answers are waiting.
   claim if change is :fruit(_) | :kitchen(_) { identical(given.heaps, was.heaps) }
   claim every other: Fruit {
-    was.fruit == other or identical(given.heaps.get(other), was.heaps.get(other))
+    given.fruit == other or identical(given.heaps.get(other), was.heaps.get(other))
   }
 
   match change {
     :fruit(picked) => given.fruit = picked
+    :heap(part) if is_locked(given.heap(), part) => {}
     :heap(part) => given.change_heap(it => it = changed_heap(it, part))
     :kitchen(part) => given.kitchen = changed_kitchen(given.kitchen, part)
     :boil(card, part) => if ticks.changed(given, card, part) is some(now) { given = now }
+    // Another tab may have picked a different fruit while she was being asked.
+    :new_heap(picked) => {
+      given.fruit = picked
+      given.change_heap(it => it = started_anew(it))
+    }
   }
+}
+
+// Done boils are shares of one heap, so only its sliders can move.
+fn is_locked(heap: Heap, change: HeapChange) -> Bool {
+  not heap.done.is_empty() and change is not :estimate(_, _) and change is not :usual_recipe
+}
+
+fn started_anew(was: Heap) -> Heap {
+  claim result.done.is_empty() and result.weight == ""
+  claim result.jelly.juice is none and result.jelly.measured == "" and result.jelly.simmered == ""
+  claim result.preserve == was.preserve and identical(result.jelly.adjustments, was.jelly.adjustments)
+  claim identical(result.jam, was.jam) and identical(result.marmalade, was.marmalade)
+
+  jelly = JellyAnswers { adjustments: was.jelly.adjustments }
+  Heap { ..was, weight: "", jelly, done: [], basis: none }
 }
 
 // Each answer is what she last gave for it, so leaving a branch erases and fills in nothing.

@@ -65,6 +65,32 @@ test "a boil from guessed juice can't be ticked" {
   expect tick_next(guessed) == guessed
 }
 
+test "while a boil is done, only its heap's sliders can change" (change: HeapChange) {
+  given = tick_next(plums())
+  now = after(given, [:heap(change)])
+  expect change is :estimate(_, _) or now == given
+  expect now.heap().done == given.heap().done
+  expect after(untick_latest(given), [:heap(change)]).heap().weight
+    == after(plums(), [:heap(change)]).heap().weight
+}
+
+test "a new heap forgets that fruit's boils, weight and juice, whichever another tab has picked" {
+  jelly = after(plums(), [
+    :heap(:preserve(:jelly)),
+    :heap(:juice(:measured)),
+    :heap(:measured("3000")),
+    :heap(:simmered("5")),
+    :heap(:estimate(:sugar, 600)),
+  ])
+
+  given = after(tick_next(jelly), [:fruit(:quince), :heap(:weight("2"))])
+  now = after(given, [:new_heap(:plum)])
+  kept =
+    after(plums(), [:heap(:weight("")), :heap(:preserve(:jelly)), :heap(:estimate(:sugar, 600))])
+  expect now.fruit == :plum and now.heap() == kept.heap() and now.kitchen == given.kitchen
+  expect now.heaps.get(:quince)?.weight == "2"
+}
+
 type Grams = Int where 200 <= it <= 9000
 type Count = Int where 0 <= it <= 25
 type Liters = Int where 2 <= it <= 9
