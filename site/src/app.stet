@@ -6,7 +6,6 @@ import ./form
 import ./journey
 import ./plan/plan_step { PlanStep }
 import ./plan/printing
-import ./progress
 import ./steps/fruit_step { FruitStep }
 import ./steps/heap_step { HeapStep }
 import ./steps/jam_step { JamStep }
@@ -19,9 +18,8 @@ import ./trail { Trail }
 
 // No handler, today's or a later one, saves her answers except as one of the changes in
 // rules/changes.stet, or clears them without asking.
-claim never uses Storage.set except [form.save, form.clear, progress.set_done, progress.clear]
+claim never uses Storage.set except [form.save, form.clear]
 claim before form.clear() { dialog.confirm returned true }
-claim before progress.clear() { dialog.confirm returned true }
 
 // A page test can't see what was on the page at the moment that it printed.
 claim before Window.print() { printing.draw_every_boil returned _ }
@@ -29,7 +27,7 @@ claim before Window.print() { printing.draw_every_boil returned _ }
 action start_over() {
   skip if running
 
-  detail = "That's every fruit's answers, and your sugar, jars and pan too."
+  detail = "That's every fruit's answers and done boils, and your sugar, jars and pan too."
   is_sure = await dialog.confirm(
     "Clear your answers?",
     detail: detail,
@@ -39,7 +37,6 @@ action start_over() {
   )
   if is_sure {
     form.clear()
-    progress.clear()
     journey.go_to(:fruit)
   }
 }

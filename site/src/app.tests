@@ -10,14 +10,14 @@ test "the page takes the color of the fruit that she picks, and remembers it" {
   expect tab.is_checked("Apricots") and tab.count(css(".kitchen.fruit-apricot")) == 1
 }
 
-test "a tick outlasts a reload, and stays with the weights that she boiled" {
+test "a tick outlasts a reload, and stays whatever she slides" {
   tab = start_plum_jam()
   finish(tab, "2.5", [(12, 370)], "6")
   tab.click("Boil 1 done")
   tab.reload()
   expect tab.is_checked("Boil 1 done") and not tab.is_checked("Boil 2 done")
   tab.type("Sugar per kilo", "1000")
-  expect not tab.is_checked("Boil 1 done")
+  expect tab.is_checked("Boil 1 done")
   tab.click("Back to the usual recipe")
   expect tab.is_checked("Boil 1 done")
   tab.click("Boil 1 done")
@@ -34,7 +34,8 @@ test "starting over asks first, and then forgets everything" {
   tab.click("Start over")
   tab.click("Clear them")
   expect heading(tab) == "What have you picked?" and not tab.is_checked("Plums")
-  expect not tab.is_visible("Start over") and tab.stored(:local, "ticks") == `{"names":[]}`
+  expect not tab.is_visible("Start over")
+    and not (tab.stored(:local, "answers") else "").contains("plum")
 }
 
 test "two tabs share one set of answers" {

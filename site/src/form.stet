@@ -1,10 +1,12 @@
-// Her answers, which are saved in the browser as she gives them.
+// Her answers, which are saved in the browser as she gives them. Her done boils are saved with them, so
+// a tick and what it takes from the cupboard are one write.
 import storage
 import ./rules/answers { Answers }
 import ./rules/changes { Change, HeapChange, KitchenChange }
 import ./rules/entries { Entry }
 import ./rules/fruits { Fruit }
-import ./rules/plan as plans { Plan }
+import ./rules/progress as progressing { Progress }
+import ./rules/ticks { BoilChange, Card }
 
 live store = storage.slot("answers", Answers {})
 
@@ -23,12 +25,16 @@ pub live supplies = @given.kitchen
 pub live sugar = Entry.sugar.read(@supplies.sugar)
 pub live shelf = @supplies.shelf()
 
-pub live plan = @given.batch().map(batch => Plan(batch))
+pub live progress = Progress.of(@given)
 
 pub fn clear() { @store.set(Answers {}) }
 
 pub fn pick(choice: Fruit) { save(:fruit(choice)) }
 pub fn change_heap(change: HeapChange) { save(:heap(change)) }
 pub fn change_kitchen(change: KitchenChange) { save(:kitchen(change)) }
+
+pub fn change_boil(number: Int, change: BoilChange) {
+  save(:boil(Card { fruit: @fruit, number }, change))
+}
 
 fn save(change: Change) { @store.change(it => changes.apply(edit it, change)) }

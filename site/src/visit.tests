@@ -38,3 +38,28 @@ pub fn finish(tab: BrowserTab, sugar: Str, jars: [(Int, Int)], liters: Str) {
 pub fn tally(tab: BrowserTab) -> List<Text> { tab.texts(css(".tally dd")) }
 pub fn weights(tab: BrowserTab) -> List<Text> { tab.texts(css(".boil dd")) }
 pub fn freezer_note(tab: BrowserTab) -> List<Text> { tab.texts(css(".freezer p > *")) }
+
+// Goes to the plan for 6 kg of stoned plums, with 4 kg of sugar, 370 ml jars and a 6 L pan.
+pub fn the_plums(jars: Int = 20) -> BrowserTab {
+  tab = start("Plums", "6", "Jam")
+  tab.click("After stoning")
+  tab.click("Next")
+  finish(tab, "4", [(jars, 370)], "6")
+  tab
+}
+
+// What the Sugar and Jars steps show. It then goes back to the plan.
+pub fn cupboard(tab: BrowserTab, size: Int = 370) -> List<Text> {
+  jump_to(tab, "Sugar")
+  sugar = tab.value("Weight of sugar")
+  jump_to(tab, "Jars")
+  count = tab.value("{size} ml jars")
+  jump_to(tab, "Plan")
+  [sugar, count]
+}
+
+pub fn retype_sugar(tab: BrowserTab, sugar: Str) {
+  jump_to(tab, "Sugar")
+  tab.type("Weight of sugar", sugar)
+  jump_to(tab, "Plan")
+}

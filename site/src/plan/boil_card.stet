@@ -2,31 +2,45 @@ import icons { Icon }
 import ../art/jar { Dish, JarPicture }
 import ../art/pan { PanPicture }
 import ../form
-import ../progress
 import ../rules/amounts
 import ../rules/boils { Boil }
 import ../rules/jars { spoonful }
 import ../rules/pan as pans { Pan }
 import ./wording
 
-pub view BoilCard(number: Int, boil: Boil, pan: Pan) {
-  is_done = progress.is_done(number, boil)
+pub view BoilCard(number: Int, boil: Boil, pan: Pan, boils_done: Int) {
+  is_done = number <= boils_done
+  is_guessed = form.picked.is_guessed()
+  can_be_pressed = number == boils_done or (number == boils_done + 1 and not is_guessed)
   volume = boil.ingredients.volume()
 
   <article class="boil sheet" class.done={is_done}>
     <header>
       <h2>"Boil {number}"</h2>
+      <p class="state">
+        if is_done {
+          <Icon name={icons.check}/>"Boiled"
+        } else if number == boils_done + 1 {
+          "Up next"
+        } else {
+          "Waiting"
+        }
+      </p>
       <p class="share">"from {amounts.weight(boil.fruit)} of your heap"</p>
       <label>
         <input
           type="checkbox"
           aria-label="Boil {number} done"
           checked={is_done}
-          on.change={progress.set_done(number, boil, checked)}
+          disabled={not can_be_pressed}
+          on.change={form.change_boil(number, if checked { :tick(boil) } else { :untick })}
         />
         "Done"
       </label>
     </header>
+    if is_guessed {
+      <p class="hint">"Measure your juice first, and then you can tick this boil."</p>
+    }
     <figure class="pan">
       <PanPicture volume={volume} capacity={pan.capacity}/>
       <figcaption>"{amounts.volume(volume)} of {amounts.volume(pan.capacity)}"</figcaption>

@@ -1,7 +1,7 @@
 // What to do before the first boil, and during each one.
 import ../form
 import ../rules/amounts
-import ../rules/plan { Plan }
+import ../rules/progress { Progress }
 
 pub view Method(title: Str, steps: List<Text>) {
   <section class="sheet method">
@@ -12,9 +12,9 @@ pub view Method(title: Str, steps: List<Text>) {
   </section>
 }
 
-pub fn getting_ready(plan: Plan) -> List<Text> {
-  fruit = "{amounts.weight(plan.fruit_used)} of {form.fruit.plural}"
-  prepared = amounts.weight(plan.base_used())
+pub fn getting_ready(progress: Progress) -> List<Text> {
+  fruit = "{amounts.weight(progress.fruit_to_do())} of {form.fruit.plural}"
+  prepared = amounts.weight(progress.base_to_do())
   var steps: List<Text> = match form.preserve {
     :jam if form.picked.jam.weighed == :after => ["Weigh out {fruit}."]
     :jam => ["{form.fruit.chore.order} {fruit}, which should leave about {prepared}."]
@@ -23,10 +23,10 @@ pub fn getting_ready(plan: Plan) -> List<Text> {
       "{peel_step()} Juice, flesh and any peel should come to about {prepared}.",
     ]
     :jelly if form.juice == :measured => [
-      "Measure out {amounts.volume(plan.base_used())} of juice.",
+      "Measure out {amounts.volume(progress.base_to_do())} of juice.",
     ]
     :jelly => [
-      "Simmer {fruit} until soft, {simmering(plan)}. Keep it gentle, as the pan may be three quarters full.",
+      "Simmer {fruit} until soft, {simmering(progress)}. Keep it gentle, as the pan may be three quarters full.",
       "Let it drip through a jelly bag overnight. Don't squeeze, or it will cloud.",
     ]
   }
@@ -44,9 +44,9 @@ fn peel_step() -> Text {
   }
 }
 
-fn simmering(plan: Plan) -> Text {
+fn simmering(progress: Progress) -> Text {
   ratios = form.ratios else panic("a plan always has estimates")
-  lots = plan.batch.pan.simmer_lots(plan.fruit_used, ratios.get(:simmering_water))
+  lots = progress.rest.pan.simmer_lots(progress.fruit_to_do(), ratios.get(:simmering_water))
   water = if lots.water == 0 { "no water" } else { "{amounts.volume(lots.water)} of water" }
   if lots.count == 1 { return "with {water}" }
   "in {lots.count} lots of up to {amounts.weight(lots.fruit)}, each with {water}"

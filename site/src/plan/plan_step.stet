@@ -2,7 +2,7 @@ import icons { Icon }
 import ../form
 import ../journey
 import ../rules/amounts
-import ../rules/plan { Plan }
+import ../rules/progress { Progress }
 import ./boil_card { BoilCard }
 import ./estimates_panel { EstimatesPanel }
 import ./method { Method }
@@ -12,16 +12,17 @@ import ./wording
 const boils_at_a_time = 12
 
 pub view PlanStep() {
-  plan = form.plan else return
+  progress = form.progress else return
+  has_more = not progress.to_do.is_empty()
 
   <div class="plan">
     <div class="cards">
-      <Overview plan={plan}/>
-      if not plan.boils.is_empty() {
-        <Method title="Get ready" steps={method.getting_ready(plan)}/>
-        <Boils plan={plan}/>
-        <Method title="For each boil" steps={method.boiling()}/>
+      <Overview progress={progress}/>
+      if has_more {
+        <Method title="Get ready" steps={method.getting_ready(progress)}/>
       }
+      <Boils progress={progress}/>
+      if has_more { <Method title="For each boil" steps={method.boiling()}/> }
     </div>
     <EstimatesPanel/>
     <p class="small-print">
@@ -31,37 +32,48 @@ pub view PlanStep() {
   </div>
 }
 
-view Overview(plan: Plan) {
+view Overview(progress: Progress) {
   <section class="sheet overview">
     <hgroup>
-      <h1 tabindex="-1" autofocus>{wording.title(plan, form.fruit, form.preserve)}</h1>
-      <p>{wording.summary(plan)}</p>
+      <h1 tabindex="-1" autofocus>{wording.title(progress, form.fruit, form.preserve)}</h1>
+      <p>{wording.summary(progress)}</p>
     </hgroup>
-    <Tally plan={plan}/>
-    if plan.fruit_set_aside > 0 { <Freezer plan={plan}/> }
-    if form.juice == :guessed and not plan.boils.is_empty() { <Guess juice={plan.base_used()}/> }
+    <Tally progress={progress}/>
+    if not progress.done.is_empty() { <HowFar progress={progress}/> }
+    if progress.plan.fruit_set_aside > 0 { <Freezer progress={progress}/> }
+    if form.juice == :guessed and not progress.to_do.is_empty() {
+      <Guess juice={progress.base_to_do()}/>
+    }
   </section>
 }
 
-view Tally(plan: Plan) {
-  weighed = plan.batch.harvest.weighed
+view Tally(progress: Progress) {
+  (used, set_aside, weighed) =
+    (progress.fruit_used(), progress.plan.fruit_set_aside, progress.weighed())
 
   <div class="bar" aria-hidden="true">
-    <div style.width="{100 * plan.fruit_used / weighed}%"></div>
+    <div style.width="{100 * used / weighed}%"></div>
   </div>
   <dl class="tally">
-    <div class="used"><dt>"used"</dt><dd>{amounts.weight(plan.fruit_used)}</dd></div>
-    <div class="aside"><dt>"set aside"</dt><dd>{amounts.weight(plan.fruit_set_aside)}</dd></div>
+    <div class="used"><dt>"used"</dt><dd>{amounts.weight(used)}</dd></div>
+    <div class="aside"><dt>"set aside"</dt><dd>{amounts.weight(set_aside)}</dd></div>
     <div class="total"><dt>"your heap"</dt><dd>{amounts.weight(weighed)}</dd></div>
   </dl>
 }
 
-view Freezer(plan: Plan) {
+view HowFar(progress: Progress) {
+  <div class="note how-far">
+    <Icon name={icons.circle_check}/>
+    <p role="status"><strong>{wording.how_far(progress)}</strong></p>
+  </div>
+}
+
+view Freezer(progress: Progress) {
   <div class="note freezer">
     <Icon name={icons.snowflake}/>
     <p>
-      <strong>"Freeze {wording.what_to_freeze(plan.to_freeze(), form.fruit)}"</strong>
-      <span>{wording.why_freeze(plan)}</span>
+      <strong>"Freeze {wording.what_to_freeze(progress.plan.to_freeze(), form.fruit)}"</strong>
+      <span>{wording.why_freeze(progress.shortfall())}</span>
     </p>
   </div>
 }
@@ -82,18 +94,21 @@ view Guess(juice: Int) {
   </div>
 }
 
-view Boils(plan: Plan) {
+view Boils(progress: Progress) {
   var asked_for = boils_at_a_time
-  live most_shown = if printing.is_under_way { plan.boils.size } else { @asked_for }
+  live boils = progress.all_boils()
+  live done = progress.done.size
 
-  for index, boil in plan.boils[..min(@most_shown, plan.boils.size)] key index {
-    <BoilCard number={index + 1} boil={boil} pan={plan.batch.pan}/>
+  // Done boils don't count toward the dozen, so the next one is always there to tick.
+  live most_shown = if printing.is_under_way { @boils.size } else { @done + @asked_for }
+
+  for index, boil in @boils[..min(@most_shown, @boils.size)] key index {
+    pan = progress.done.get(index)?.pan else progress.rest.pan
+    <BoilCard number={index + 1} boil={boil} pan={pan} boils_done={@done}/>
   }
-  if plan.boils.size > @most_shown {
+  if @boils.size > @most_shown {
     <div class="sheet more">
-      <p>
-        "That's {@most_shown} of {plan.boils.size} boils. Could a neighbor lend you a bigger pan?"
-      </p>
+      <p>"That's {@most_shown} of {@boils.size} boils. Could a neighbor lend you a bigger pan?"</p>
       <button on.click={@asked_for += boils_at_a_time}>"Show more boils"</button>
     </div>
   }

@@ -1,22 +1,34 @@
 // The plan's figures, put into words.
 import ../rules/amounts
+import ../rules/batch { Batch }
 import ../rules/boils { Boil }
 import ../rules/fruits { Fruit, Preserve }
 import ../rules/jars { spoonful }
 import ../rules/pan { Pan }
-import ../rules/plan { Freezing, Plan }
+import ../rules/plan { Freezing }
+import ../rules/progress { Progress }
 
-pub fn title(plan: Plan, fruit: Fruit, preserve: Preserve) -> Text {
-  if plan.boils.is_empty() { return "No {preserve.name} today, but nothing wasted" }
-  "{fruit.flavor} {preserve.name}, in {plan.boils.size.with_noun("boil", "boils")}"
+pub fn title(progress: Progress, fruit: Fruit, preserve: Preserve) -> Text {
+  count = progress.all_boils().size
+  if count == 0 { return "No {preserve.name} today, but nothing wasted" }
+  "{fruit.flavor} {preserve.name}, in {count.with_noun("boil", "boils")}"
 }
 
-pub fn summary(plan: Plan) -> Text {
-  if plan.boils.is_empty() { return "Your supplies won't stretch to a boil just yet." }
-  made = amounts.roughly(plan.boils.sum(boil => boil.makes()))
-  full = plan.jars().count(jar => jar.is_full()).with_noun("full jar", "full jars")
-  sugar = "{amounts.weight(plan.sugar_used())} of your {amounts.weight(plan.batch.sugar)} of sugar"
-  "About {made} in all, which is {full}. It takes {sugar}."
+pub fn summary(progress: Progress) -> Text {
+  boils = progress.all_boils()
+  if boils.is_empty() { return "Your supplies won't stretch to a boil just yet." }
+  made = amounts.roughly(boils.sum(boil => boil.makes()))
+  full = boils.sum(boil => boil.jars.count(jar => jar.is_full())).with_noun("full jar", "full jars")
+  in_all = "About {made} in all, which is {full}."
+  if progress.to_do.is_empty() { return in_all }
+  needed = amounts.weight(progress.sugar_to_do())
+  subject = if progress.done.is_empty() { "It" } else { "What's still to do" }
+  "{in_all} {subject} takes {needed} of your {amounts.weight(progress.rest.sugar)} of sugar."
+}
+
+pub fn how_far(progress: Progress) -> Text {
+  count = "{progress.done.size} of {progress.all_boils().size.with_noun("boil", "boils")} done"
+  if progress.to_do.is_empty() { "You've finished, with {count}" } else { count }
 }
 
 pub fn what_to_freeze(freezing: Freezing, fruit: Fruit) -> Text {
@@ -33,11 +45,11 @@ pub fn what_to_freeze(freezing: Freezing, fruit: Fruit) -> Text {
   parts.join(" and ")
 }
 
-pub fn why_freeze(plan: Plan) -> Text {
-  boiling = if plan.batch.harvest.has_dripped { "Boiling all the juice" } else { "Boiling it all" }
-  sugar = "{amounts.weight(plan.batch.missing_sugar())} more sugar"
-  room = "jars for another {amounts.volume(plan.batch.missing_room())}"
-  match (plan.batch.missing_sugar() > 0, plan.batch.missing_room() > 0) {
+pub fn why_freeze(batch: Batch) -> Text {
+  boiling = if batch.harvest.has_dripped { "Boiling all the juice" } else { "Boiling it all" }
+  sugar = "{amounts.weight(batch.missing_sugar())} more sugar"
+  room = "jars for another {amounts.volume(batch.missing_room())}"
+  match (batch.missing_sugar() > 0, batch.missing_room() > 0) {
     (true, true) => "Sugar and jars both run short. {boiling} would take {sugar}, and {room}."
     (true, false) => "The sugar runs short. {boiling} would take {sugar}."
     (false, true) => "The jars run short. {boiling} would take {room}."

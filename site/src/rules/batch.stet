@@ -36,6 +36,8 @@ pub fn Batch.missing_room(self) -> Amount {
   max(0, @recipe.room_needed(@harvest.base) - jars.room_in(@shelf))
 }
 
+pub fn Batch.runs_short(self) -> Bool { @missing_sugar() > 0 or @missing_room() > 0 }
+
 pub spec fn has_supplies_for(batch: Batch, base: Int) -> Bool {
   base * batch.recipe.sugar <= batch.sugar * 1000
     and base * batch.recipe.yield_rate() <= batch.shelf.sum() * 1000

@@ -83,8 +83,8 @@ fn started_anew(was: Heap) -> Heap {
   claim result.preserve == was.preserve and identical(result.jelly.adjustments, was.jelly.adjustments)
   claim identical(result.jam, was.jam) and identical(result.marmalade, was.marmalade)
 
-  jelly = JellyAnswers { adjustments: was.jelly.adjustments }
-  Heap { ..was, weight: "", jelly, done: [], basis: none }
+  jelly = JellyAnswers { adjustments: copy was.jelly.adjustments }
+  Heap { ..copy was, weight: "", jelly, done: [], basis: none }
 }
 
 // Each answer is what she last gave for it, so leaving a branch erases and fills in nothing.

@@ -1,7 +1,7 @@
 // The boiling plan, and the promises that every plan keeps.
 import ./batch { Batch, has_supplies_for, least_worth_boiling }
 import ./boils { Boil }
-import ./jars { Jar, empty, filled }
+import ./jars { empty, filled }
 import ./recipe { Amount }
 
 pub type Plan {
@@ -52,8 +52,6 @@ pub fn Plan.new(batch: Batch) -> Plan {
 }
 
 pub fn Plan.base_used(self) -> Amount { @boils.sum(boil => boil.ingredients.base) }
-pub fn Plan.sugar_used(self) -> Amount { @boils.sum(boil => boil.ingredients.sugar) }
-pub fn Plan.jars(self) -> List<Jar> { @boils.flat_map(boil => boil.jars) }
 
 // `whole` is fruit as she weighed it, and `juiced` is the fruit that the `juice` came from.
 pub data Freezing { whole: Amount, juice: Amount = 0, juiced: Amount = 0 }

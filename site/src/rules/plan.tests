@@ -1,5 +1,5 @@
 import ./batch { Harvest }
-import ./jars { JarSize }
+import ./jars { Jar, JarSize }
 import ./pan { Pan }
 import ./recipe { Recipe }
 
@@ -15,6 +15,8 @@ fn plums(sugar: Amount = 9000, shelf: List<JarSize> = List.filled(20, 300)) -> B
 }
 
 fn bases(plan: Plan) -> List<Int> { plan.boils.map(boil => Int(boil.ingredients.base)) }
+fn Plan.sugar_used(self) -> Amount { @boils.sum(boil => boil.ingredients.sugar) }
+fn Plan.jars(self) -> List<Jar> { @boils.flat_map(boil => boil.jars) }
 
 test "boils are sized to fill whole jars, so only the last has one part filled" {
   plan = Plan(plums())

@@ -80,3 +80,11 @@ pub fn Progress.all_boils(self) -> List<Boil> { @done.map(it => it.boil) + @to_d
 pub fn Progress.weighed(self) -> Amount { fruit_in(@done) + @rest.harvest.weighed }
 pub fn Progress.fruit_used(self) -> Amount { fruit_in(@done) + @fruit_to_do() }
 pub fn Progress.fruit_to_do(self) -> Amount { @to_do.sum(boil => boil.fruit) }
+pub fn Progress.base_to_do(self) -> Amount { @to_do.sum(boil => boil.ingredients.base) }
+pub fn Progress.sugar_to_do(self) -> Amount { @to_do.sum(boil => boil.ingredients.sugar) }
+
+// The batch that says why some is held back. That's the rest, so that fetching what it lacks is
+// enough. But a tick's rounding can make up a gram that her plan lacked, or lose one that it had.
+pub fn Progress.shortfall(self) -> Batch {
+  if @plan.batch.runs_short() and @rest.runs_short() { @rest } else { @plan.batch }
+}

@@ -1,9 +1,6 @@
 import ./changes { Change, HeapChange }
-import ./entries { Entry }
-import ./estimates { Estimate }
 import ./fruits { Preserve }
 import ./heap { Peel, Weighed }
-import ./jars { JarSize }
 import ./plan { Plan }
 
 fn after(take given: Answers, all: [Change]) -> Answers {

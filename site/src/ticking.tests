@@ -1,0 +1,168 @@
+import test_tabs { BrowserTab, css, open_blank_tab, open_tab }
+import ./visit {
+  cupboard, finish, freezer_note, heading, jump_to, retype_sugar, start, start_plum_jam, tally,
+  the_plums, weights,
+}
+
+with test_tabs
+
+const full_boil: List<Text> = ["1.273 kg", "1.018 kg", "127 ml"]
+const four_boils = full_boil + full_boil + full_boil + ["1.181 kg", "944 g", "118 ml"]
+
+fn states(tab: BrowserTab) -> List<Text> { tab.texts(css(".state")) }
+fn shares(tab: BrowserTab) -> List<Text> { tab.texts(css(".share")) }
+fn from_heap(weight: Str) -> Text { "from {weight} of your heap" }
+
+// The boils whose boxes she can press.
+fn pressable(tab: BrowserTab) -> List<Int> {
+  List
+    .filled_by(states(tab).size, at => Int(at) + 1)
+    .filter(number => tab.is_enabled("Boil {number} done"))
+}
+
+test "each tick takes from the cupboard and changes no boil, until she has finished" {
+  set_time_limit(120s)
+  tab = the_plums()
+  expect pressable(tab) == [1] and tab.count(css(".how-far")) == 0
+  tab.click("Boil 1 done")
+  expect cupboard(tab) == ["2.982 kg", "16"] and pressable(tab) == [1, 2]
+  expect states(tab) == ["Boiled", "Up next", "Waiting", "Waiting"]
+  expect tab.texts(css(".how-far p")) == ["1 of 4 boils done"]
+  expect tab.texts(css("hgroup p")) == [
+    "About 5.81 L in all, which is 15 full jars. What's still to do takes 2.98 kg of your 2.982 kg of sugar.",
+  ]
+  expect tab.texts(css(".method li"))[0] == "Weigh out 3.727 kg of plums."
+  for number in 1..=4 {
+    if number > 1 { tab.click("Boil {number} done") }
+    expect heading(tab) == "Plum jam, in 4 boils" and weights(tab) == four_boils
+    expect tally(tab) == ["5 kg", "1 kg", "6 kg"] and freezer_note(tab)[0] == "Freeze 1 kg of plums"
+    expect tab.texts(css(".jars figcaption")) == [
+      "4 × 370 ml",
+      "4 × 370 ml",
+      "4 × 370 ml",
+      "3 × 370 ml + about 260 ml in a jar for the fridge",
+    ]
+  }
+
+  expect cupboard(tab) == ["2 g", "4"] and pressable(tab) == [4] and tab.count(css(".method")) == 0
+  expect tab.texts(css(".how-far p")) == ["You've finished, with 4 of 4 boils done"]
+  expect tab.texts(css("hgroup p")) == ["About 5.81 L in all, which is 15 full jars."]
+  expect freezer_note(tab)[1] == "The sugar runs short. Boiling it all would take 798 g more sugar."
+  tab.click("Boil 4 done")
+  expect cupboard(tab) == ["946 g", "8"] and weights(tab) == four_boils and pressable(tab) == [3, 4]
+}
+
+test "sugar that she buys after boil 1 goes to the rest, after a reload too" {
+  set_time_limit(120s)
+  tab = the_plums()
+  tab.click("Boil 1 done")
+  retype_sugar(tab, "4 kg")
+  tab.reload()
+  expect tab.is_checked("Boil 1 done") and weights(tab)[..3] == full_boil
+  expect shares(tab) == ["1.273 kg", "1.273 kg", "1.273 kg", "955 g", "1.226 kg"].map(from_heap)
+  expect heading(tab) == "Plum jam, in 5 boils" and tally(tab) == ["6 kg", "0 g", "6 kg"]
+  expect tab.texts(css(".method li"))[0] == "Weigh out 4.727 kg of plums."
+}
+
+test "a done boil keeps its pan and its sugar, and the rest gets the new ones" {
+  set_time_limit(120s)
+  tab = the_plums()
+  tab.click("Boil 1 done")
+  jump_to(tab, "Pan")
+  tab.type("It holds, to the brim", "15")
+  jump_to(tab, "Plan")
+  tab.type("Sugar per kilo", "1000")
+  expect weights(tab) == full_boil + ["2.982 kg", "2.982 kg", "298 ml"]
+  expect tab.texts(css(".pan figcaption")) == ["1.973 L of 6 L", "4.995 L of 15 L"]
+  expect tally(tab) == ["4.255 kg", "1.745 kg", "6 kg"]
+}
+
+test "her raspberries have what the plums left, and the plums' boils are waiting" {
+  set_time_limit(120s)
+  tab = the_plums()
+  tab.click("Boil 1 done")
+  jump_to(tab, "Fruit")
+  for label in ["Raspberries", "Next"] { tab.click(label) }
+  tab.type("Weight of fruit", "4")
+  for label in ["Jam", "Next", "After picking over"] { tab.click(label) }
+  expect cupboard(tab) == ["2.982 kg", "16"] and tally(tab) == ["3.313 kg", "687 g", "4 kg"]
+  expect not tab.is_checked("Boil 1 done")
+  jump_to(tab, "Fruit")
+  tab.click("Plums")
+  jump_to(tab, "Plan")
+  expect tab.is_checked("Boil 1 done") and weights(tab) == four_boils
+}
+
+test "a jelly is ticked once its juice is measured, and the rest comes from what's in the jug" {
+  set_time_limit(120s)
+  hint = "Measure your juice first, and then you can tick this boil."
+  tab = start("Plums", "4", "Jelly")
+  for label in ["Not yet", "Next"] { tab.click(label) }
+  finish(tab, "3", [(20, 250)], "6")
+  expect pressable(tab).is_empty() and tab.texts(css(".hint")) == [hint, hint]
+  tab.click("My juice has dripped")
+  tab.type("Juice in the jug", "3000")
+  jump_to(tab, "Plan")
+  expect weights(tab)[..2] == ["1.46 L", "1.095 kg"] and shares(tab)[0] == from_heap("1.946 kg")
+  expect tab.texts(css(".jars figcaption"))[0] == "6 × 250 ml" and not tab.is_visible(hint)
+  tab.click("Boil 1 done")
+  expect cupboard(tab, size: 250) == ["1.905 kg", "14"]
+  retype_sugar(tab, "600 g")
+  expect weights(tab) == ["1.46 L", "1.095 kg", "800 ml", "600 g"]
+  expect tally(tab) == ["3.013 kg", "987 g", "4 kg"]
+  expect freezer_note(tab)[0] == "Freeze 740 ml of juice (from 987 g of fruit)"
+  expect tab.texts(css(".method li"))[0] == "Measure out 800 ml of juice."
+}
+
+// Putting back what was saved, unheard, shows the second tab as it was before the first one's tick.
+test "a boil that's ticked in two tabs is taken from the cupboard once" {
+  set_time_limit(120s)
+  first = start_plum_jam()
+  finish(first, "2.5", [(12, 370)], "6")
+  expect weights(first)[..2] == ["955 g", "764 g"] and shares(first)[0] == from_heap("1.015 kg")
+  unticked = first.stored(:local, "answers")
+  first.click("Boil 1 done")
+  ticked = first.stored(:local, "answers")
+  first.store(:local, "answers", unticked, is_heard: false)
+  second = open_tab("/?step=plan")
+  second.store(:local, "answers", ticked, is_heard: false)
+  expect not second.is_checked("Boil 1 done")
+  second.click("Boil 1 done")
+  for tab in [first, second] {
+    expect states(tab) == ["Boiled", "Up next", "Waiting"] and tab.is_checked("Boil 1 done")
+    expect cupboard(tab) == ["1.736 kg", "9"] and freezer_note(tab)[0] == "Freeze 676 g of plums"
+  }
+
+  // The other 2,985 g come to 2,806 g once they're stoned, and four jars take 1,273 g of that.
+  retype_sugar(second, "2.736 kg")
+  expect shares(first) == ["1.015 kg", "1.354 kg", "1.631 kg"].map(from_heap)
+  expect tally(first) == ["4 kg", "0 g", "4 kg"]
+}
+
+test "a tab that's behind shows the boil that's now planned, and doesn't tick it" {
+  set_time_limit(120s)
+  tab = the_plums()
+  saved = tab.stored(:local, "answers") else ""
+  tab.store(:local, "answers", saved.replace(`"holds":"6"`, `"holds":"30"`), is_heard: false)
+  tab.click("Boil 1 done")
+  expect weights(tab) == ["5 kg", "4 kg", "500 ml"] and not tab.is_checked("Boil 1 done")
+}
+
+test "a tick from when it was only a mark is dropped, and takes nothing" {
+  heaps = `"heaps":[["plum",{"weight":"6","preserve":"jam","jam":{"weighed":"after"}}]]`
+  kitchen = `"kitchen":{"sugar":"4","jars":[[370,"20"]],"pan":{"holds":"6"}}`
+  tab = open_blank_tab()
+  tab.store(:local, "answers", `{"fruit":"plum",` + "{heaps},{kitchen}" + `}`)
+  tab.store(:local, "ticks", `{"names":["plum jam 1: 1273 1018 127 0"]}`)
+  tab.visit("/?step=plan")
+  expect weights(tab) == four_boils and pressable(tab) == [1] and cupboard(tab) == ["4", "20"]
+}
+
+test "the next boil is always showing, however many are done" {
+  set_time_limit(120s)
+  tab = start_plum_jam()
+  finish(tab, "5", [(50, 110)], "1")
+  for number in 1..=12 { tab.click("Boil {number} done") }
+  tab.reload()
+  expect pressable(tab) == [12, 13] and tab.count(css(".boil.done")) == 12
+}
