@@ -20,6 +20,7 @@ import ./trail { Trail }
 // rules/changes.stet, or clears them without asking.
 claim never uses Storage.set except [form.save, form.clear]
 claim before form.clear() { dialog.confirm returned true }
+claim before form.save(change) { change is not :new_heap(_) or dialog.confirm returned true }
 
 // A page test can't see what was on the page at the moment that it printed.
 claim before Window.print() { printing.draw_every_boil returned _ }

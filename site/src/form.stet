@@ -19,6 +19,7 @@ pub live weighed = Entry.fruit.read(@picked.weight)
 pub live preserve = @picked.preserve else @fruit.preserves()[0]
 pub live juice = if @preserve == :jelly { @picked.jelly.juice } else { none }
 pub live harvest = @picked.harvest(@fruit)
+pub live is_locked = not @picked.done.is_empty()
 pub live ratios = @picked.estimates(@fruit)
 
 pub live supplies = @given.kitchen
@@ -30,6 +31,7 @@ pub live progress = Progress.of(@given)
 pub fn clear() { @store.set(Answers {}) }
 
 pub fn pick(choice: Fruit) { save(:fruit(choice)) }
+pub fn start_new_heap(choice: Fruit) { save(:new_heap(choice)) }
 pub fn change_heap(change: HeapChange) { save(:heap(change)) }
 pub fn change_kitchen(change: KitchenChange) { save(:kitchen(change)) }
 

@@ -1,6 +1,7 @@
 import icons { Icon }
 import ../form
 import ../journey
+import ../new_heap { NewHeapButton }
 import ../rules/amounts
 import ../rules/progress { Progress }
 import ./boil_card { BoilCard }
@@ -65,6 +66,7 @@ view HowFar(progress: Progress) {
   <div class="note how-far">
     <Icon name={icons.circle_check}/>
     <p role="status"><strong>{wording.how_far(progress)}</strong></p>
+    <NewHeapButton/>
   </div>
 }
 

@@ -56,7 +56,8 @@ legend { margin-bottom: .4rem; padding: 0; font-size: 1rem; font-weight: 700 }
 .choice input { grid-area: 1 / 1; margin: 0 }
 .choice strong { grid-area: 1 / 2 }
 .choice small { grid-area: 2 / 2; margin: 0; padding: 0 }
-.choice:hover { background: var(--tint) }
+.choice:has(:disabled) { cursor: default }
+.choice:has(:enabled):hover { background: var(--tint) }
 .choice:has(:checked) { border-color: var(--primary-text); background: var(--tint) }
 
 .remark { display: flex; gap: .6rem; margin: 0; padding: .7rem .9rem; border-radius: 1rem; background: var(--tint) }
