@@ -6,6 +6,7 @@ import ../rules/amounts
 import ../rules/boils { Boil }
 import ../rules/jars { spoonful }
 import ../rules/pan as pans { Pan }
+import ./correction { Correction }
 import ./wording
 
 pub view BoilCard(number: Int, boil: Boil, pan: Pan, boils_done: Int) {
@@ -65,5 +66,6 @@ pub view BoilCard(number: Int, boil: Boil, pan: Pan, boils_done: Int) {
       </div>
       <figcaption>{wording.jars_filled(boil)}</figcaption>
     </figure>
+    if number == boils_done { <Correction key={form.fruit} number={number} boil={boil}/> }
   </article>
 }

@@ -80,6 +80,7 @@ pub fn may_scorch(smaller: Pan?) -> Text {
 }
 
 pub fn jars_filled(boil: Boil) -> Text {
+  if boil.makes() == 0 { return "No jars" }
   var full = Map<Int, Int>()
   for jar in boil.jars {
     if jar.is_full() { full.get_or_insert(jar.size, 0) += 1 }

@@ -35,12 +35,14 @@ fn untick_latest(given: Answers) -> Answers {
   after(given, [:boil(card(given, given.heap().done.size), :untick)])
 }
 
-test "only the next boil can be ticked, and only the latest unticked" {
+test "only the next boil can be ticked, and only the latest unticked or corrected" {
   two_done = tick_next(tick_next(plums()))
   third = progress_of(two_done).to_do[0]
   for number in 0..=5 {
     expect (changed(two_done, card(two_done, number), :tick(third)) is not none) == (number == 3)
-    expect (changed(two_done, card(two_done, number), :untick) is not none) == (number == 2)
+    for change in [BoilChange.untick, :correct_jars([370])] {
+      expect (changed(two_done, card(two_done, number), change) is not none) == (number == 2)
+    }
   }
 
   expect changed(plums(), card(plums(), 0), :untick) is none
@@ -60,6 +62,16 @@ test "a tab that's behind can't tick a boil again, a boil that has changed, or a
 test "a boil from guessed juice can't be ticked" {
   guessed = after(plums(), [:heap(:preserve(:jelly)), :heap(:juice(:guessed))])
   expect tick_next(guessed) == guessed
+}
+
+test "a correction is refused unless she has the jars, even if she has removed their size" {
+  given =
+    after(tick_next(plums()), [:kitchen(:remove_jar_size(370)), :kitchen(:jar_count(340, "1"))])
+  expect most_jars(given.heap().done[0].boil, given.kitchen) == [(370, 4), (340, 1)]
+  expect changed(given, card(given, 1), :correct_jars(List.filled(5, 370))) is none
+  expect changed(given, card(given, 1), :correct_jars([340, 340])) is none
+  now = after(given, [:boil(card(given, 1), :correct_jars([370, 340]))])
+  expect now.kitchen.shelf() == [370, 370, 370]
 }
 
 test "while a boil is done, only its heap's sliders can change" (change: HeapChange) {
