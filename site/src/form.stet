@@ -19,6 +19,7 @@ pub live weighed = Entry.fruit.read(@picked.weight)
 pub live preserve = @picked.preserve else @fruit.preserves()[0]
 pub live juice = if @preserve == :jelly { @picked.jelly.juice } else { none }
 pub live harvest = @picked.harvest(@fruit)
+pub live rest = @picked.rest_after(@fruit, @picked.done)
 pub live is_locked = not @picked.done.is_empty()
 pub live ratios = @picked.estimates(@fruit)
 
@@ -27,6 +28,9 @@ pub live sugar = Entry.sugar.read(@supplies.sugar)
 pub live shelf = @supplies.shelf()
 
 pub live progress = Progress.of(@given)
+
+// The plan that she's working through may boil it all, though a fresh one would fall just short.
+pub live is_boiling_it_all = @progress is some(so_far) and not so_far.plan.batch.runs_short()
 
 pub fn clear() { @store.set(Answers {}) }
 

@@ -125,16 +125,17 @@ view OtherSize() {
 }
 
 view JarsRemark() {
-  harvest = form.harvest else return
+  harvest = form.rest else return
+  if harvest.base == 0 { return }
   ratios = form.ratios else return
   needed = ratios.recipe().room_needed(harvest.base)
 
   <Remark>
-    "Boiling it all would make about {amounts.roughly(needed)}."
+    "Boiling {if form.is_locked { "the rest" } else { "it all" }} would make about {amounts.roughly(needed)}."
     if form.shelf is some(sizes) {
       room = jars.room_in(sizes)
       " Your jars hold {amounts.volume(room)}, "
-      if room >= needed { "which is enough." } else { "so some will go in the freezer." }
+      if room >= needed { "which is enough." } else if form.is_boiling_it_all { "which will do for the boils that are planned." } else { "so some will go in the freezer." }
     }
   </Remark>
 }

@@ -1,5 +1,7 @@
 import test_tabs { BrowserTab, css }
-import ../visit { heading, problems, start_plum_jam }
+import ../visit {
+  finish, freezer_note, heading, jump_to, problems, retype_sugar, start, start_plum_jam, tally,
+}
 
 with test_tabs
 
@@ -89,4 +91,54 @@ test "a pan can be measured, and the size that she gave before is waiting" {
   expect tab.texts(css(".remark")) == ["In a pan of 6.3 L, no boil will start above 2.52 L."]
   tab.click("I know its size")
   expect tab.texts(css(".remark")) == ["In a pan of 9 L, no boil will start above 3.6 L."]
+}
+
+fn remarks(tab: BrowserTab) -> List<Text> {
+  var said = List<Text>()
+  for step in ["Sugar", "Jars"] {
+    jump_to(tab, step)
+    said.append(tab.texts(css(".remark")))
+  }
+
+  jump_to(tab, "Plan")
+  said
+}
+
+// Boil 1 leaves 2,985 g of plums, which come to 2,806 g once they're stoned.
+test "once a boil is done the remarks are about the rest, and fetching what it lacks is enough" {
+  set_time_limit(120s)
+  tab = start_plum_jam()
+  finish(tab, "2.5", [(12, 370)], "6")
+  tab.click("Boil 1 done")
+  expect remarks(tab) == [
+    "Boiling the rest would take 2.245 kg. You're 509 g short, so some will go in the freezer.",
+    "Boiling the rest would make about 3.26 L. Your jars hold 3.33 L, which is enough.",
+  ]
+  expect freezer_note(tab)[1] == "The sugar runs short. Boiling it all would take 509 g more sugar."
+  retype_sugar(tab, "2.245")
+  expect tally(tab) == ["4 kg", "0 g", "4 kg"]
+  for number in 2..=3 { tab.click("Boil {number} done") }
+  expect remarks(tab).is_empty()
+}
+
+// The 2,628 g that boil 1 leaves would be a gram more, if they were stoned as a heap of their own.
+test "a gram's rounding doesn't send any to the freezer, while the plan that she's on boils it all" {
+  set_time_limit(120s)
+  tab = start_plum_jam()
+  finish(tab, "3.008", [(9, 500)], "6")
+  tab.click("Boil 1 done")
+  expect remarks(tab)[0]
+    == "Boiling the rest would take 1.977 kg. Yours will do for the boils that are planned."
+  expect tally(tab) == ["4 kg", "0 g", "4 kg"]
+}
+
+// Each of the four boils makes half a jar, and the last two go in dishes.
+test "nor does a jar that a done boil has only half filled" {
+  set_time_limit(120s)
+  tab = start("Plums", "860 g", "Jam")
+  for label in ["After stoning", "Next"] { tab.click(label) }
+  finish(tab, "1", [(2, 500)], "1")
+  tab.click("Boil 1 done")
+  expect remarks(tab)[1]
+    == "Boiling the rest would make about 750 ml. Your jars hold 500 ml, which will do for the boils that are planned."
 }

@@ -21,17 +21,17 @@ pub view SugarStep() {
 }
 
 view SugarRemark() {
-  harvest = form.harvest else return
+  harvest = form.rest else return
+  if harvest.base == 0 { return }
   ratios = form.ratios else return
   needed = ratios.recipe().sugar_needed(harvest.base)
 
   <Remark>
-    "Boiling it all would take {amounts.weight(needed)}."
+    "Boiling {if form.is_locked { "the rest" } else { "it all" }} would take {amounts.weight(needed)}."
     match form.sugar {
       some(grams) if grams >= needed => " You have enough."
-      some(
-        grams
-      ) => " You're {amounts.weight(needed - grams)} short, so some will go in the freezer."
+      some(_) if form.is_boiling_it_all => " Yours will do for the boils that are planned."
+      some(grams) => " You're {amounts.weight(needed - grams)} short, so some will go in the freezer."
       none => {}
     }
   </Remark>
