@@ -1,4 +1,5 @@
 import ./changes { Change, HeapChange }
+import ./entries { Entry }
 import ./fruits { Preserve }
 import ./heap { Peel, Weighed }
 import ./plan { Plan }
@@ -170,5 +171,103 @@ test "after any other change the rest is planned afresh, until that change is un
     now = progress_of(after(given, [there]))
     expect now.to_do == Plan(now.rest).boils and now.done == given.heap().done
     expect progress_of(after(given, [there, back])) == progress_of(given)
+  }
+}
+
+type Rate = Int where 400 <= it <= 2500
+type Percent = Int where 0 <= it <= 40
+
+type Move =
+  | tick
+  | tick_twice
+  | untick
+  | correct(Count)
+  | sugar(Grams)
+  | jars(Count)
+  | pan(Liters)
+  | sweeten(Rate)
+  | stones(Percent)
+  | reweigh(Grams)
+
+// A plain account of her cupboard and her done boils, kept from the ticket's words.
+type Ledger { sugar: Int, jars: Map<Int, Int>, done: List<DoneBoil> = [] }
+
+fn Ledger.restock(edit self, boil: Boil, sign: Int) {
+  @sugar += sign * boil.ingredients.sugar
+  for jar in boil.jars { @jars.get_or_insert(jar.size, 0) += sign }
+}
+
+// Enters a move, and returns the change that the page would send for it.
+fn Ledger.enter(edit self, move: Move, given: Answers) -> Change? {
+  match move {
+    :tick | :tick_twice => {
+      so_far = progress_of(given)
+      boil = try so_far.to_do.first()
+      @restock(boil, -1)
+      @done.push(DoneBoil { boil, pan: try given.kitchen.pan.read() })
+      :boil(card(given, @done.size), :tick(boil))
+    }
+    :untick => {
+      @restock((try @done.pop()).boil, 1)
+      :boil(card(given, @done.size + 1), :untick)
+    }
+    :correct(count) => {
+      had = copy (try @done.last()).boil
+      if count <= @jars.get_or_insert(340, 0) + had.jars.count(jar => jar.size == 340) {
+        boil = Boil { ..had, jars: List.filled(count, Jar { size: 340, holds: 340 }), over: 0 }
+        @restock(had, 1)
+        @restock(boil, -1)
+        @done[@done.size - 1].boil = boil
+      }
+
+      :boil(card(given, @done.size), :correct_jars(List.filled(count, 340)))
+    }
+    :sugar(grams) => {
+      @sugar = grams
+      :kitchen(:sugar("{grams} g"))
+    }
+    :jars(count) => {
+      @jars[500] = count
+      :kitchen(:jar_count(500, "{count}"))
+    }
+    :pan(liters) => :kitchen(:holds("{liters}"))
+    :sweeten(rate) => :heap(:estimate(:sugar, rate))
+    :stones(percent) => :heap(:estimate(:scraps, percent))
+    :reweigh(grams) => if @done.is_empty() { none } else { Change.heap(:weight("{grams} g")) }
+  }
+}
+
+test "whatever she does all weekend, her fruit, her cupboard and her done boils add up" (
+  setup: Setup,
+  moves: List<Move>,
+) {
+  set_time_limit(120s)
+  var given = setup.answers()
+  counts = [(110, setup.counts[0]), (340, setup.counts[1]), (500, setup.counts[2])]
+  var ledger = Ledger { sugar: setup.sugar, jars: Map.of(counts, pair => (pair.0, Int(pair.1))) }
+  for move in moves {
+    before = progress_of(given)
+    change = ledger.enter(move, given) else continue
+    given = after(given, List.filled(if move == :tick_twice { 2 } else { 1 }, change))
+    now = progress_of(given)
+    expect now.done == ledger.done and Entry.sugar.read(given.kitchen.sugar) == ledger.sugar
+    expect now.all_boils().sum(boil => boil.fruit) + now.plan.fruit_set_aside == setup.weight
+    expect now.sugar_to_do() <= ledger.sugar
+    expect now.to_do.all(boil => boil.ingredients.volume() <= now.rest.pan.room())
+    for size, count in ledger.jars {
+      expect given.kitchen.jar_count(size) == count
+      expect now.to_do.sum(boil => boil.jars.count(jar => jar.size == size)) <= count
+    }
+
+    if setup.preserve == :jelly {
+      expect now.all_boils().sum(boil => boil.ingredients.base) + now.plan.to_freeze().juice
+        == Entry.juice.read(given.heap().jelly.measured)
+    }
+
+    if move is :tick | :tick_twice {
+      expect now.all_boils() == before.all_boils()
+        and now.plan.to_freeze() == before.plan.to_freeze()
+      expect progress_of(untick_latest(given)).to_do == before.to_do
+    }
   }
 }
