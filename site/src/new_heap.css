@@ -2,6 +2,8 @@
 .locked > :global(svg) { flex: none; color: var(--primary-text) }
 .locked p { flex: 1 1 12rem; margin: 0 }
 
+button { border: 1px solid var(--primary-text); background: var(--paper) }
+
 @media print {
   button { display: none }
 }

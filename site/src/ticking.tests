@@ -166,3 +166,23 @@ test "the next boil is always showing, however many are done" {
   tab.reload()
   expect pressable(tab) == [12, 13] and tab.count(css(".boil.done")) == 12
 }
+
+test "done and waiting boils are told apart on a small phone, and on paper without their controls" {
+  set_time_limit(120s)
+  tab = the_plums()
+  tab.click("Boil 1 done")
+  tab.resize(340, 700)
+  for step in ["Heap", "Prep", "Plan"] {
+    jump_to(tab, step)
+    expect not tab.overflows_horizontally(css("html"))
+  }
+
+  for is_printing in [false, true] {
+    tab.set_printing(is_printing)
+    expect states(tab) == ["Boiled", "Up next", "Waiting", "Waiting"]
+    expect tab.is_visible("1 of 4 boils done")
+    for control in ["Start a new heap", "Correct the jars"] {
+      expect tab.is_visible(control) != is_printing
+    }
+  }
+}

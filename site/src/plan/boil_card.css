@@ -30,6 +30,7 @@ dd { font-size: 1.25rem; font-weight: 700; white-space: nowrap }
 
 @media print {
   .boil.done { padding: .5rem 1rem; background: none }
+  header input:disabled { opacity: 1 }
 }
 
 @media (max-width: 44rem) {

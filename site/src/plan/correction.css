@@ -3,6 +3,7 @@ p, .problem { width: 100%; margin: 0 }
 p { font-weight: 700 }
 label { display: flex; align-items: center; gap: .4rem; width: auto; white-space: nowrap }
 input { width: 3.6rem; font-weight: 700; text-align: center }
+button { border: 1px solid var(--primary-text); background: var(--paper) }
 
 @media print {
   .correction { display: none }

@@ -34,6 +34,7 @@ footer .primary { margin-inline-start: auto }
 .amount { align-content: start }
 .amount .input { max-width: 19rem }
 .amount input { min-width: 0; height: 3rem; font-size: 1.4rem; font-weight: 700 }
+.amount input:disabled { opacity: 1; color: var(--muted-foreground) }
 .unit { color: var(--muted-foreground); white-space: nowrap }
 
 fieldset { display: grid; gap: .4rem; min-width: 0; margin: 0; padding: 0; border: 0 }
