@@ -1,5 +1,5 @@
-// Her answers, which are saved in the browser as she gives them. Her done boils are saved with them, so
-// a tick and what it takes from the cupboard are one write.
+// Her answers, which are saved in the browser as she gives them. Her done boils are saved with
+// them, so a tick and what it takes from the cupboard are one write.
 import storage
 import ./rules/answers { Answers }
 import ./rules/changes { Change, HeapChange, KitchenChange }

@@ -66,6 +66,8 @@ pub view BoilCard(number: Int, boil: Boil, pan: Pan, boils_done: Int) {
       </div>
       <figcaption>{wording.jars_filled(boil)}</figcaption>
     </figure>
-    if number == boils_done { <Correction key={form.fruit} number={number} boil={boil}/> }
+    if number == boils_done {
+      <Correction key={form.fruit} number={number} boil={boil}/>
+    }
   </article>
 }

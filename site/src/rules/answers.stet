@@ -1,7 +1,7 @@
 // All of her answers, and the batch that they add up to.
 import json { Json }
 import ./batch { Batch }
-import ./done { DoneBoil, fruit_in }
+import ./done { Basis, DoneBoil, fruit_in }
 import ./entries { Entry }
 import ./fruits { Fruit }
 import ./heap { Heap, could_have_given, is_answered, is_on_her_sliders, pips_in_muslin }
@@ -76,4 +76,24 @@ pub fn Answers.batch_after(self, done: [DoneBoil]) -> Batch? {
     shelf: try @kitchen.shelf(),
     pan: try @kitchen.pan.read(),
   }
+}
+
+// What the plan that she last ticked from was made of. It's none if none of its boils is still
+// done, or if her pan or her sliders are no longer as they were.
+pub fn Answers.basis(self) -> Basis? {
+  claim if result is some(kept) {
+    kept.done_before < @heap().done.size
+      and @would_give(kept.batch, @heap().done[..kept.done_before])
+  }
+
+  heap = @heap()
+  kept = try heap.basis
+  if kept.done_before >= heap.done.size { return none }
+  if @would_give(kept.batch, heap.done[..kept.done_before]) { kept } else { none }
+}
+
+// Whether her present answers give this batch after these boils, but for its sugar and jars.
+pub fn Answers.would_give(self, batch: Batch, done: [DoneBoil]) -> Bool {
+  now = @batch_after(done) else return false
+  now.harvest == batch.harvest and now.recipe == batch.recipe and now.pan == batch.pan
 }

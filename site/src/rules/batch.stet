@@ -6,9 +6,10 @@ import ./recipe { Amount, Recipe }
 // If supplies would only stretch to less base than this, it isn't worth lighting the stove.
 pub const least_worth_boiling = 100
 
-// `weighed` is all the fruit that's to be planned for. Of that, `source` gives `base` once it has been
-// stoned, cut or dripped. The two only differ if she made juice from just some of her fruit.
-// `pips` are no part of the base, but are simmered with it. There's no base once it's all been boiled.
+// `weighed` is all the fruit that's to be planned for. Of that, `source` gives `base` once it has
+// been stoned, cut or dripped. The two only differ if she made juice from just some of her fruit.
+// `pips` are no part of the base, but are simmered with it. There's no base once it's all been
+// boiled.
 pub data Harvest {
   weighed: Amount,
   source: Amount,

@@ -1,48 +1,73 @@
 // Proofs that a branch she has left has no say in the plan. A plan is made from a Batch alone,
-// so answers that give the same Batch give the same plan.
+// so answers that give the same Batch give the same plan. Which Batch depends on her done boils.
 import ./answers { Answers }
 import ./changes { Change }
+import ./done { DoneBoil }
 import ./estimates { Estimate }
 import ./fruits { Fruit }
 import ./heap { Heap, JellyAnswers }
 import ./kitchen { PanAnswers }
+import ./progress { Progress }
 
 // If two heaps differ only in the branches that she isn't on, they give the same batch.
 pub proof fn other_preserves_have_no_say(one: Answers, other: Answers) {
   require one.fruit == other.fruit and identical(one.kitchen, other.kitchen)
   require agree_on_branch(one.heap(), other.heap())
   claim one.batch() == other.batch()
+  claim if Progress.of(one) returns first and Progress.of(other) returns second {
+    identical(first, second)
+  }
+
+  done = one.heap().done
+  if one.heap().basis is some(kept) and kept.done_before < done.size {
+    the_rest_is_the_same(one, other, done[..kept.done_before])
+  }
+
+  prove identical(one.basis(), other.basis()) and identical(one.batch(), other.batch())
+}
+
+proof fn the_rest_is_the_same(one: Answers, other: Answers, done: [DoneBoil]) {
+  require one.fruit == other.fruit and identical(one.kitchen, other.kitchen)
+  require agree_on_branch(one.heap(), other.heap())
+  claim one.batch_after(done) == other.batch_after(done)
 }
 
 spec fn agree_on_branch(one: Heap, other: Heap) -> Bool {
-  one.weight == other.weight and one.preserve == other.preserve and match one.preserve {
-    some(:jam) => identical(one.jam, other.jam)
-    some(:marmalade) => identical(one.marmalade, other.marmalade)
-    some(:jelly) => identical(one.jelly, other.jelly)
-    none => true
-  }
+  one.weight == other.weight
+    and identical(one.done, other.done)
+    and identical(one.basis, other.basis)
+    and one.preserve == other.preserve
+    and match one.preserve {
+      some(:jam) => identical(one.jam, other.jam)
+      some(:marmalade) => identical(one.marmalade, other.marmalade)
+      some(:jelly) => identical(one.jelly, other.jelly)
+      none => true
+    }
 }
 
 // Nor can a handler carry anything over from those branches, since the heaps still agree after it.
-// A change of fruit or preserve writes nothing but that choice, as changes.stet claims.
+// A change of fruit or preserve writes nothing but that choice, as changes.stet claims. A new
+// heap only erases, and a boil's card leaves every branch alone, as ticks.stet claims.
 pub proof fn no_change_copies_from_another_branch(one: Answers, other: Answers, change: Change) {
   require one.fruit == other.fruit and identical(one.kitchen, other.kitchen)
   require agree_on_branch(one.heap(), other.heap())
-  require change is not :fruit(_) and change is not :heap(:preserve(_))
-  claim agree_on_branch(after(one, change).heap(), after(other, change).heap())
-  claim identical(after(one, change).kitchen, after(other, change).kitchen)
+  require change is :heap(_) | :kitchen(_) and change is not :heap(:preserve(_))
+  claim if after(one, change) returns first and after(other, change) returns second {
+    agree_on_branch(first.heap(), second.heap()) and identical(first.kitchen, second.kitchen)
+  }
 }
 
 // If she takes one turning and then another, her answers are as if she had only taken the second.
 // So is her batch, by `other_preserves_have_no_say`.
 pub proof fn a_detour_leaves_no_trace(given: Answers, detour: Change, choice: Change) {
-  spec roundabout = after(after(given, detour), choice)
-  spec direct = after(given, choice)
-
   require are_at_one_fork(detour, choice)
 
-  claim roundabout.fruit == direct.fruit and identical(roundabout.kitchen, direct.kitchen)
-  claim identical(roundabout.heap(), direct.heap())
+  claim if after(after(given, detour), choice) returns roundabout
+      and after(given, choice) returns direct {
+    roundabout.fruit == direct.fruit
+      and identical(roundabout.kitchen, direct.kitchen)
+      and identical(roundabout.heap(), direct.heap())
+  }
 }
 
 spec fn are_at_one_fork(one: Change, other: Change) -> Bool {
@@ -65,6 +90,12 @@ fn after(take given: Answers, change: Change) -> Answers {
 pub proof fn other_fruits_have_no_say(answers: Answers, fruit: Fruit, heaps: Map<Fruit, Heap>) {
   require answers.fruit == fruit and identical(heaps.get(fruit), answers.heaps.get(fruit))
   claim Answers { ..answers, heaps }.batch() == answers.batch()
+  claim if Progress.of(Answers { ..answers, heaps }) returns now
+      and Progress.of(answers) returns was {
+    identical(now, was)
+  }
+
+  other_preserves_have_no_say(Answers { ..answers, heaps }, answers)
 }
 
 pub proof fn a_guess_ignores_measured_juice(heap: Heap, fruit: Fruit, jelly: JellyAnswers) {
@@ -84,12 +115,16 @@ pub proof fn a_hidden_estimate_has_no_say(
   fruit: Fruit,
   estimate: Estimate,
   amount: Int,
+  done: [DoneBoil],
 ) {
   spec moved = changes.changed_heap(heap, :estimate(estimate, amount))
 
   require not heap.estimates_in_play().has(estimate)
 
-  claim if moved.harvest(fruit) returns now and heap.harvest(fruit) returns was { now == was }
+  claim if moved.rest_after(fruit, done) returns now and heap.rest_after(fruit, done) returns was {
+    now == was
+  }
+
   claim moved.estimates(fruit)?.recipe() == heap.estimates(fruit)?.recipe()
 
   prove moved.weight == heap.weight and moved.preserve == heap.preserve

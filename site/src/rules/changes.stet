@@ -1,6 +1,7 @@
 // Everything that a control can do to her answers. A handler only names one of these changes, so
 // the claims here cover what it writes.
 import ./answers { Answers }
+import ./done { DoneBoil }
 import ./estimates { Estimate }
 import ./fruits { Fruit, Preserve }
 import ./heap { Cut, Heap, JellyAnswers, Juice, Peel, Weighed, slider }
@@ -40,16 +41,40 @@ pub type KitchenChange =
 
 pub fn apply(edit given: Answers, change: Change) {
   spec was = old given
-  claim given.fruit == if change is :fruit(picked) | :new_heap(picked) { some(picked) } else { was.fruit }
+  claim given.fruit
+    == if change is :fruit(picked) | :new_heap(picked) { some(picked) } else { was.fruit }
   claim change is :kitchen(_) | :boil(_, _) or identical(given.kitchen, was.kitchen)
 
   claim if change is :kitchen(part) { identical(given.kitchen, changed_kitchen(was.kitchen, part)) }
   claim if change is :heap(part) and was.fruit is not none {
-    identical(given.heap(), if is_locked(was.heap(), part) { was.heap() } else { changed_heap(was.heap(), part) })
+    identical(
+      given.heap(),
+      if was.heap().done.is_empty() or part is :estimate(_, _) | :usual_recipe {
+        changed_heap(was.heap(), part)
+      } else {
+        was.heap()
+      },
+    )
   }
 
   claim if change is :new_heap(picked) {
     identical(given.heap(), started_anew(was.heaps.get(picked) else Heap {}))
+  }
+
+  claim if change is :boil(card, part) { identical(given, ticks.changed(was, card, part) else was) }
+
+  // Only its own cards and a new heap change a fruit's done boils.
+  claim every fruit: Fruit {
+    match change {
+      :boil(card, _) if card.fruit == fruit => true
+      :new_heap(picked) if picked == fruit => done_with(given, fruit).is_empty()
+      else => done_with(given, fruit) == done_with(was, fruit)
+    }
+  }
+
+  // Nor can the heap that they're shares of be changed under them.
+  claim if change is :heap(_) and not was.heap().done.is_empty() {
+    is_same_heap(given.heap(), was.heap())
   }
 
   // Picking a fruit erases nothing, and whatever she does with it, the others' answers are waiting.
@@ -72,6 +97,22 @@ pub fn apply(edit given: Answers, change: Change) {
   }
 }
 
+spec fn done_with(given: Answers, fruit: Fruit) -> [DoneBoil] {
+  heap = given.heaps.get(fruit) else return []
+  heap.done
+}
+
+spec fn is_same_heap(now: Heap, was: Heap) -> Bool {
+  now.weight == was.weight
+    and now.preserve == was.preserve
+    and now.jam.weighed == was.jam.weighed
+    and now.marmalade.peel == was.marmalade.peel
+    and now.marmalade.cut == was.marmalade.cut
+    and now.jelly.juice == was.jelly.juice
+    and now.jelly.measured == was.jelly.measured
+    and now.jelly.simmered == was.jelly.simmered
+}
+
 // Done boils are shares of one heap, so only its sliders can move.
 fn is_locked(heap: Heap, change: HeapChange) -> Bool {
   not heap.done.is_empty() and change is not :estimate(_, _) and change is not :usual_recipe
@@ -80,7 +121,8 @@ fn is_locked(heap: Heap, change: HeapChange) -> Bool {
 fn started_anew(was: Heap) -> Heap {
   claim result.done.is_empty() and result.weight == ""
   claim result.jelly.juice is none and result.jelly.measured == "" and result.jelly.simmered == ""
-  claim result.preserve == was.preserve and identical(result.jelly.adjustments, was.jelly.adjustments)
+  claim result.preserve == was.preserve
+    and identical(result.jelly.adjustments, was.jelly.adjustments)
   claim identical(result.jam, was.jam) and identical(result.marmalade, was.marmalade)
 
   jelly = JellyAnswers { adjustments: copy was.jelly.adjustments }
@@ -89,6 +131,7 @@ fn started_anew(was: Heap) -> Heap {
 
 // Each answer is what she last gave for it, so leaving a branch erases and fills in nothing.
 pub fn changed_heap(was: Heap, change: HeapChange) -> Heap {
+  claim identical(result.done, was.done) and identical(result.basis, was.basis)
   claim result.weight == if change is :weight(typed) { typed } else { was.weight }
   claim result.preserve == if change is :preserve(chosen) { some(chosen) } else { was.preserve }
   claim result.jam.weighed

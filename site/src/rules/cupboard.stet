@@ -20,7 +20,18 @@ pub fn exchange(
   var now = copy was
   sugar = try Amount.of((try Entry.sugar.read(was.sugar)) + back.sugar - out.sugar)
   if back.sugar != out.sugar { now.sugar = as_typed(:sugar, min(sugar, Entry.sugar.most)) }
-  for jar in back.jars + out.jars {
+  moved = back.jars + out.jars
+  for at, jar in moved {
+    invariant every size: JarSize {
+      if filled(moved[..at], size) > 0 {
+        was.jar_count(size) is some(had)
+          and now.jar_count(size)
+            == min(had + filled(back.jars, size) - filled(out.jars, size), 200)
+      } else {
+        now.jars.get(size) == was.jars.get(size)
+      }
+    }
+
     change = jars.count_of(back.jars, jar.size) - jars.count_of(out.jars, jar.size)
     count = try Amount.of((try was.jar_count(jar.size)) + change)
     now.jars[jar.size] = as_typed(:jar_count, min(count, most_jars_of_a_size))

@@ -7,7 +7,8 @@ import ./recipe { Amount }
 // `pan` is the one that she had when she ticked it.
 pub data DoneBoil { boil: Boil, pan: Pan }
 
-// What the plan that she last ticked from was made of, and how many boils were done before its first.
+// What the plan that she last ticked from was made of, and how many boils were done before its
+// first.
 pub data Basis { batch: Batch, done_before: Amount }
 
 // Their shares of the heap, as she weighed it.

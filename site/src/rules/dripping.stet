@@ -1,6 +1,7 @@
 // Proofs that a jelly's juice agrees with what went into the pan. A gram counts as a milliliter.
 import ./answers { Answers }
 import ./batch { Batch, Harvest, least_worth_boiling }
+import ./done { DoneBoil }
 import ./entries { Entry }
 import ./estimates { Adjustments, Estimate }
 import ./fruits { Fruit }
@@ -33,7 +34,12 @@ claim Entry.juice.most >= with_water(Entry.fruit.most, Estimate.simmering_water.
 
 // Wherever she left the guess's sliders, measured juice is accepted or refused alike, and is boiled
 // to the same recipe.
-pub proof fn measured_juice_ignores_the_guess(heap: Heap, fruit: Fruit, adjustments: Adjustments) {
+pub proof fn measured_juice_ignores_the_guess(
+  heap: Heap,
+  fruit: Fruit,
+  adjustments: Adjustments,
+  done: [DoneBoil],
+) {
   spec moved = Heap { ..heap, jelly: JellyAnswers { ..heap.jelly, adjustments } }
 
   require heap.preserve == :jelly and heap.jelly.juice == :measured
@@ -42,7 +48,10 @@ pub proof fn measured_juice_ignores_the_guess(heap: Heap, fruit: Fruit, adjustme
       or adjustments.get(estimate) == heap.jelly.adjustments.get(estimate)
   }
 
-  claim if moved.harvest(fruit) returns now and heap.harvest(fruit) returns was { now == was }
+  claim if moved.rest_after(fruit, done) returns now and heap.rest_after(fruit, done) returns was {
+    now == was
+  }
+
   claim moved.estimates(fruit)?.recipe() == heap.estimates(fruit)?.recipe()
 }
 
@@ -53,7 +62,7 @@ proof fn rounding_takes_little(harvest: Harvest, juice: Amount, per_kilo: Int, w
   spec fruit = harvest.source * juice / harvest.base
 
   require 0 <= water and 0 < per_kilo <= 600 + water / 2 and per_kilo <= 2000
-  require harvest.base == harvest.source * per_kilo / 1000
+  require 0 < harvest.base and harvest.base == harvest.source * per_kilo / 1000
 
   claim harvest.base <= with_water(harvest.source, water)
   claim juice < least_worth_boiling or juice <= with_water(fruit, water)

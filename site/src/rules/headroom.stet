@@ -4,10 +4,11 @@ import ./answers { Answers }
 import ./boils { Boil, is_sound }
 import ./fruits { Fruit }
 import ./heap { pips_in_muslin }
-import ./plan { Plan }
+import ./progress { Progress }
 import ./recipe { Amount }
 
-pub proof fn all_that_goes_in_fits(given: Answers, fruit: Fruit, plan: Plan, boil: Boil) {
+pub proof fn all_that_goes_in_fits(given: Answers, fruit: Fruit, so_far: Progress, boil: Boil) {
+  spec plan = so_far.plan
   spec harvest = plan.batch.harvest
   spec amount = boil.ingredients
   spec bag = pips_in_muslin(given.heap(), fruit, harvest.weighed) * amount.base / harvest.base
@@ -17,19 +18,22 @@ pub proof fn all_that_goes_in_fits(given: Answers, fruit: Fruit, plan: Plan, boi
   spec at_first = amount.base + amount.lemon + amount.water + bag
   spec with_sugar = amount.base + amount.lemon + amount.water / 2 + amount.sugar * 5 / 8
 
-  require given.fruit == fruit and given.batch() == plan.batch and plan.boils.has(boil)
+  require given.fruit == fruit and Progress.of(given) == so_far and so_far.to_do.has(boil)
 
-  claim if given.batch() returns _ and amount.volume() returns _ {
+  claim if Progress.of(given) returns _ and amount.volume() returns _ {
     at_first <= fill_line and with_sugar <= fill_line
   }
 
   // The same goes for a smaller pan that's suggested for it.
-  claim if given.batch() returns _
+  claim if Progress.of(given) returns _
       and plan.batch.pan.smaller_for(amount.volume()) returns some(smaller) {
     max(at_first, with_sugar) * 100 <= smaller.capacity * given.kitchen.pan.fill_percent
   }
 
+  prove plan.boils.has(boil)
   prove is_sound(boil, plan.batch) and plan.batch.pan.room() == fill_line
+
+  prove amount.base <= plan.boils.sum(it => it.ingredients.base) and harvest.base > 0
 
   // The planner rounds its rate of pips up, so it allows for at least this bag.
   a_rate_covers_each_share(harvest.pips, harvest.base, plan.batch.recipe.pips, amount.base)

@@ -2,13 +2,15 @@
 import ./answers { Answers }
 import ./batch { Batch }
 import ./boils { Boil }
-import ./done { Basis, DoneBoil, fruit_in }
+import ./done { Basis, DoneBoil, base_in, fruit_in }
+import ./entries { Entry }
 import ./jars { JarSize, empty, filled }
+import ./kitchen { is_her_shelf }
 import ./plan { Plan }
 import ./recipe { Amount }
 
-// `rest` is what the done boils leave of her heap, with her present supplies. `plan` is the one that
-// she's working through, whose first `passed` boils are among the done ones.
+// `rest` is what the done boils leave of her heap, with her present supplies. `plan` is the one
+// that she's working through, whose first `passed` boils are among the done ones.
 pub type Progress {
   pub readonly done: List<DoneBoil>,
   pub readonly rest: Batch,
@@ -19,6 +21,10 @@ pub type Progress {
   claim @passed <= @done.size and @passed <= @plan.boils.size and @to_do == @plan.boils[@passed..]
   // All that's left is either in a boil still to do, or set aside.
   claim @to_do.sum(boil => boil.fruit) + @plan.fruit_set_aside == @rest.harvest.weighed
+  claim if @rest.harvest.has_dripped {
+    @plan.batch.harvest.base - @plan.boils.sum(boil => boil.ingredients.base)
+      == @rest.harvest.base - @to_do.sum(boil => boil.ingredients.base)
+  }
   // Those boils fit her present pan, and need no more sugar or jars than she has left.
   claim @plan.batch.pan == @rest.pan
   claim every boil in @to_do { boil.ingredients.volume() <= @rest.pan.room() }
@@ -29,47 +35,108 @@ pub type Progress {
 
 // It's none while a question is still open.
 pub fn Progress.of(given: Answers) -> Progress? {
-  rest = try given.batch()
-  done = given.heap().done
-  if plan_under_way(given, rest) is some((plan, passed)) {
-    return Progress { done, rest, plan, passed, to_do: plan.boils[passed..] }
+  spec heap = given.heap()
+  claim match given.batch() {
+    some(rest) => identical(result, some(Progress(rest, heap.done, given.basis())))
+    none => result is none
+  }
+
+  claim if result is some(so_far) { given.batch() == so_far.rest and so_far.done == heap.done }
+  claim if result is some(so_far) {
+    Entry.sugar.read(given.kitchen.sugar) == so_far.rest.sugar
+      and is_her_shelf(so_far.rest.shelf, given.kitchen)
+      and given.kitchen.pan.read() == so_far.rest.pan
+      and given.fruit is not none
+  }
+
+  // The fruit in done boils, in boils still to do and set aside adds up to her heap.
+  claim if result is some(so_far) {
+    Entry.fruit.read(heap.weight)
+      == fruit_in(heap.done) + so_far.to_do.sum(boil => boil.fruit) + so_far.plan.fruit_set_aside
+  }
+
+  // So does the juice that's boiled, to be boiled and to be frozen, to what she measured.
+  claim if result is some(so_far)
+      and heap.preserve == :jelly
+      and heap.jelly.juice == :measured
+      and so_far.plan.to_freeze() returns frozen {
+    Entry.juice.read(heap.jelly.measured)
+      == base_in(heap.done) + so_far.to_do.sum(boil => boil.ingredients.base) + frozen.juice
+  }
+
+  // The rest is planned afresh, unless her supplies are just what a plan's ticks have left. Even
+  // then, that plan is by her present pan and sliders.
+  claim if result is some(so_far) and so_far.passed == 0 { so_far.plan == Plan(so_far.rest) }
+  claim if result is some(so_far) and so_far.passed > 0 {
+    is_left_by(so_far.rest, so_far.plan.batch, so_far.plan.boils[..so_far.passed])
+  }
+
+  claim if result is some(so_far) {
+    given.would_give(so_far.plan.batch, heap.done[..heap.done.size - so_far.passed])
+  }
+
+  made = Progress(try given.batch(), given.heap().done, given.basis())
+  prove given.would_give(made.plan.batch, heap.done[..heap.done.size - made.passed])
+  prove made.plan.batch.harvest.has_dripped == made.rest.harvest.has_dripped
+  made
+}
+
+// Planning the rest afresh could move a few grams between boils that she has already weighed out.
+// So she stays on the plan that's made from `basis`, if nothing but its ticks has changed.
+pub fn Progress.new(rest: Batch, done: List<DoneBoil>, basis: Basis?) -> Progress {
+  proved require if basis is some(kept) {
+    kept.done_before < done.size and kept.batch.pan == rest.pan
+  }
+
+  claim result.rest == rest and result.done == done
+  claim if result.passed == 0 {
+    result.plan == Plan(rest)
+  } else {
+    basis == Basis { batch: result.plan.batch, done_before: done.size - result.passed }
+      and is_left_by(rest, result.plan.batch, result.plan.boils[..result.passed])
+  }
+
+  if basis is some(kept) {
+    plan = Plan(kept.batch)
+    passed = done.size - kept.done_before
+    if passed <= plan.boils.size and leaves(plan.batch, plan.boils[..passed], rest) {
+      return Progress { done, rest, plan, passed, to_do: plan.boils[passed..] }
+    }
   }
 
   plan = Plan(rest)
   Progress { done, rest, plan, passed: 0, to_do: plan.boils }
 }
 
-// Planning the rest afresh could move a few grams between boils that she has already weighed out. So
-// she stays on the plan that she last ticked from, if nothing but its ticks has changed. This also
-// returns how many of its boils she has ticked.
-fn plan_under_way(given: Answers, rest: Batch) -> (Plan, Amount)? {
-  heap = given.heap()
-  basis = try heap.basis
-  if basis.done_before >= heap.done.size { return none }
-  by_now = try given.batch_after(heap.done[..basis.done_before])
-  if basis.batch != Batch { ..by_now, sugar: basis.batch.sugar, shelf: basis.batch.shelf } {
-    return none
-  }
-
-  plan = Plan(basis.batch)
-  passed = heap.done.size - basis.done_before
-  if passed <= plan.boils.size and leaves(plan.batch, plan.boils[..passed], rest) {
-    (plan, passed)
-  } else {
-    none
-  }
-}
-
 // Whether `rest` has just the fruit, sugar and jars that these boils leave of `batch`.
 fn leaves(batch: Batch, ticked: [Boil], rest: Batch) -> Bool {
+  claim if result { is_left_by(rest, batch, ticked) }
+
   var shelf: List<JarSize> = copy rest.shelf
-  for boil in ticked {
-    for jar in boil.jars { shelf.push(jar.size) }
+  for at, boil in ticked {
+    invariant every size: Int {
+      empty(shelf, size) == empty(rest.shelf, size) + ticked[..at].sum(it => filled(it.jars, size))
+    }
+
+    shelf.append(boil.jars.map(jar => jar.size))
   }
 
   rest.harvest.weighed + ticked.sum(boil => boil.fruit) == batch.harvest.weighed
+    and (not rest.harvest.has_dripped
+      or rest.harvest.base + ticked.sum(boil => boil.ingredients.base) == batch.harvest.base)
     and rest.sugar + ticked.sum(boil => boil.ingredients.sugar) == batch.sugar
     and shelf.sorted().reversed() == batch.shelf
+}
+
+pub spec fn is_left_by(rest: Batch, batch: Batch, ticked: [Boil]) -> Bool {
+  rest.harvest.weighed == batch.harvest.weighed - ticked.sum(boil => boil.fruit)
+    and (not rest.harvest.has_dripped
+      or rest.harvest.base == batch.harvest.base - ticked.sum(boil => boil.ingredients.base))
+    and rest.sugar == batch.sugar - ticked.sum(boil => boil.ingredients.sugar)
+    and every size: Int {
+      empty(rest.shelf, size)
+        == empty(batch.shelf, size) - ticked.sum(boil => filled(boil.jars, size))
+    }
 }
 
 pub fn Progress.basis(self) -> Basis {
@@ -78,7 +145,13 @@ pub fn Progress.basis(self) -> Basis {
 
 pub fn Progress.all_boils(self) -> List<Boil> { @done.map(it => it.boil) + @to_do }
 pub fn Progress.weighed(self) -> Amount { fruit_in(@done) + @rest.harvest.weighed }
-pub fn Progress.fruit_used(self) -> Amount { fruit_in(@done) + @fruit_to_do() }
+
+pub fn Progress.fruit_used(self) -> Amount {
+  claim result + @plan.fruit_set_aside == @weighed()
+
+  fruit_in(@done) + @fruit_to_do()
+}
+
 pub fn Progress.fruit_to_do(self) -> Amount { @to_do.sum(boil => boil.fruit) }
 pub fn Progress.base_to_do(self) -> Amount { @to_do.sum(boil => boil.ingredients.base) }
 pub fn Progress.sugar_to_do(self) -> Amount { @to_do.sum(boil => boil.ingredients.sugar) }

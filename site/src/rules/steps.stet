@@ -19,6 +19,5 @@ pub fn first_open(given: Answers) -> Step {
   if heap.rest_after(fruit, heap.done) is none { return :branch }
   if Entry.sugar.read(given.kitchen.sugar) is none { return :sugar }
   if given.kitchen.shelf() is none { return :jars }
-  if given.kitchen.pan.read() is none { return :pan }
-  :plan
+  if given.batch() is none { :pan } else { :plan }
 }

@@ -126,7 +126,9 @@ view OtherSize() {
 
 view JarsRemark() {
   harvest = form.rest else return
+
   if harvest.base == 0 { return }
+
   ratios = form.ratios else return
   needed = ratios.recipe().room_needed(harvest.base)
 
@@ -135,7 +137,13 @@ view JarsRemark() {
     if form.shelf is some(sizes) {
       room = jars.room_in(sizes)
       " Your jars hold {amounts.volume(room)}, "
-      if room >= needed { "which is enough." } else if form.is_boiling_it_all { "which will do for the boils that are planned." } else { "so some will go in the freezer." }
+      if room >= needed {
+        "which is enough."
+      } else if form.is_boiling_it_all {
+        "which will do for the boils that are planned."
+      } else {
+        "so some will go in the freezer."
+      }
     }
   </Remark>
 }

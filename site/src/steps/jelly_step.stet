@@ -72,7 +72,9 @@ view MeasuredJuice() {
       on.type={form.change_heap(:simmered(value))}
     />
   </div>
-  if not form.is_locked and guess.fruit_to_simmer(form.given) is some(grams) { <Offer weight={amounts.weight(grams)}/> }
+  if not form.is_locked and guess.fruit_to_simmer(form.given) is some(grams) {
+    <Offer weight={amounts.weight(grams)}/>
+  }
 }
 
 // Only she knows whether she followed the guess, so its weight has no say until she takes it.

@@ -22,7 +22,9 @@ pub view SugarStep() {
 
 view SugarRemark() {
   harvest = form.rest else return
+
   if harvest.base == 0 { return }
+
   ratios = form.ratios else return
   needed = ratios.recipe().sugar_needed(harvest.base)
 
@@ -31,7 +33,9 @@ view SugarRemark() {
     match form.sugar {
       some(grams) if grams >= needed => " You have enough."
       some(_) if form.is_boiling_it_all => " Yours will do for the boils that are planned."
-      some(grams) => " You're {amounts.weight(needed - grams)} short, so some will go in the freezer."
+      some(
+        grams
+      ) => " You're {amounts.weight(needed - grams)} short, so some will go in the freezer."
       none => {}
     }
   </Remark>
