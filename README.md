@@ -2,7 +2,7 @@
 
 A step-by-step form that turns a heap of fruit into a boiling plan for the pan, sugar and jars you actually have.
 
-Pick one of fifteen fruits, weigh it, and choose jam, marmalade or jelly. Answer a question about stones, peel or juice, and then say what sugar, jars and pan you have. The plan splits the batch into boils that leave headroom, draws the jars that each should fill, warns of one that's shallow enough to scorch, and says what to freeze if supplies run short. Sliders beside it adjust the ratios, and you can tick off the boils as you go. Weights can be typed as `2.5`, `800 g` or `6 lb 4 oz`, and the plan is metric. Answers are saved in your browser, and sent nowhere.
+Pick one of fifteen fruits, weigh it, and choose jam, marmalade or jelly. Answer a question about stones, peel or juice, and then say what sugar, jars and pan you have. The plan splits the batch into boils that leave headroom, draws the jars that each should fill, warns of one that's shallow enough to scorch, and says what to freeze if supplies run short. Sliders beside it adjust the ratios, and you can tick off the boils as you go. A done boil is kept, its sugar and jars leave the cupboard, and the rest is planned from what's left. Weights can be typed as `2.5`, `800 g` or `6 lb 4 oz`, and the plan is metric. Answers are saved in your browser, and sent nowhere.
 
     stet run --watch    # serves the page, and needs Node 22.15 or later
     stet test           # some tests need Chromium
@@ -15,31 +15,34 @@ It's written in Stet, whose pages are experimental. It has only been tried in Ch
 
 These are proved for every plan that's made. That fair answers are accepted, and that making a plan never crashes, are only tested, including at the form's limits.
 
-- **Fruit used plus fruit set aside equals what she started with,** to the gram, and the boils' shares add up to the fruit used.
-- What she's to freeze, whole or as juice, adds up to the fruit set aside. Juice that's frozen plus juice that's boiled is what she measured.
-- **No boil overfills her pan.** Its ingredients, and a marmalade's bag of pips, stay below the fill line, and would still fit at twice their volume. Their volume is an estimate (see below).
-- **A boil never overfills the pan that's suggested for it.** All that goes in comes to no more than her own fill percentage of that pan. That pan is smaller than hers, and no fewer whole liters would do. If a warning suggests none, no smaller pan of whole liters would do. Which boils get the warning is only tested.
+- **The fruit in done boils, in boils still to do and set aside adds up to her heap,** to the gram. The boils' shares add up to the fruit used.
+- What she's to freeze, whole or as juice, adds up to the fruit set aside. Juice that's frozen, boiled or still to be boiled adds up to what she measured.
+- **A done boil changes only when she corrects its jars, unticks it, starts a new heap or starts over.** Only the latest can be corrected or unticked, and a correction changes only its jars, to full ones that she has. While there's one, the heap's weight, its preserve and its answers on stones, peel or juice stay as they are. That a fair correction or untick is accepted is only tested.
+- The next boil can be ticked, unless its juice is a guess, and no other can. A tick keeps the boil with her pan, and takes just its sugar and jars from her cupboard. Unticking and correcting move them too, up to the form's limits. That an amount reads back as it's written there is checked on every call.
+- **No boil still to do overfills her present pan.** Its ingredients, and a marmalade's bag of pips, stay below the fill line, and would still fit at twice their volume. Their volume is an estimate (see below).
+- **A boil still to do never overfills the pan that's suggested for it.** All that goes in comes to no more than her own fill percentage of that pan. That pan is smaller than hers, and no fewer whole liters would do. If a warning suggests none, no smaller pan of whole liters would do. Which boils get the warning is only tested.
 - **Answers on a branch that she has left never affect the plan's figures.** That covers another fruit, another preserve, a guess once she has measured her juice, measured juice once she's back to a guess, a slider that's no longer shown, and the other way of sizing her pan. Taking one turning and then another gives the same plan as taking only the second.
-- **Her answers are waiting when she returns.** Each change sets its own answer and leaves all the others alone. No handler goes around the functions that save in form.stet and progress.stet, or starts over without asking. That those functions save the right thing, and that each control sends the right change and shows its answer again, is only tested.
-- The plan is made from her weight, sugar and pan, her count of each size of jar, and the stones, peel, juice and recipe on her sliders.
+- **Her answers are waiting when she returns.** Each change sets its own answer, unless a done boil has locked it, and leaves all the others alone. A new heap forgets only that fruit's done boils, weight and answers on juice. No handler goes around the functions that save in form.stet, or starts over or starts a new heap without asking. That those functions save the right thing, and that each control sends the right change and shows its answer again, is only tested.
+- The plan is made from her weight less the done boils' shares, her sugar and pan, her count of each size of jar, and the stones, peel, juice and recipe on her sliders. Or else it's the one that she has been ticking from, which her present pan and sliders would give too, and whose ticks have left just the sugar and jars that she has.
 - **A guess that she hasn't set herself is never more juice than the fruit and water that went in,** counting a gram as a milliliter. That holds for the whole heap, and for the part that her supplies let her simmer, with the water per kilo that's on her slider.
 - Until she moves "Juice per kilo", it's the fruit's usual juice, plus or minus half of any water above or below the usual. That's rounded down to 10 ml, and kept within the slider's 200 to 2000 ml. Once she moves it, her figure stands whatever the water, until she goes back to the usual recipe.
 - Measured juice is accepted from 100 ml up to 4 L for each kilo that it came from, which is the fruit and the most water that the page offers. More is refused. **Once she has measured it, the guess's sliders have no say in her plan, or in whether it's accepted.**
-- The boils never need more sugar than she has, or more jars of any size than she counted.
-- A boil's jars and what's over come to what the recipe says it makes. What remains after its full jars wouldn't fill any jar that's still empty, and is all in one jar or one dish. A boil leaves more than 10 ml out of the jars only if the plan uses every jar.
-- If there's enough sugar and room in the jars, all the fruit is used, or all that she made juice from. Otherwise it boils as much as they allow, unless that's under 100 g.
+- **The boils still to do never need more sugar than she has left, or more jars of any size.**
+- A boil's jars and what's over come to what the recipe says it makes. What remains after its full jars wouldn't fill any jar that's still empty, and is all in one jar or one dish. A boil leaves more than 10 ml out of the jars only if the plan uses every jar. That's all as it was planned, before any correction.
+- If there's enough sugar and room in the jars when a plan is made, all the fruit is used, or all that she made juice from. Otherwise it boils as much as they allow, unless that's under 100 g.
 
-The claims are in site/src/rules/, and at the top of site/src/app.stet. Begin with plan.stet, headroom.stet, dripping.stet, changes.stet and branches.stet.
+The claims are in site/src/rules/, and at the top of site/src/app.stet. Begin with plan.stet, progress.stet, ticks.stet, headroom.stet, dripping.stet, changes.stet and branches.stet.
 
 The proofs start from an amount as it's read, and stop at the plan's figures. These are only tested, mostly against answers worked out by hand:
 
 - reading typed amounts, and working out a pan's size from a ruler
 - the sums for a recipe's ingredients and yield, which the claims share with the code
+- that a tick alone changes no other boil and nothing to freeze, and that unticking brings back the plan she had. Generated heaps and weekends of changes test those
 - sizing each boil but the last, in turn, to come out at whole jars if it can, and never splitting off a scraping
 - that a jelly's simmering lots are worked out from her fruit and her water slider, and the weight that's offered from a guess
 - what the page shows, including the drawings, the method, the words of the freezer note and of a shallow boil's warning, and when "Back to the usual recipe" can be pressed
-- Back, reloads, two tabs at once, and fitting a phone. Tabs share one choice of fruit, so a change in a tab that hasn't yet heard of a new choice goes to the new fruit
-- that a printed plan has every boil, though the screen shows twelve at a time. A claim has the Print button wait for them to be drawn. Where its pages break isn't tested
+- Back, reloads, two tabs at once, and fitting a phone. Tabs share one choice of fruit, so an answer in a tab that hasn't yet heard of a new choice goes to the new fruit
+- that a printed plan has every boil, though the screen shows the done ones and twelve more at a time. A claim has the Print button wait for them to be drawn. Where its pages break isn't tested
 
 Limits on types, such as that no jar holds more than its size and no amount is negative, are checked at run time wherever the compiler hasn't proved them.
 
@@ -53,6 +56,8 @@ Limits on types, such as that no jar holds more than its size and no amount is n
 - "Used", the title and the total of jars include the done boils. The sentence on sugar and "Get ready" cover only those still to do.
 - While a fruit has a done boil, its weight, its preserve and its answers on stones, peel or juice can't be changed. A marmalade's cut counts as an answer on peel.
 - "Start a new heap" asks first, and forgets that fruit's done boils, weight and answers on juice. Its sliders and other answers stay, and nothing goes back in the cupboard. "Start over" clears every fruit's.
+- A tab that hasn't heard of another's changes can't tick a boil that's no longer the next one as she saw it. It catches up, and she can tick again.
+- The freezer note says what the rest lacks now, so that fetching it is enough. A tick can change that figure, by a gram of sugar or the room in a part-filled jar, though not what she's to freeze.
 - Ticks that were saved when a tick was only a mark are dropped, and take nothing from the cupboard.
 
 ## What's estimated, and what was decided
@@ -75,9 +80,9 @@ Limits on types, such as that no jar holds more than its size and no amount is n
 
 | In site/src/ | What it has |
 |-|-|
-| rules/ | The fruits, her answers, the changes to them and the planner, with no vars or views |
-| form.stet, journey.stet, progress.stet | The state: her answers, the step that's showing, and the ticks |
-| steps/, plan/, trail.stet | The questions, the plan, and the row of steps |
+| rules/ | The fruits, her answers, the changes to them, the planner and the done boils, with no vars or views |
+| form.stet, journey.stet | The state: her answers with her done boils, and the step that's showing |
+| steps/, plan/, trail.stet, new_heap.stet | The questions, the plan, the row of steps, and starting a new heap |
 | art/ | The drawings |
 
 It uses Stet's look, palette, icons and dialog. It leaves out widgets/tabs, since the steps unlock in order and each has an address; extra/data_table, since a boil's two to four weights are a list with nothing to sort; and extra/themed, since every fruit's colors are known when the page is built.
