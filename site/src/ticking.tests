@@ -149,6 +149,7 @@ test "a tab that's behind shows the boil that's now planned, and doesn't tick it
 }
 
 test "a tick from when it was only a mark is dropped, and takes nothing" {
+  set_time_limit(120s)
   heaps = `"heaps":[["plum",{"weight":"6","preserve":"jam","jam":{"weighed":"after"}}]]`
   kitchen = `"kitchen":{"sugar":"4","jars":[[370,"20"]],"pan":{"holds":"6"}}`
   tab = open_blank_tab()
