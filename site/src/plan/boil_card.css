@@ -34,5 +34,6 @@ dd { font-size: 1.25rem; font-weight: 700; white-space: nowrap }
 }
 
 @media (max-width: 44rem) {
+  .share { order: 1; width: 100% }
   .jars > div { font-size: .85rem }
 }
