@@ -46,6 +46,15 @@ The proofs start from an amount as it's read, and stop at the plan's figures. Th
 
 Limits on types, such as that no jar holds more than its size and no amount is negative, are checked at run time wherever the compiler hasn't proved them.
 
+## Round figures
+
+- A boil's sugar is in steps of 10 g, its water in steps of 10 ml, and its lemon juice in steps of 5 ml. An amount of less than one step isn't rounded.
+- Each starts from the whole grams or milliliters that the recipe gives, and goes to the nearest round figure, with a half going up. One that's round already stays.
+- It goes down instead where going up would pass the fill line, or take more sugar than she has. If the pan has room for only some to go up, the lemon juice comes first, then the water, and then the sugar. If her sugar only lets some boils go up, the earlier ones do.
+- The rounded amounts are what goes in the pan. The level, the shallow warning, the overview's sentence on sugar, ticks and unticks all follow them.
+- Nothing else is rounded, or follows the rounding: not the fruit or juice, the number of boils, what each makes, its jars, what's to be frozen, a jelly's simmering water or the sugar that she types. What "boiling it all would take", on the Sugar step and in the freezer note, is still the recipe's figure to the gram, and having that much is enough.
+- A boil that was ticked before amounts were rounded keeps its figures, and unticking it puts back just what it took. She stays on its plan, and the boils still to do are rounded.
+
 ## Boils that are done
 
 - "Done" keeps a boil's weights, its share of the heap, its pan and its jars. Only the next boil can be ticked, and only the latest unticked. A boil from guessed juice can't be ticked.
@@ -57,7 +66,7 @@ Limits on types, such as that no jar holds more than its size and no amount is n
 - While a fruit has a done boil, its weight, its preserve and its answers on stones, peel or juice can't be changed. A marmalade's cut counts as an answer on peel.
 - "Start a new heap" asks first, and forgets that fruit's done boils, weight and answers on juice. Its sliders and other answers stay, and nothing goes back in the cupboard. "Start over" clears every fruit's.
 - A tab that hasn't heard of another's changes can't tick a boil that's no longer the next one as she saw it. It catches up, and she can tick again.
-- The freezer note says what the rest lacks now, so that fetching it is enough. A tick can change that figure, by a gram of sugar or the room in a part-filled jar, though not what she's to freeze.
+- The freezer note says what the rest lacks now, so that fetching it is enough. A tick can change that figure, by the sugar that was rounded on or off, or the room in a part-filled jar, though not what she's to freeze.
 - Ticks that were saved when a tick was only a mark are dropped, and take nothing from the cupboard.
 
 ## What's estimated, and what was decided
