@@ -71,7 +71,7 @@ test "a new heap asks first, and puts nothing back in the cupboard" {
   tab.type("Weight of fruit", "1")
   jump_to(tab, "Plan")
   expect tab.texts(css("nav small"))
-    == ["Plums", "1 kg for jam", "after stoning", "2.982 kg", "16 jars", "6 L"]
+    == ["Plums", "1 kg for jam", "after stoning", "2.98 kg", "16 jars", "6 L"]
   expect weights(tab) == ["1 kg", "800 g", "100 ml"] and not tab.is_checked("Boil 1 done")
 }
 

@@ -29,7 +29,7 @@ test "a marmalade's peel, cut and sliders wait while she tries a jelly" {
   tab = thick_cut_lemons()
   marmalade = whole_plan(tab)
   choose(tab, "Heap", ["Jelly", "Next", "Not yet"])
-  expect not whole_plan(tab).join("").contains("peel") and weights(tab) == ["1.3 L", "975 g"]
+  expect not whole_plan(tab).join("").contains("peel") and weights(tab) == ["1.3 L", "980 g"]
   tab.type("Sugar per liter", "600")
   tab.click("Back to the usual recipe")
   tab.reload()
@@ -80,7 +80,7 @@ test "a measured pan's width and depth wait while she gives its size, and the ot
   expect tab.value("It holds, to the brim") == "4"
   tab.type("It holds, to the brim", "15")
   jump_to(tab, "Plan")
-  expect tab.texts(css(".pan figcaption")) == ["4.844 L of 15 L"]
+  expect tab.texts(css(".pan figcaption")) == ["4.843 L of 15 L"]
   tab.reload()
   choose(tab, "Pan", ["I'll measure it"])
   expect tab.value("Width inside") == "24" and tab.value("Depth inside") == "5.5 in"

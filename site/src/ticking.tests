@@ -6,8 +6,8 @@ import ./visit {
 
 with test_tabs
 
-const full_boil: List<Text> = ["1.273 kg", "1.018 kg", "127 ml"]
-const four_boils = full_boil + full_boil + full_boil + ["1.181 kg", "944 g", "118 ml"]
+const full_boil: List<Text> = ["1.273 kg", "1.02 kg", "130 ml"]
+const four_boils = full_boil + full_boil + full_boil + ["1.181 kg", "940 g", "120 ml"]
 
 fn states(tab: BrowserTab) -> List<Text> { tab.texts(css(".state")) }
 fn shares(tab: BrowserTab) -> List<Text> { tab.texts(css(".share")) }
@@ -25,11 +25,11 @@ test "each tick takes from the cupboard and changes no boil, until she has finis
   tab = the_plums()
   expect pressable(tab) == [1] and tab.count(css(".how-far")) == 0
   tab.click("Boil 1 done")
-  expect cupboard(tab) == ["2.982 kg", "16"] and pressable(tab) == [1, 2]
+  expect cupboard(tab) == ["2.98 kg", "16"] and pressable(tab) == [1, 2]
   expect states(tab) == ["Boiled", "Up next", "Waiting", "Waiting"]
   expect tab.texts(css(".how-far p")) == ["1 of 4 boils done"]
   expect tab.texts(css("hgroup p")) == [
-    "About 5.81 L in all, which is 15 full jars. What's still to do takes 2.98 kg of your 2.982 kg of sugar.",
+    "About 5.81 L in all, which is 15 full jars. What's still to do takes 2.98 kg of your 2.98 kg of sugar.",
   ]
   expect tab.texts(css(".method li"))[0] == "Weigh out 3.727 kg of plums."
   for number in 1..=4 {
@@ -44,12 +44,12 @@ test "each tick takes from the cupboard and changes no boil, until she has finis
     ]
   }
 
-  expect cupboard(tab) == ["2 g", "4"] and pressable(tab) == [4] and tab.count(css(".method")) == 0
+  expect cupboard(tab) == ["0 g", "4"] and pressable(tab) == [4] and tab.count(css(".method")) == 0
   expect tab.texts(css(".how-far p")) == ["You've finished, with 4 of 4 boils done"]
   expect tab.texts(css("hgroup p")) == ["About 5.81 L in all, which is 15 full jars."]
-  expect freezer_note(tab)[1] == "The sugar runs short. Boiling it all would take 798 g more sugar."
+  expect freezer_note(tab)[1] == "The sugar runs short. Boiling it all would take 800 g more sugar."
   tab.click("Boil 4 done")
-  expect cupboard(tab) == ["946 g", "8"] and weights(tab) == four_boils and pressable(tab) == [3, 4]
+  expect cupboard(tab) == ["940 g", "8"] and weights(tab) == four_boils and pressable(tab) == [3, 4]
 }
 
 test "sugar that she buys after boil 1 goes to the rest, after a reload too" {
@@ -72,9 +72,9 @@ test "a done boil keeps its pan and its sugar, and the rest gets the new ones" {
   tab.type("It holds, to the brim", "15")
   jump_to(tab, "Plan")
   tab.type("Sugar per kilo", "1000")
-  expect weights(tab) == full_boil + ["2.982 kg", "2.982 kg", "298 ml"]
-  expect tab.texts(css(".pan figcaption")) == ["1.973 L of 6 L", "4.995 L of 15 L"]
-  expect tally(tab) == ["4.255 kg", "1.745 kg", "6 kg"]
+  expect weights(tab) == full_boil + ["2.98 kg", "2.98 kg", "300 ml"]
+  expect tab.texts(css(".pan figcaption")) == ["1.976 L of 6 L", "4.993 L of 15 L"]
+  expect tally(tab) == ["4.253 kg", "1.747 kg", "6 kg"]
 }
 
 test "her raspberries have what the plums left, and the plums' boils are waiting" {
@@ -85,7 +85,7 @@ test "her raspberries have what the plums left, and the plums' boils are waiting
   for label in ["Raspberries", "Next"] { tab.click(label) }
   tab.type("Weight of fruit", "4")
   for label in ["Jam", "Next", "After picking over"] { tab.click(label) }
-  expect cupboard(tab) == ["2.982 kg", "16"] and tally(tab) == ["3.313 kg", "687 g", "4 kg"]
+  expect cupboard(tab) == ["2.98 kg", "16"] and tally(tab) == ["3.311 kg", "689 g", "4 kg"]
   expect not tab.is_checked("Boil 1 done")
   jump_to(tab, "Fruit")
   tab.click("Plums")
@@ -103,12 +103,12 @@ test "a jelly is ticked once its juice is measured, and the rest comes from what
   tab.click("My juice has dripped")
   tab.type("Juice in the jug", "3000")
   jump_to(tab, "Plan")
-  expect weights(tab)[..2] == ["1.46 L", "1.095 kg"] and shares(tab)[0] == from_heap("1.946 kg")
+  expect weights(tab)[..2] == ["1.46 L", "1.1 kg"] and shares(tab)[0] == from_heap("1.946 kg")
   expect tab.texts(css(".jars figcaption"))[0] == "6 × 250 ml" and not tab.is_visible(hint)
   tab.click("Boil 1 done")
-  expect cupboard(tab, size: 250) == ["1.905 kg", "14"]
+  expect cupboard(tab, size: 250) == ["1.9 kg", "14"]
   retype_sugar(tab, "600 g")
-  expect weights(tab) == ["1.46 L", "1.095 kg", "800 ml", "600 g"]
+  expect weights(tab) == ["1.46 L", "1.1 kg", "800 ml", "600 g"]
   expect tally(tab) == ["3.013 kg", "987 g", "4 kg"]
   expect freezer_note(tab)[0] == "Freeze 740 ml of juice (from 987 g of fruit)"
   expect tab.texts(css(".method li"))[0] == "Measure out 800 ml of juice."
@@ -119,7 +119,7 @@ test "a boil that's ticked in two tabs is taken from the cupboard once" {
   set_time_limit(120s)
   first = start_plum_jam()
   finish(first, "2.5", [(12, 370)], "6")
-  expect weights(first)[..2] == ["955 g", "764 g"] and shares(first)[0] == from_heap("1.015 kg")
+  expect weights(first)[..2] == ["955 g", "760 g"] and shares(first)[0] == from_heap("1.015 kg")
   unticked = first.stored(:local, "answers")
   first.click("Boil 1 done")
   ticked = first.stored(:local, "answers")
@@ -130,7 +130,7 @@ test "a boil that's ticked in two tabs is taken from the cupboard once" {
   second.click("Boil 1 done")
   for tab in [first, second] {
     expect states(tab) == ["Boiled", "Up next", "Waiting"] and tab.is_checked("Boil 1 done")
-    expect cupboard(tab) == ["1.736 kg", "9"] and freezer_note(tab)[0] == "Freeze 676 g of plums"
+    expect cupboard(tab) == ["1.74 kg", "9"] and freezer_note(tab)[0] == "Freeze 676 g of plums"
   }
 
   // The other 2,985 g come to 2,806 g once they're stoned, and four jars take 1,273 g of that.

@@ -21,25 +21,26 @@ fn raspberry_jam(weight: Str, sugar: Str = "1", jars: (Int, Int) = (4, 190)) -> 
 test "a shallow boil warns, and suggests a pan by her own fill line" {
   set_time_limit(120s)
   tab = raspberry_jam("250 g")
-  expect levels(tab) == ["391 ml of 9 L"] and warnings(tab) == [suggesting("1 L")]
-  expect weights(tab) == ["250 g", "225 g"]
+  expect levels(tab) == ["394 ml of 9 L"] and warnings(tab) == [suggesting("1 L")]
+  expect weights(tab) == ["250 g", "230 g"]
   tab.type("Fill the pan up to", "20")
-  expect warnings(tab) == [suggesting("2 L")] and weights(tab) == ["250 g", "225 g"]
+  expect warnings(tab) == [suggesting("2 L")] and weights(tab) == ["250 g", "230 g"]
   tab.click("Boil 1 done")
   expect tab.is_checked("Boil 1 done")
 }
 
+// Both take 520 g of sugar, which fills 325 ml. Unrounded, the second would be shallow too.
 test "exactly a tenth of the pan gets no warning" {
   set_time_limit(120s)
-  tab = raspberry_jam("575 g")
+  tab = raspberry_jam("574 g")
   expect levels(tab) == ["899 ml of 9 L"] and warnings(tab) == [suggesting("3 L")]
   jump_to(tab, "Heap")
-  tab.type("Weight of fruit", "576 g")
+  tab.type("Weight of fruit", "575 g")
   jump_to(tab, "Plan")
   expect levels(tab) == ["900 ml of 9 L"] and warnings(tab).is_empty()
 }
 
-// 200 g of lemons with no water are guessed to give 60 ml, which takes 45 g of sugar.
+// 200 g of lemons with no water are guessed to give 60 ml, which takes 50 g of sugar.
 test "it only warns if the pan that it would suggest is no smaller than hers" {
   set_time_limit(120s)
   tab = start("Lemons", "200 g", "Jelly")
@@ -47,7 +48,7 @@ test "it only warns if the pan that it would suggest is no smaller than hers" {
   tab.click("Next")
   finish(tab, "1", [(4, 190)], "1")
   tab.type("Water per kilo", "0")
-  expect levels(tab) == ["89 ml of 1 L"] and warnings(tab) == [scorching]
+  expect levels(tab) == ["92 ml of 1 L"] and warnings(tab) == [scorching]
 }
 
 // A panful is 1,152 g. The first boil's 853 g fill two jars, which leaves 447 g for the second.
@@ -55,7 +56,7 @@ test "only the card of the boil that's shallow warns" {
   set_time_limit(120s)
   tab = raspberry_jam("1.3", sugar: "2", jars: (4, 500))
   tab.type("Fill the pan up to", "20")
-  expect levels(tab) == ["1.333 L of 9 L", "699 ml of 9 L"]
+  expect levels(tab) == ["1.335 L of 9 L", "697 ml of 9 L"]
   expect warnings(tab) == [suggesting("4 L")] and tab.count(css(".boil:last-of-type .shallow")) == 1
 }
 

@@ -20,12 +20,12 @@ test "she can correct a done boil's jars up to those that she has, and unticking
     expect problems(tab) == ["It can have taken from 0 to 12 of your 370 ml jars."]
   }
 
-  expect captions(tab) == ["4 × 370 ml"] and cupboard(tab) == ["2.982 kg", "8"]
+  expect captions(tab) == ["4 × 370 ml"] and cupboard(tab) == ["2.98 kg", "8"]
   correct(tab, 1, [("12", 370)])
-  expect cupboard(tab) == ["2.982 kg", "0"] and tally(tab) == ["1.273 kg", "4.727 kg", "6 kg"]
+  expect cupboard(tab) == ["2.98 kg", "0"] and tally(tab) == ["1.273 kg", "4.727 kg", "6 kg"]
   correct(tab, 1, [("5", 370)])
   expect tab.count(css(".done .jar")) == 5 and problems(tab).is_empty()
-  expect cupboard(tab) == ["2.982 kg", "7"] and tally(tab) == ["3.501 kg", "2.499 kg", "6 kg"]
+  expect cupboard(tab) == ["2.98 kg", "7"] and tally(tab) == ["3.501 kg", "2.499 kg", "6 kg"]
   tab.click("Boil 1 done")
   expect cupboard(tab) == ["4 kg", "12"] and tally(tab)[0] == "3.82 kg"
 }

@@ -79,7 +79,7 @@ test "a jelly's guess follows its water" {
   set_time_limit(120s)
   tab = guessed_jelly("Lemons", "1", "5")
   tab.type("Water per kilo", "0")
-  expect weights(tab) == ["300 ml", "225 g"] and water_and_juice(tab) == ["0", "300"]
+  expect weights(tab) == ["300 ml", "230 g"] and water_and_juice(tab) == ["0", "300"]
   expect tab.texts(css(".method li"))[0]
     .starts_with("Simmer 1 kg of lemons until soft, with no water.")
   tab.type("Water per kilo", "3000")

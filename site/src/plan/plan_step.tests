@@ -10,7 +10,7 @@ test "a glut of plums with too little sugar" {
   finish(tab, "2.5", [(12, 370)], "6")
   expect heading(tab) == "Plum jam, in 3 boils"
   expect tab.texts(css("hgroup p"))
-    == ["About 3.63 L in all, which is 9 full jars. It takes 2.5 kg of your 2.5 kg of sugar."]
+    == ["About 3.63 L in all, which is 9 full jars. It takes 2.49 kg of your 2.5 kg of sugar."]
   expect tally(tab) == ["3.324 kg", "676 g", "4 kg"]
   expect freezer_note(tab) == [
     "Freeze 676 g of plums",
@@ -20,8 +20,8 @@ test "a glut of plums with too little sugar" {
     == ["1.015", "1.016", "1.293"].map(kilos => "from {kilos} kg of your heap")
   expect tab.texts(css(".boil:last-of-type dt")) == ["Stoned plums", "Sugar", "Water"]
   expect weights(tab)
-    == ["955 g", "764 g", "95 ml", "955 g", "764 g", "95 ml", "1.215 kg", "972 g", "121 ml"]
-  expect tab.texts(css(".pan figcaption")) == ["1.48 L of 6 L", "1.48 L of 6 L", "1.883 L of 6 L"]
+    == ["955 g", "760 g", "100 ml", "955 g", "760 g", "100 ml", "1.215 kg", "970 g", "120 ml"]
+  expect tab.texts(css(".pan figcaption")) == ["1.48 L of 6 L", "1.48 L of 6 L", "1.882 L of 6 L"]
   expect tab.texts(css(".jars figcaption"))
     == ["3 × 370 ml", "3 × 370 ml", "3 × 370 ml + about 300 ml in a jar for the fridge"]
 }
@@ -65,7 +65,7 @@ test "a marmalade has its water and lemon juice" {
   tab.click("Half of it")
   tab.click("Next")
   finish(tab, "3", [(12, 250)], "9")
-  expect weights(tab) == ["775 g", "1.55 kg", "1.55 L", "46 ml"]
+  expect weights(tab) == ["775 g", "1.55 kg", "1.55 L", "45 ml"]
   expect tab.texts(css("hgroup p"))
     == ["About 1.92 L in all, which is 7 full jars. It takes 1.55 kg of your 3 kg of sugar."]
 }

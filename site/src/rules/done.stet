@@ -15,3 +15,5 @@ pub data Basis { batch: Batch, done_before: Amount }
 pub fn fruit_in(done: [DoneBoil]) -> Amount { done.sum(it => it.boil.fruit) }
 
 pub fn base_in(done: [DoneBoil]) -> Amount { done.sum(it => it.boil.ingredients.base) }
+
+pub fn sugar_in(done: [DoneBoil]) -> Amount { done.sum(it => it.boil.ingredients.sugar) }

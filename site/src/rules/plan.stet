@@ -1,4 +1,5 @@
-// The boiling plan, and the promises that every plan keeps.
+// The boiling plan, and the promises that every plan keeps. Its amounts are to the gram, and a
+// Progress rounds those of the boils that are still to do.
 import ./batch { Batch, has_supplies_for, least_worth_boiling }
 import ./boils { Boil }
 import ./jars { empty, filled }

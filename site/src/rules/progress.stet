@@ -2,15 +2,17 @@
 import ./answers { Answers }
 import ./batch { Batch }
 import ./boils { Boil }
-import ./done { Basis, DoneBoil, base_in, fruit_in }
+import ./done { Basis, DoneBoil, base_in, fruit_in, sugar_in }
 import ./entries { Entry }
 import ./jars { JarSize, empty, filled }
 import ./kitchen { is_her_shelf }
 import ./plan { Plan }
 import ./recipe { Amount }
+import ./rounding { is_rounded_from, least_sugar, round_boils }
 
 // `rest` is what the done boils leave of her heap, with her present supplies. `plan` is the one
-// that she's working through, whose first `passed` boils are among the done ones.
+// that she's working through, whose first `passed` boils are among the done ones. `to_do` has its
+// other boils, in round figures.
 pub type Progress {
   pub readonly done: List<DoneBoil>,
   pub readonly rest: Batch,
@@ -18,7 +20,9 @@ pub type Progress {
   pub readonly passed: Amount,
   pub readonly to_do: List<Boil>,
 }
-  claim @passed <= @done.size and @passed <= @plan.boils.size and @to_do == @plan.boils[@passed..]
+  claim @passed <= @done.size and @passed <= @plan.boils.size
+  claim @to_do.size == @plan.boils.size - @passed
+  claim every at, boil in @to_do { is_rounded_from(boil, @plan.boils[@passed + at]) }
   // All that's left is either in a boil still to do, or set aside.
   claim @to_do.sum(boil => boil.fruit) + @plan.fruit_set_aside == @rest.harvest.weighed
   claim if @rest.harvest.has_dripped {
@@ -68,7 +72,12 @@ pub fn Progress.of(given: Answers) -> Progress? {
   // then, that plan is by her present pan and sliders.
   claim if result is some(so_far) and so_far.passed == 0 { so_far.plan == Plan(so_far.rest) }
   claim if result is some(so_far) and so_far.passed > 0 {
-    is_left_by(so_far.rest, so_far.plan.batch, so_far.plan.boils[..so_far.passed])
+    is_left_by(
+      so_far.rest,
+      so_far.plan.batch,
+      so_far.plan.boils[..so_far.passed],
+      sugar_in(heap.done[heap.done.size - so_far.passed..]),
+    )
   }
 
   claim if result is some(so_far) {
@@ -93,24 +102,39 @@ pub fn Progress.new(rest: Batch, done: List<DoneBoil>, basis: Basis?) -> Progres
     result.plan == Plan(rest)
   } else {
     basis == Basis { batch: result.plan.batch, done_before: done.size - result.passed }
-      and is_left_by(rest, result.plan.batch, result.plan.boils[..result.passed])
+      and is_left_by(
+        rest,
+        result.plan.batch,
+        result.plan.boils[..result.passed],
+        sugar_in(done[done.size - result.passed..]),
+      )
   }
 
   if basis is some(kept) {
     plan = Plan(kept.batch)
     passed = done.size - kept.done_before
-    if passed <= plan.boils.size and leaves(plan.batch, plan.boils[..passed], rest) {
-      return Progress { done, rest, plan, passed, to_do: plan.boils[passed..] }
+    if passed <= plan.boils.size
+        and leaves(plan.batch, plan.boils[..passed], sugar_in(done[kept.done_before..]), rest)
+        and least_sugar(plan.boils[passed..]) <= rest.sugar {
+      to_do = round_boils(plan.boils[passed..], rest.pan.room(), rest.sugar)
+      return Progress { done, rest, plan, passed, to_do }
     }
   }
 
   plan = Plan(rest)
-  Progress { done, rest, plan, passed: 0, to_do: plan.boils }
+  Progress {
+    done,
+    rest,
+    plan,
+    passed: 0,
+    to_do: round_boils(plan.boils, rest.pan.room(), rest.sugar),
+  }
 }
 
-// Whether `rest` has just the fruit, sugar and jars that these boils leave of `batch`.
-fn leaves(batch: Batch, ticked: [Boil], rest: Batch) -> Bool {
-  claim if result { is_left_by(rest, batch, ticked) }
+// Whether `rest` has just the fruit, sugar and jars that these boils leave of `batch`. `sugar`
+// is what their ticks took, which was rounded unless an older page ticked them.
+fn leaves(batch: Batch, ticked: [Boil], sugar: Amount, rest: Batch) -> Bool {
+  claim if result { is_left_by(rest, batch, ticked, sugar) }
 
   var shelf: List<JarSize> = copy rest.shelf
   for at, boil in ticked {
@@ -124,15 +148,15 @@ fn leaves(batch: Batch, ticked: [Boil], rest: Batch) -> Bool {
   rest.harvest.weighed + ticked.sum(boil => boil.fruit) == batch.harvest.weighed
     and (not rest.harvest.has_dripped
       or rest.harvest.base + ticked.sum(boil => boil.ingredients.base) == batch.harvest.base)
-    and rest.sugar + ticked.sum(boil => boil.ingredients.sugar) == batch.sugar
+    and rest.sugar + sugar == batch.sugar
     and shelf.sorted().reversed() == batch.shelf
 }
 
-pub spec fn is_left_by(rest: Batch, batch: Batch, ticked: [Boil]) -> Bool {
+pub spec fn is_left_by(rest: Batch, batch: Batch, ticked: [Boil], sugar: Int) -> Bool {
   rest.harvest.weighed == batch.harvest.weighed - ticked.sum(boil => boil.fruit)
     and (not rest.harvest.has_dripped
       or rest.harvest.base == batch.harvest.base - ticked.sum(boil => boil.ingredients.base))
-    and rest.sugar == batch.sugar - ticked.sum(boil => boil.ingredients.sugar)
+    and rest.sugar == batch.sugar - sugar
     and every size: Int {
       empty(rest.shelf, size)
         == empty(batch.shelf, size) - ticked.sum(boil => filled(boil.jars, size))
@@ -157,7 +181,7 @@ pub fn Progress.base_to_do(self) -> Amount { @to_do.sum(boil => boil.ingredients
 pub fn Progress.sugar_to_do(self) -> Amount { @to_do.sum(boil => boil.ingredients.sugar) }
 
 // The batch that says why some is held back. That's the rest, so that fetching what it lacks is
-// enough. But a tick's rounding can make up a gram that her plan lacked, or lose one that it had.
+// enough. But a tick's rounding can make up some sugar that her plan lacked, or lose some it had.
 pub fn Progress.shortfall(self) -> Batch {
   if @plan.batch.runs_short() and @rest.runs_short() { @rest } else { @plan.batch }
 }

@@ -58,3 +58,12 @@ fn round_down(amount: Amount, step: Amount) -> Amount {
 fn nearest(amount: Amount, step: Amount) -> Amount {
   if amount < step { amount } else { (amount + step / 2) / step * step }
 }
+
+// Only its sugar, water and lemon juice differ.
+pub spec fn is_rounded_from(boil: Boil, exact: Boil) -> Bool {
+  boil.fruit == exact.fruit
+    and boil.jars == exact.jars
+    and boil.over == exact.over
+    and boil.ingredients.base == exact.ingredients.base
+    and boil.ingredients.pips == exact.ingredients.pips
+}

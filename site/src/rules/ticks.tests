@@ -3,6 +3,7 @@ import ./entries { Entry }
 import ./fruits { Preserve }
 import ./heap { Peel, Weighed }
 import ./plan { Plan }
+import ./rounding { round_boils }
 
 fn after(take given: Answers, all: [Change]) -> Answers {
   for change in all { changes.apply(edit given, change) }
@@ -169,7 +170,8 @@ test "after any other change the rest is planned afresh, until that change is un
 
   for (there, back) in there_and_back {
     now = progress_of(after(given, [there]))
-    expect now.to_do == Plan(now.rest).boils and now.done == given.heap().done
+    expect now.to_do == round_boils(Plan(now.rest).boils, now.rest.pan.room(), now.rest.sugar)
+    expect now.done == given.heap().done
     expect progress_of(after(given, [there, back])) == progress_of(given)
   }
 }

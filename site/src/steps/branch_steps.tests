@@ -63,7 +63,7 @@ test "4 L of juice from a kilo is accepted and no more, wherever she left the gu
   expect problems(tab).is_empty()
   jump_to(tab, "Plan")
   expect heading(tab) == "Lemon jelly, in 2 boils" and tally(tab) == ["1 kg", "0 g", "1 kg"]
-  expect weights(tab) == ["1.703 L", "1.277 kg", "1.497 L", "1.122 kg"]
+  expect weights(tab) == ["1.703 L", "1.28 kg", "1.497 L", "1.12 kg"]
   jump_to(tab, "Juice")
   tab.type("Juice in the jug", "4000")
   jump_to(tab, "Plan")

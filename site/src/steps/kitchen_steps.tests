@@ -111,24 +111,29 @@ test "once a boil is done the remarks are about the rest, and fetching what it l
   finish(tab, "2.5", [(12, 370)], "6")
   tab.click("Boil 1 done")
   expect remarks(tab) == [
-    "Boiling the rest would take 2.245 kg. You're 509 g short, so some will go in the freezer.",
+    "Boiling the rest would take 2.245 kg. You're 505 g short, so some will go in the freezer.",
     "Boiling the rest would make about 3.26 L. Your jars hold 3.33 L, which is enough.",
   ]
-  expect freezer_note(tab)[1] == "The sugar runs short. Boiling it all would take 509 g more sugar."
+  expect freezer_note(tab)[1] == "The sugar runs short. Boiling it all would take 505 g more sugar."
   retype_sugar(tab, "2.245")
   expect tally(tab) == ["4 kg", "0 g", "4 kg"]
   for number in 2..=3 { tab.click("Boil {number} done") }
   expect remarks(tab).is_empty()
 }
 
-// The 2,628 g that boil 1 leaves would be a gram more, if they were stoned as a heap of their own.
-test "a gram's rounding doesn't send any to the freezer, while the plan that she's on boils it all" {
+// She has just the sugar for it all. Boil 1's 1,032 g go down for three 500 ml jars, and its 1,018
+// g go up for four 370 ml jars, which leaves her 1,988 g.
+test "rounding doesn't send any to the freezer, while the plan that she's on boils it all" {
   set_time_limit(120s)
+  (jars, remark) = each(
+    ((9, 500), "1.977 kg. You have enough."),
+    ((13, 370), "1.991 kg. Yours will do for the boils that are planned."),
+  )
+
   tab = start_plum_jam()
-  finish(tab, "3.008", [(9, 500)], "6")
+  finish(tab, "3.008", [jars], "6")
   tab.click("Boil 1 done")
-  expect remarks(tab)[0]
-    == "Boiling the rest would take 1.977 kg. Yours will do for the boils that are planned."
+  expect remarks(tab)[0] == "Boiling the rest would take {remark}"
   expect tally(tab) == ["4 kg", "0 g", "4 kg"]
 }
 
