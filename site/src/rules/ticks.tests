@@ -153,6 +153,39 @@ test "ticks alone change no boil and nothing to freeze, and unticks retrace them
   }
 }
 
+// As a page did before amounts were rounded.
+fn tick_unrounded(given: Answers) -> Answers {
+  so_far = progress_of(given)
+  boil = so_far.plan.boils[so_far.passed]
+  stock = cupboard.exchange(given.kitchen, out: supplies_in(boil)) else panic("it was planned for")
+  var now = Answers { ..given, kitchen: stock }
+  now.change_heap(it => {
+    it.done.push(DoneBoil { boil, pan: so_far.rest.pan })
+    it.basis = so_far.basis()
+  })
+
+  now
+}
+
+test "a plan that was begun before amounts were rounded is finished in round figures" (
+  setup: Setup,
+  ticked: Count,
+) {
+  set_time_limit(120s)
+  var given = setup.answers()
+  plan = progress_of(given).plan
+  for _ in 0..ticked % (plan.boils.size + 1) { given = tick_unrounded(given) }
+  opened = progress_of(given)
+  expect opened.plan == plan and opened.all_boils().size == plan.boils.size
+  for boil in opened.to_do {
+    expect boil.ingredients.sugar < 10 or boil.ingredients.sugar % 10 == 0
+    given = tick_next(given)
+    expect progress_of(given).all_boils() == opened.all_boils()
+  }
+
+  expect progress_of(given).to_do.is_empty()
+}
+
 test "after any other change the rest is planned afresh, until that change is undone" (
   setup: Setup,
 ) {
