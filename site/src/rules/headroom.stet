@@ -6,6 +6,7 @@ import ./fruits { Fruit }
 import ./heap { pips_in_muslin }
 import ./progress { Progress }
 import ./recipe { Amount }
+import ./rounding { is_rounded_from }
 
 pub proof fn all_that_goes_in_fits(given: Answers, fruit: Fruit, so_far: Progress, boil: Boil) {
   spec plan = so_far.plan
@@ -30,8 +31,9 @@ pub proof fn all_that_goes_in_fits(given: Answers, fruit: Fruit, so_far: Progres
     max(at_first, with_sugar) * 100 <= smaller.capacity * given.kitchen.pan.fill_percent
   }
 
-  prove plan.boils.has(boil)
-  prove is_sound(boil, plan.batch) and plan.batch.pan.room() == fill_line
+  spec exact = plan.boils[so_far.passed + (so_far.to_do.find(boil) else 0)]
+  prove is_rounded_from(boil, exact)
+  prove is_sound(exact, plan.batch) and plan.batch.pan.room() == fill_line
 
   prove amount.base <= plan.boils.sum(it => it.ingredients.base) and harvest.base > 0
 

@@ -23,6 +23,19 @@ pub type Progress {
   claim @passed <= @done.size and @passed <= @plan.boils.size
   claim @to_do.size == @plan.boils.size - @passed
   claim every at, boil in @to_do { is_rounded_from(boil, @plan.boils[@passed + at]) }
+  // Their sugar, water and lemon juice are round figures, and less than a step from her recipe's.
+  claim every boil in @to_do { rounding.is_in_round_figures(boil.ingredients) }
+  claim every boil in @to_do {
+    rounding.keeps_close_to(boil.ingredients, @plan.batch.recipe)
+  }
+  claim every at, boil in @to_do {
+    rounding.goes_down_only_if_it_must(
+      boil.ingredients,
+      @plan.boils[@passed + at].ingredients,
+      @rest.pan.room(),
+      @rest.sugar - @to_do.sum(it => it.ingredients.sugar),
+    )
+  }
   // All that's left is either in a boil still to do, or set aside.
   claim @to_do.sum(boil => boil.fruit) + @plan.fruit_set_aside == @rest.harvest.weighed
   claim if @rest.harvest.has_dripped {
