@@ -2,7 +2,7 @@
 
 A step-by-step form that turns a heap of fruit into a boiling plan for the pan, sugar and jars you actually have.
 
-Pick one of fifteen fruits, weigh it, and choose jam, marmalade or jelly. Answer a question about stones, peel or juice, and then say what sugar, jars and pan you have. The plan splits the batch into boils that leave headroom, draws the jars that each should fill, warns of one that's shallow enough to scorch, and says what to freeze if supplies run short. Sliders beside it adjust the ratios, and you can tick off the boils as you go. A done boil is kept, its sugar and jars leave the cupboard, and the rest is planned from what's left. Weights can be typed as `2.5`, `800 g` or `6 lb 4 oz`, and the plan is metric. Answers are saved in your browser, and sent nowhere.
+Pick one of fifteen fruits, weigh it, and choose jam, marmalade or jelly. Answer a question about stones, peel or juice, and then say what sugar, jars and pan you have. The plan splits the batch into boils that leave headroom, gives their sugar, water and lemon juice in round figures, draws the jars that each should fill, warns of one that's shallow enough to scorch, and says what to freeze if supplies run short. Sliders beside it adjust the ratios, and you can tick off the boils as you go. A done boil is kept, its sugar and jars leave the cupboard, and the rest is planned from what's left. Weights can be typed as `2.5`, `800 g` or `6 lb 4 oz`, and the plan is metric. Answers are saved in your browser, and sent nowhere.
 
     stet run --watch    # serves the page, and needs Node 22.15 or later
     stet test           # some tests need Chromium
@@ -27,17 +27,20 @@ These are proved for every plan that's made. That fair answers are accepted, and
 - **A guess that she hasn't set herself is never more juice than the fruit and water that went in,** counting a gram as a milliliter. That holds for the whole heap, and for the part that her supplies let her simmer, with the water per kilo that's on her slider.
 - Until she moves "Juice per kilo", it's the fruit's usual juice, plus or minus half of any water above or below the usual. That's rounded down to 10 ml, and kept within the slider's 200 to 2000 ml. Once she moves it, her figure stands whatever the water, until she goes back to the usual recipe.
 - Measured juice is accepted from 100 ml up to 4 L for each kilo that it came from, which is the fruit and the most water that the page offers. More is refused. **Once she has measured it, the guess's sliders have no say in her plan, or in whether it's accepted.**
-- **The boils still to do never need more sugar than she has left, or more jars of any size.**
+- **The boils still to do never need more sugar than she has left, or more jars of any size.** That's with their rounded amounts, as are the rules on the pan.
+- **In a boil still to do, the sugar, water and lemon juice are each a round figure, unless they're less than one step. None is a whole step or more from what her recipe gives** for that boil's fruit or juice.
+- Each is the nearest round figure, unless a step more would pass the fill line, or take more sugar than those boils leave her. Then it's the next one down. Rounding changes nothing else in a boil. Which amounts go up, when only some can, is only tested.
 - A boil's jars and what's over come to what the recipe says it makes. What remains after its full jars wouldn't fill any jar that's still empty, and is all in one jar or one dish. A boil leaves more than 10 ml out of the jars only if the plan uses every jar. That's all as it was planned, before any correction.
 - If there's enough sugar and room in the jars when a plan is made, all the fruit is used, or all that she made juice from. Otherwise it boils as much as they allow, unless that's under 100 g.
 
-The claims are in site/src/rules/, and at the top of site/src/app.stet. Begin with plan.stet, progress.stet, ticks.stet, headroom.stet, dripping.stet, changes.stet and branches.stet.
+The claims are in site/src/rules/, and at the top of site/src/app.stet. Begin with plan.stet, progress.stet, rounding.stet, ticks.stet, headroom.stet, dripping.stet, changes.stet and branches.stet.
 
 The proofs start from an amount as it's read, and stop at the plan's figures. These are only tested, mostly against answers worked out by hand:
 
 - reading typed amounts, and working out a pan's size from a ruler
 - the sums for a recipe's ingredients and yield, which the claims share with the code
 - that a tick alone changes no other boil and nothing to freeze, and that unticking brings back the plan she had. Generated heaps and weekends of changes test those
+- that she stays on a plan that she began before amounts were rounded
 - sizing each boil but the last, in turn, to come out at whole jars if it can, and never splitting off a scraping
 - that a jelly's simmering lots are worked out from her fruit and her water slider, and the weight that's offered from a guess
 - what the page shows, including the drawings, the method, the words of the freezer note and of a shallow boil's warning, and when "Back to the usual recipe" can be pressed
@@ -61,12 +64,12 @@ Limits on types, such as that no jar holds more than its size and no amount is n
 - A tick takes the boil's sugar and jars out of her cupboard, a part-filled jar included, and does so once. Unticking puts them back, up to the form's limits. What she types on the Sugar and Jars steps is what she has now.
 - On the latest done card she can correct its jars of each size, from none up to those it has plus the empty ones. It then has just those jars, full, and the cupboard follows, up to the form's limits.
 - The rest is her heap less the done boils' shares, and her measured juice less theirs. However little that is, it's planned like any heap, with her present sugar, jars, pan and sliders.
-- But a tick alone changes no other boil, and nothing that she's to freeze. She stays on the plan that she last ticked from whenever her pan and sliders are as they were, and her cupboard is as its ticks left it. Correcting a count of jars, or ticking another fruit's boil, changes the cupboard, so the rest is planned afresh.
+- But a tick alone changes no other boil, and nothing that she's to freeze. She stays on the plan that she last ticked from whenever her pan and sliders are as they were, and her cupboard is as its ticks left it. Correcting a count of jars, or ticking another fruit's boil, changes the cupboard, so the rest is planned afresh. If she had just enough sugar, and a done boil's was rounded up, that can send a few grams to the freezer.
 - "Used", the title and the total of jars include the done boils. The sentence on sugar and "Get ready" cover only those still to do.
 - While a fruit has a done boil, its weight, its preserve and its answers on stones, peel or juice can't be changed. A marmalade's cut counts as an answer on peel.
 - "Start a new heap" asks first, and forgets that fruit's done boils, weight and answers on juice. Its sliders and other answers stay, and nothing goes back in the cupboard. "Start over" clears every fruit's.
 - A tab that hasn't heard of another's changes can't tick a boil that's no longer the next one as she saw it. It catches up, and she can tick again.
-- The freezer note says what the rest lacks now, so that fetching it is enough. A tick can change that figure, by the sugar that was rounded on or off, or the room in a part-filled jar, though not what she's to freeze.
+- The freezer note says what the rest lacks now, so that fetching it is enough. A tick can change that figure, by the sugar that was rounded on or off, or the room in a part-filled jar, though not what she's to freeze. If rounding down has made up all that her plan lacked, the note keeps the plan's figure, though the Sugar step says that she has enough for the rest.
 - Ticks that were saved when a tick was only a mark are dropped, and take nothing from the cupboard.
 
 ## What's estimated, and what was decided
