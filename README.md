@@ -13,33 +13,57 @@ It's written in Stet, whose pages are experimental. It has only been tried in Ch
 
 ## The rules that it keeps
 
-These are proved for every plan that's made. That fair answers are accepted, and that making a plan never crashes, are only tested, including at the form's limits.
-
-- **The fruit in done boils, in boils still to do and set aside adds up to her heap,** to the gram. The boils' shares add up to the fruit used.
-- What she's to freeze, whole or as juice, adds up to the fruit set aside. Juice that's frozen, boiled or still to be boiled adds up to what she measured.
-- **A done boil changes only when she corrects its jars, unticks it, starts a new heap or starts over.** Only the latest can be corrected or unticked, and a correction changes only its jars, to full ones that she has. While there's one, the heap's weight, its preserve and its answers on stones, peel or juice stay as they are. That a fair correction or untick is accepted is only tested.
-- The next boil can be ticked, unless its juice is a guess, and no other can. A tick keeps the boil with her pan, and takes just its sugar and jars from her cupboard. Unticking and correcting move them too, up to the form's limits. That an amount reads back as it's written there is checked on every call.
-- **No boil still to do overfills her present pan.** Its ingredients, and a marmalade's bag of pips, stay below the fill line, and would still fit at twice their volume. Their volume is an estimate (see below).
-- **A boil still to do never overfills the pan that's suggested for it.** All that goes in comes to no more than her own fill percentage of that pan. That pan is smaller than hers, and no fewer whole liters would do. If a warning suggests none, no smaller pan of whole liters would do. Which boils get the warning is only tested.
-- **Answers on a branch that she has left never affect the plan's figures.** That covers another fruit, another preserve, a guess once she has measured her juice, measured juice once she's back to a guess, a slider that's no longer shown, and the other way of sizing her pan. Taking one turning and then another gives the same plan as taking only the second.
-- **Her answers are waiting when she returns.** Each change sets its own answer, unless a done boil has locked it, and leaves all the others alone. A new heap forgets only that fruit's done boils, weight and answers on juice. No handler goes around the functions that save in form.stet, or starts over or starts a new heap without asking. That those functions save the right thing, and that each control sends the right change and shows its answer again, is only tested.
-- The plan is made from her weight less the done boils' shares, her sugar and pan, her count of each size of jar, and the stones, peel, juice and recipe on her sliders. Or else it's the one that she has been ticking from, which her present pan and sliders would give too, and whose ticks have left just the sugar and jars that she has.
-- **A guess that she hasn't set herself is never more juice than the fruit and water that went in,** counting a gram as a milliliter. That holds for the whole heap, and for the part that her supplies let her simmer, with the water per kilo that's on her slider.
-- Until she moves "Juice per kilo", it's the fruit's usual juice, plus or minus half of any water above or below the usual. That's rounded down to 10 ml, and kept within the slider's 200 to 2000 ml. Once she moves it, her figure stands whatever the water, until she goes back to the usual recipe.
-- Measured juice is accepted from 100 ml up to 4 L for each kilo that it came from, which is the fruit and the most water that the page offers. More is refused. **Once she has measured it, the guess's sliders have no say in her plan, or in whether it's accepted.**
-- **The boils still to do never need more sugar than she has left, or more jars of any size.** That's with their rounded amounts, as are the rules on the pan.
-- **In a boil still to do, the sugar, water and lemon juice are each a round figure, unless they're less than one step. None is a whole step or more from what her recipe gives** for that boil's fruit or juice.
-- Each is the nearest round figure, unless a step more would pass the fill line, or take more sugar than those boils leave her. Then it's the next one down. Rounding changes nothing else in a boil. Which amounts go up, when only some can, is only tested.
-- A boil's jars and what's over come to what the recipe says it makes. What remains after its full jars wouldn't fill any jar that's still empty, and is all in one jar or one dish. A boil leaves more than 10 ml out of the jars only if the plan uses every jar. That's all as it was planned, before any correction.
-- If there's enough sugar and room in the jars when a plan is made, all the fruit is used, or all that she made juice from. Otherwise it boils as much as they allow, unless that's under 100 g.
+These are proved for every plan that's made. The proofs start from an amount once it has been read, and stop at the plan's figures. What's only tested is listed after them.
 
 The claims are in site/src/rules/, and at the top of site/src/app.stet. Begin with plan.stet, progress.stet, rounding.stet, ticks.stet, headroom.stet, dripping.stet, changes.stet and branches.stet.
 
-The proofs start from an amount as it's read, and stop at the plan's figures. These are only tested, mostly against answers worked out by hand:
+### Her fruit
 
+- **The fruit in done boils, in boils still to do and set aside adds up to her heap,** to the gram.
+- What she's to freeze, whole or as juice, adds up to the fruit set aside. Juice that's frozen, boiled or still to be boiled adds up to what she measured.
+- If she has enough sugar and room in her jars when a plan is made, it uses all the fruit, or all that she made juice from. Otherwise it boils as much as they allow, unless that's under 100 g. Room is the jars' total volume, so some jam may still end up in a dish.
+
+### Her pan
+
+- **No boil still to do overfills her present pan.** Its rounded ingredients, and a marmalade's bag of pips, don't pass the fill line, and would still fit at twice their volume. That volume is an estimate, which assumes that half of the water simmers away before the sugar goes in.
+- **Nor does it pass the same fill percentage of a smaller pan that's suggested for it.** The suggestion is the fewest whole liters that would do, and there's none only if that's no smaller than her pan.
+
+### Her sugar and jars
+
+- **The boils still to do never need more sugar than she has left, even once it's rounded, or more jars of any size.**
+- **In a boil still to do, the sugar, water and lemon juice are each a round figure, unless they're less than one step. None is a whole step or more from what her recipe gives** for that boil's fruit or juice. The steps are under "Round figures".
+- Each is the nearest round figure, or the next one down if her pan or her sugar won't allow that. Rounding changes nothing else in a boil.
+- A planned boil's jars and leftovers add up to what the recipe says it makes. What's left after its full jars goes in one jar or one dish, and is too little to fill any jar that's still empty. More than 10 ml goes in a dish only if the plan uses every jar.
+
+### Done boils
+
+- **A done boil changes only when she corrects its jars, unticks it, starts a new heap or starts over.** Only the latest can be corrected or unticked. A correction changes only its jars, to full ones that she has.
+- While a heap has a done boil, its weight, its preserve and its answers on stones, peel or juice stay as they are.
+- Only the next boil can be ticked, and it always can, unless its juice is a guess. A tick saves the boil with the pan that she had, and takes just its sugar and jars from her cupboard. Unticking and correcting adjust the cupboard to match, up to the form's limits. That the new amounts read back correctly is checked on every call.
+
+### Her answers
+
+- The plan is made from her own answers: what's left of her heap, her sugar, jars and pan, her stones, peel or juice, and her sliders. She stays on an earlier plan only if her pan and sliders still match it, and her cupboard is just as its ticks left it.
+- **Answers on a branch that she has left never affect the plan's figures.** That covers another fruit, another preserve, guessed or measured juice, a slider that's no longer shown, and the other way of sizing her pan. Making one choice and then another gives the same plan as making only the second. Fruits do share a cupboard, so another fruit's ticks leave her less sugar and fewer jars.
+- **Her answers are waiting when she returns to a branch.** Each change sets its own answer, unless a done boil has locked it, and leaves all the others alone. A new heap forgets only that fruit's done boils, weight and answers on juice. The page always asks before it starts a new heap or starts over.
+
+### Juice for a jelly
+
+- **A guess that she hasn't set herself is never more juice than the fruit and water that went in,** counting a gram as a milliliter. That holds too if her supplies only let her simmer part of the heap.
+- Until she moves "Juice per kilo", it's the fruit's usual juice, plus or minus half of any water above or below the usual. That's rounded down to 10 ml, and kept within the slider's 200 to 2000 ml. Once she moves it, her figure stands whatever the water, until she goes back to the usual recipe.
+- Measured juice is refused if it's under 100 ml, or over 4 L for each kilo that it came from. That's the kilo itself and the most water that the page offers. **Once she has measured it, the guess's sliders have no say in her plan, or in whether it's accepted.**
+
+### What's only tested
+
+Most of these are tested against answers worked out by hand:
+
+- that fair answers, corrections and unticks are accepted, and that making a plan never crashes, including at the form's limits
+- that each control makes the right change, that the change is saved in her browser, and that the control shows it again. That includes Done and "Correct the jars": the rules for ticking, unticking and correcting are proved, but not that a press reaches the right one
 - reading typed amounts, and working out a pan's size from a ruler
-- the sums for a recipe's ingredients and yield, which the claims share with the code
-- that a tick alone changes no other boil and nothing to freeze, and that unticking brings back the plan she had. Generated heaps and weekends of changes test those
+- how much a recipe makes, a sum that the claims share with the code
+- that each boil's share of the heap matches the fruit or juice in it. Only the shares' total is proved
+- which amounts are rounded up when only some can be, and which boils are warned of as shallow
+- that a tick alone changes no other boil and nothing to freeze, and that unticking straight away brings back the plan she had. Generated heaps and weekends of changes test those. Unticking back past a correction or another change may give a new plan
 - that she stays on a plan that she began before amounts were rounded
 - sizing each boil but the last, in turn, to come out at whole jars if it can, and never splitting off a scraping
 - that a jelly's simmering lots are worked out from her fruit and her water slider, and the weight that's offered from a guess
