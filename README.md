@@ -59,6 +59,7 @@ Most of these are tested against answers worked out by hand:
 
 - that fair answers, corrections and unticks are accepted, and that making a plan never crashes, including at the form's limits
 - that each control makes the right change, that the change is saved in her browser, and that the control shows it again. That includes Done and "Correct the jars": the rules for ticking, unticking and correcting are proved, but not that a press reaches the right one
+- that a double click or tap that opens a step, or closes a dialog, changes nothing that comes under it, and that sliders still follow a mouse, a finger and the keys. That's tried at a few window sizes
 - reading typed amounts, and working out a pan's size from a ruler
 - how much a recipe makes, a sum that the claims share with the code
 - that each boil's share of the heap matches the fruit or juice in it. Only the shares' total is proved
@@ -109,6 +110,7 @@ Limits on types, such as that no jar holds more than its size and no amount is n
 - Each fruit keeps its own weight, answers and done boils. The sugar, jars and pan are shared, and it's a tick, not a plan, that uses them up.
 - The plan has as few boils as the pan allows, and no boil tops up another's jar. So two 500 ml jars and a 1 L pan give two half jars and two dishes.
 - A jar within 10 ml of its size counts as full. A part-filled jar is for the fridge.
+- Her answers change only when she means to change them. So a slider ignores the second half of a double click that began on anything else, and any press within half a second and 30 pixels of one on anything else.
 - Two numbers in a field have to be whole units and then part of another, as in `6 lb 4 oz` or `1 kg 500 g`. Any other pair, such as `1 kg 2.2 lb`, is queried.
 - The form takes 200 g to 100 kg of fruit, a pan of 1 to 60 liters, and up to 200 jars of each size.
 
@@ -118,7 +120,7 @@ Limits on types, such as that no jar holds more than its size and no amount is n
 |-|-|
 | rules/ | The fruits, her answers, the changes to them, the planner and the done boils, with no vars or views |
 | form.stet, journey.stet | The state: her answers with her done boils, and the step that's showing |
-| steps/, plan/, trail.stet, new_heap.stet | The questions, the plan, the row of steps, and starting a new heap |
+| steps/, plan/, trail.stet, new_heap.stet, slider.stet | The questions, the plan, the row of steps, starting a new heap, and the slider that they share |
 | art/ | The drawings |
 
 It uses Stet's look, palette, icons and dialog. It leaves out widgets/tabs, since the steps unlock in order and each has an address; extra/data_table, since a boil's two to four weights are a list with nothing to sort; and extra/themed, since every fruit's colors are known when the page is built.

@@ -6,6 +6,7 @@ import ./form
 import ./journey
 import ./plan/plan_step { PlanStep }
 import ./plan/printing
+import ./slider
 import ./steps/fruit_step { FruitStep }
 import ./steps/heap_step { HeapStep }
 import ./steps/jam_step { JamStep }
@@ -43,7 +44,7 @@ action start_over() {
 }
 
 view Page() {
-  <div class="kitchen fruit-{form.fruit.name}">
+  <div class="kitchen fruit-{form.fruit.name}" on.pointerup={slider.note_release(event)}>
     <header class="masthead">
       <FruitIcon fruit={form.fruit}/>
       <p>

@@ -23,7 +23,8 @@ test "a double click on Make my plan leaves her fill line where she set it" {
   tab.double_click("Make my plan")
   for _ in 0..2 {
     expect tab.value("Fill the pan up to") == "25" and heading(tab) == "Plum jam, in 6 boils"
-    expect tab.texts(css(".pan figcaption")) == List.filled(6, "1.48 L of 6 L")
+    expect tab.texts(css(".pan figcaption"))
+      == ["1.48 L", "1.48 L", "985 ml", "1.48 L", "985 ml", "1.34 L"].map(it => "{it} of 6 L")
     tab.reload()
   }
 }
@@ -98,7 +99,7 @@ fn go_to_door(tab: BrowserTab, door: Door, saved: Text?) {
 }
 
 // In all but the phone's window, "Make my plan" or "Keep them" has a slider under it.
-test "whichever control comes under the pointer, a double press saves just what one press does" {
+test "whichever control comes under the pointer, a double press does just what one press does" {
   set_time_limit(300s)
   (pointer, width, height) = each(
     (Pointer.finger, 900, 420),
@@ -117,11 +118,11 @@ test "whichever control comes under the pointer, a double press saves just what 
     button = tab.bounding_box(door.button)
     tab.click(door.button)
     wait(1s)
-    after_one = tab.stored(:local, "answers")
+    after_one = (tab.stored(:local, "answers"), tab.screen())
     for (x, y) in spots_under(button, tab.bounding_boxes(css("input, label, .asking button"))) {
       go_to_door(tab, door, saved)
       press_twice(tab, pointer, door.button, x, y)
-      expect tab.stored(:local, "answers") == after_one
+      expect (tab.stored(:local, "answers"), tab.screen()) == after_one
     }
   }
 }

@@ -1,6 +1,7 @@
 import icons { Icon }
 import ../form
 import ../rules/estimates { Estimate, Estimates }
+import ../slider { Slider }
 import ../steps/pan_step { FillSlider }
 
 pub view EstimatesPanel() {
@@ -23,22 +24,15 @@ pub view EstimatesPanel() {
 }
 
 view EstimateSlider(estimate: Estimate, ratios: Estimates) {
-  label = label_for(estimate, ratios)
-  amount = ratios.get(estimate)
-
-  <label class="slider">
-    <span>{label} <strong>"{amount}{estimate.unit}"</strong></span>
-    <input
-      type="range"
-      aria-label={label}
-      aria-valuetext="{amount}{estimate.unit}"
-      min={estimate.least}
-      max={estimate.most}
-      step={estimate.step}
-      value={amount}
-      on.input={form.change_heap(:estimate(estimate, value))}
-    />
-  </label>
+  <Slider
+    label={label_for(estimate, ratios)}
+    amount={ratios.get(estimate)}
+    unit={estimate.unit}
+    least={estimate.least}
+    most={estimate.most}
+    step={estimate.step}
+    on.slide={form.change_heap(:estimate(estimate, value))}
+  />
 }
 
 fn label_for(estimate: Estimate, ratios: Estimates) -> Text {

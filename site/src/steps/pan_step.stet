@@ -2,6 +2,7 @@ import ../art/pan { PanPicture }
 import ../form
 import ../rules/amounts
 import ../rules/pan as pans
+import ../slider { Slider }
 import ./question { AmountField, Choice, Choices, Problem, Question, Remark }
 
 live said = form.supplies.pan
@@ -71,15 +72,12 @@ view Measurements() {
 }
 
 pub view FillSlider() {
-  <label class="slider">
-    <span>"Fill the pan up to" <strong>"{@said.fill_percent}%"</strong></span>
-    <input
-      type="range"
-      aria-label="Fill the pan up to"
-      min={pans.lowest_fill}
-      max={pans.highest_fill}
-      value={@said.fill_percent}
-      on.input={form.change_kitchen(:fill_percent(value))}
-    />
-  </label>
+  <Slider
+    label="Fill the pan up to"
+    amount={@said.fill_percent}
+    unit="%"
+    least={pans.lowest_fill}
+    most={pans.highest_fill}
+    on.slide={form.change_kitchen(:fill_percent(value))}
+  />
 }
