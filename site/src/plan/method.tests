@@ -138,3 +138,40 @@ test "sugar that's bought after the juice has dripped doesn't thaw the fruit tha
   jump_to(tab, "Plan")
   expect tally(tab) == ["2.4 kg", "1.6 kg", "4 kg"]
 }
+
+// The first thing that she does in each boil, before the sugar goes in.
+fn before_the_sugar(tab: BrowserTab) -> Text {
+  steps = method(tab)
+  expect steps[steps.size - 3].starts_with("Add the sugar")
+  steps[steps.size - 4]
+}
+
+test "a jam's method has half of its water simmer away, on paper too, unless it has none" {
+  set_time_limit(120s)
+  tab = start("Blackcurrants", "2", "Jam")
+  for label in ["After destalking", "Next"] { tab.click(label) }
+  finish(tab, "5", [(20, 370)], "5")
+  tab.type("Fill the pan up to", "45")
+  expect weights(tab)[3..] == ["1.052 kg", "1.32 kg", "630 ml"]
+  expect tab.texts(css(".pan figcaption"))[1] == "2.192 L of 5 L"
+  for is_printing in [true, false] {
+    tab.set_printing(is_printing)
+    expect before_the_sugar(tab)
+      == "Simmer everything but the sugar with the lid off, until the fruit is soft and half the water has gone."
+  }
+
+  tab.type("Water per kilo", "0")
+  expect before_the_sugar(tab) == "Simmer everything but the sugar until the fruit is soft."
+}
+
+test "so does a marmalade's" {
+  set_time_limit(120s)
+  tab = start("Lemons", "1", "Marmalade")
+  for label in ["Half of it", "Next"] { tab.click(label) }
+  finish(tab, "3", [(12, 250)], "9")
+  expect before_the_sugar(tab)
+    == "Simmer everything but the sugar with the lid off, until it's tender and half the water has gone. Lift out the bag."
+  tab.type("Water per kilo", "0")
+  expect before_the_sugar(tab)
+    == "Simmer everything but the sugar until it's tender. Lift out the bag."
+}
