@@ -68,6 +68,7 @@ Most of these are tested against answers worked out by hand:
 - that she stays on a plan that she began before amounts were rounded
 - sizing each boil but the last, in turn, to come out at whole jars if it can, and never splitting off a scraping
 - that a jelly's simmering lots are worked out from her fruit and her water slider, and the weight that's offered from a guess
+- that the method tells her to simmer away the water that a boil's level counts on
 - what the page shows, including the drawings, the method, the words of the freezer note and of a shallow boil's warning, and when "Back to the usual recipe" can be pressed
 - Back, reloads, two tabs at once, and fitting a phone. Tabs share one choice of fruit, so an answer in a tab that hasn't yet heard of a new choice goes to the new fruit
 - that a printed plan has every boil, though the screen shows the done ones and twelve more at a time. A claim has the Print button wait for them to be drawn. Where its pages break isn't tested
@@ -100,7 +101,7 @@ Limits on types, such as that no jar holds more than its size and no amount is n
 ## What's estimated, and what was decided
 
 - The ratios are rules of thumb, and not tested canning recipes. Nothing is promised about the set or shelf life.
-- A gram of fruit is taken to fill a milliliter, and 8 g of dissolved sugar to fill 5 ml. Half of the water is taken to simmer away before the sugar goes in, and the bag of pips comes out then. A boil is taken to double in height at most, so the fill line can be from 20% to 45%. Real jam still needs watching.
+- A gram of fruit is taken to fill a milliliter, and 8 g of dissolved sugar to fill 5 ml. Half of the water is taken to simmer away before the sugar goes in, and the bag of pips comes out then. So whenever a boil still to do has water, the method says to simmer with the lid off until half of it has gone. Otherwise its steps for each boil don't mention water. A boil is taken to double in height at most, so the fill line can be from 20% to 45%. Real jam still needs watching.
 - Simmering fruit for a jelly has no sugar and doesn't climb, so it may fill three quarters of the pan. It's split into lots if need be.
 - A boil that's less than a tenth of what the pan holds may scorch, and its card says so, on paper too. It suggests a smaller pan, of the fewest whole liters in which the boil wouldn't pass her own fill percentage, or only warns if that's no smaller than her pan. That pan is for the boil alone, and not for a jelly's simmering. The warning changes no figure, and stops nothing.
 - Stones, pips and peel that's left out count as fruit used.

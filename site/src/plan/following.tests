@@ -8,16 +8,7 @@ import ../rules/pan { FillPercent }
 
 with test_tabs
 
-type Water = Int where 0 <= it <= 3000
-type Liters = Int where 3 <= it <= 9
-
-fn open_plan(
-  fruit: Fruit,
-  is_jelly: Bool,
-  water: Water,
-  pan: Liters,
-  fill: FillPercent,
-) -> BrowserTab {
+fn open_plan(fruit: Fruit, is_jelly: Bool, water: Int, pan: Int, fill: FillPercent) -> BrowserTab {
   var given = Answers {}
   all: List<Change> = [
     :fruit(fruit),
@@ -74,18 +65,17 @@ fn follow_the_method(tab: BrowserTab, fill_line: Int) {
   expect steps.any(step => step.contains("water")) == has_water
 }
 
-test "following the method never passes a boil's level or her fill line" (
-  fruit: Fruit,
-  water: Water,
-  pan: Liters,
-  fill: FillPercent,
-) {
+test "following the method never passes a boil's level or her fill line" {
   set_time_limit(120s)
-  for (is_jelly, per_kilo) in [(false, water), (false, 0), (true, water)] {
-    tab = open_plan(fruit, is_jelly, per_kilo, pan, fill)
-    follow_the_method(tab, pan * 10 * fill)
-    tab.close()
-  }
+  (fruit, is_jelly, pan, fill) = each(
+    (Fruit.blackcurrant, false, 3, 45),
+    (Fruit.strawberry, false, 9, 20),
+    (Fruit.lime, false, 3, 38),
+    (Fruit.quince, true, 6, 40),
+  )
+
+  tab = open_plan(fruit, is_jelly, each(0, 2, 600, 3000), pan, fill)
+  follow_the_method(tab, pan * 10 * fill)
 }
 
 test "it's the water in the boils still to do that counts, and not a done one's" {

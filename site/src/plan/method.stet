@@ -1,6 +1,7 @@
 // What to do before the first boil, and during each one.
 import ../form
 import ../rules/amounts
+import ../rules/fruits { Preserve }
 import ../rules/progress { Progress }
 
 pub view Method(title: Str, steps: List<Text>) {
@@ -52,13 +53,17 @@ fn simmering(progress: Progress) -> Text {
   "in {lots.count} lots of up to {amounts.weight(lots.fruit)}, each with {water}"
 }
 
-pub fn boiling() -> List<Text> {
-  first = match form.preserve {
-    :jam => "Simmer everything but the sugar until the fruit is soft."
-    :marmalade => "Simmer everything but the sugar until it's tender and half the water has gone. Lift out the bag."
-    :jelly => "Bring everything but the sugar to a simmer."
-  }
+// A boil's level counts on half of its water going before the sugar goes in.
+table first_step(preserve: Preserve, has_water: Bool) -> Str {
+  :jam       | true  => "Simmer everything but the sugar with the lid off, until the fruit is soft and half the water has gone."
+  :jam       | false => "Simmer everything but the sugar until the fruit is soft."
+  :marmalade | true  => "Simmer everything but the sugar with the lid off, until it's tender and half the water has gone. Lift out the bag."
+  :marmalade | false => "Simmer everything but the sugar until it's tender. Lift out the bag."
+  :jelly     | _     => "Bring everything but the sugar to a simmer."
+}
 
+pub fn boiling(progress: Progress) -> List<Text> {
+  first = first_step(form.preserve, progress.to_do.any(boil => boil.ingredients.water > 0))
   [
     "{first}",
     "Add the sugar, and stir over a low heat until it has all dissolved.",
