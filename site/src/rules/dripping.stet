@@ -1,7 +1,7 @@
 // Proofs that a jelly's juice agrees with what went into the pan. A gram counts as a milliliter.
 import ./answers { Answers }
 import ./batch { Batch, Harvest, least_worth_boiling }
-import ./done { DoneBoil }
+import ./done { DoneBoil, fruit_in }
 import ./entries { Entry }
 import ./estimates { Adjustments, Estimate }
 import ./fruits { Fruit }
@@ -27,6 +27,23 @@ pub proof fn a_guess_is_no_more_than_went_in(given: Answers, fruit: Fruit, batch
   // Of all the fruits, gooseberries and blackcurrants give the most, at 600 ml with no water.
   prove per_kilo <= 600 + water / 2
   rounding_takes_little(harvest, batch.base_to_boil(), per_kilo, water)
+}
+
+// Measured juice is planned from a weight of fruit that she gave. The one exception is a blank
+// beside a done boil, which only an older page could save, since a first tick needs a plan.
+pub proof fn only_she_says_what_she_simmered(given: Answers, batch: Batch) {
+  spec heap = given.heap()
+  spec simmered = batch.harvest.source + fruit_in(heap.done)
+
+  require given.batch() == batch and heap.preserve == :jelly and heap.jelly.juice == :measured
+
+  claim if given.batch() returns _ {
+    if heap.jelly.simmered.is_blank() {
+      not heap.done.is_empty() and Entry.fruit.read(heap.weight) == simmered
+    } else {
+      Entry.simmered.read(heap.jelly.simmered) == simmered
+    }
+  }
 }
 
 // The field's own limit never stops her short of what her fruit and water could give.
