@@ -51,6 +51,7 @@ The claims are in site/src/rules/, and at the top of site/src/app.stet. Begin wi
 
 - **A guess that she hasn't set herself is never more juice than the fruit and water that went in,** counting a gram as a milliliter. That holds too if her supplies only let her simmer part of the heap.
 - Until she moves "Juice per kilo", it's the fruit's usual juice, plus or minus half of any water above or below the usual. That's rounded down to 10 ml, and kept within the slider's 200 to 2000 ml. Once she moves it, her figure stands whatever the water, until she goes back to the usual recipe.
+- **Measured juice is never planned from a weight of fruit that she hasn't given,** except in a heap that an older page saved with a blank there and a done boil.
 - Measured juice is refused if it's under 100 ml, or over 4 L for each kilo that it came from. That's the kilo itself and the most water that the page offers. **Once she has measured it, the guess's sliders have no say in her plan, or in whether it's accepted.**
 
 ### What's only tested
@@ -107,7 +108,8 @@ Limits on types, such as that no jar holds more than its size and no amount is n
 - Stones, pips and peel that's left out count as fruit used.
 - Fruit that has already dripped can't be frozen whole, so the plan says to freeze the juice, and counts the fruit that it came from as set aside.
 - Less than 100 ml of measured juice is queried, which catches a `2` that was meant as liters. A guess can be less than that, from a few hundred grams of fruit and little water.
-- Measured juice is taken to come from the whole heap, unless she says otherwise. If a guess would freeze some fruit, a button offers the rest as what she simmered. It has no say until she presses it.
+- With measured juice she's always asked for the fruit that it came from, and a blank is refused. One button fills in her whole heap. If a guess would freeze some fruit, another offers the rest. That offer goes by her present cupboard, so it may not be what she was told to simmer. Neither has a say until she presses it.
+- A heap that was saved with a blank there and a done boil still means the whole heap. If it has no done boil, or she unticks them all, she's asked.
 - Each fruit keeps its own weight, answers and done boils. The sugar, jars and pan are shared, and it's a tick, not a plan, that uses them up.
 - The plan has as few boils as the pan allows, and no boil tops up another's jar. So two 500 ml jars and a 1 L pan give two half jars and two dishes.
 - A jar within 10 ml of its size counts as full. A part-filled jar is for the fridge.

@@ -42,6 +42,7 @@ test "it locks a jelly's juice, which a new heap forgets" {
   tab = start("Plums", "4", "Jelly")
   tab.click("Yes, it has")
   tab.type("Juice in the jug", "3000")
+  tab.click("I simmered all 4 kg")
   tab.click("Next")
   finish(tab, "2", [(20, 250)], "6")
   jump_to(tab, "Juice")

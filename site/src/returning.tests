@@ -113,6 +113,8 @@ test "a tap on Not yet, on her way to measured juice, has no say in the plan" {
   finish(tab, "1.5", [(20, 250)], "6")
   choose(tab, "Heap", ["Jelly", "Next", "Not yet", "Yes, it has"])
   tab.type("Juice in the jug", "2000")
+  expect tab.value("Fruit that it came from") == ""
+  tab.click("I simmered all 4 kg")
   jump_to(tab, "Plan")
   expect tally(tab) == ["4 kg", "0 g", "4 kg"]
 }
@@ -122,6 +124,7 @@ test "the plan for her measured juice waits while she looks at the guess" {
   tab = start("Plums", "4", "Jelly")
   tab.click("Yes, it has")
   tab.type("Juice in the jug", "2000")
+  tab.click("I simmered all 4 kg")
   tab.click("Next")
   finish(tab, "1.5", [(20, 250)], "6")
   measured = whole_plan(tab)
@@ -130,7 +133,7 @@ test "the plan for her measured juice waits while she looks at the guess" {
   tab.type("Juice per kilo", "1000")
   expect tally(tab) == ["2 kg", "2 kg", "4 kg"]
   tab.click("My juice has dripped")
-  expect tab.value("Fruit that it came from") == ""
+  expect tab.value("Fruit that it came from") == "4 kg"
   expect whole_plan(tab) == measured
 }
 
@@ -153,8 +156,8 @@ test "answers that the first version saved are still waiting" {
 test "so are the second version's, and the weight that it filled in is offered instead" {
   jelly = `{"juice":"measured","measured":"1000","has_typed_simmered":false,"suggested":2400}`
   tab = open_saved_jelly(jelly, "1.35")
-  expect weights(tab) == ["1 L", "750 g"] and tally(tab) == ["4 kg", "0 g", "4 kg"]
-  choose(tab, "Juice", ["I simmered 2.4 kg"])
+  expect tab.value("Juice in the jug") == "1000" and tab.value("Fruit that it came from") == ""
+  tab.click("I simmered 2.4 kg")
   jump_to(tab, "Plan")
   expect weights(tab) == ["1 L", "750 g"] and tally(tab) == ["2.4 kg", "1.6 kg", "4 kg"]
 }

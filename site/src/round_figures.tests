@@ -62,6 +62,7 @@ test "a jelly's sugar is rounded, and its juice isn't" {
   tab = start("Plums", "4", "Jelly")
   tab.click("Yes, it has")
   tab.type("Juice in the jug", "3000")
+  tab.click("I simmered all 4 kg")
   tab.click("Next")
   finish(tab, "3", [(20, 250)], "6")
   expect weights(tab) == ["1.46 L", "1.1 kg", "1.54 L", "1.16 kg"]

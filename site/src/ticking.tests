@@ -102,6 +102,7 @@ test "a jelly is ticked once its juice is measured, and the rest comes from what
   expect pressable(tab).is_empty() and tab.texts(css(".hint")) == [hint, hint]
   tab.click("My juice has dripped")
   tab.type("Juice in the jug", "3000")
+  tab.click("I simmered all 4 kg")
   jump_to(tab, "Plan")
   expect weights(tab)[..2] == ["1.46 L", "1.1 kg"] and shares(tab)[0] == from_heap("1.946 kg")
   expect tab.texts(css(".jars figcaption"))[0] == "6 × 250 ml" and not tab.is_visible(hint)

@@ -34,6 +34,7 @@ test "a detour through jelly leaves the jam plan as it was, and the jelly's is w
   tab.click("Yes, it has")
   expect tab.value("Fruit that it came from") == ""
   tab.type("Juice in the jug", "1700")
+  tab.click("I simmered all 4 kg")
   jump_to(tab, "Plan")
   tab.type("Sugar per liter", "600")
   expect tab.texts(css(".slider strong")) == ["600 g", "0 ml", "30%", "40%"]

@@ -74,6 +74,7 @@ test "if she simmered the whole heap after all, there's only juice to freeze" {
   tab = guessed_jelly()
   tab.click("My juice has dripped")
   tab.type("Juice in the jug", "2700")
+  tab.click("I simmered all 4 kg")
   jump_to(tab, "Plan")
   expect tally(tab) == ["2.666 kg", "1.334 kg", "4 kg"]
   expect freezer_note(tab)[0] == "Freeze 900 ml of juice (from 1.334 kg of fruit)"
@@ -97,6 +98,7 @@ test "a weight that one guess offered doesn't outlive it" {
   guess_again(tab, "5")
   expect tab.value("Fruit that it came from") == "" and not tab.is_visible(css(".offer"))
   tab.type("Juice in the jug", "3000")
+  tab.click("I simmered all 4 kg")
   jump_to(tab, "Plan")
   expect tally(tab) == ["4 kg", "0 g", "4 kg"] and freezer_note(tab).is_empty()
 }
@@ -120,7 +122,7 @@ test "a weight that she typed or cleared herself outlasts a new guess" {
   tab.type("Fruit that it came from", typed)
   guess_again(tab, "1.8")
   expect tab.value("Fruit that it came from") == typed
-  expect tab.texts(css(".amount small")) == ["Leave this blank if you simmered all 4 kg."]
+  expect tab.is_visible("I simmered all 4 kg")
 }
 
 test "sugar that's bought after the juice has dripped doesn't thaw the fruit that she froze" {

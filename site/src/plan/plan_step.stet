@@ -23,7 +23,9 @@ pub view PlanStep() {
         <Method title="Get ready" steps={method.getting_ready(progress)}/>
       }
       <Boils progress={progress}/>
-      if has_more { <Method title="For each boil" steps={method.boiling(progress)}/> }
+      if has_more {
+        <Method title="For each boil" steps={method.boiling(progress)}/>
+      }
     </div>
     <EstimatesPanel/>
     <p class="small-print">

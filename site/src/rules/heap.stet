@@ -25,8 +25,7 @@ pub table Peel | percent_left_out: Int {
 pub data JamAnswers { weighed: Weighed? = none, adjustments: Adjustments = Map() }
 pub data MarmaladeAnswers { peel: Peel? = none, cut: Cut = :fine, adjustments: Adjustments = Map() }
 
-// `simmered` is the fruit that she says the measured juice came from, and is blank if that was all
-// of it.
+// `simmered` is the fruit that she says the measured juice came from.
 pub data JellyAnswers {
   juice: Juice? = none,
   measured: Text = "",
@@ -140,8 +139,7 @@ pub fn Heap.harvest(self, fruit: Fruit) -> Harvest? {
   }
 
   claim if result is some(harvest) and harvest.has_dripped {
-    Entry.juice.read(@jelly.measured) == harvest.base
-      and @jelly.source(harvest.weighed) == harvest.source
+    Entry.juice.read(@jelly.measured) == harvest.base and @source(harvest.weighed) == harvest.source
   }
 
   claim if result is some(harvest) and not harvest.has_dripped {
@@ -158,7 +156,7 @@ pub fn Heap.harvest(self, fruit: Fruit) -> Harvest? {
   match ratios.preserve {
     :jam => @jam.harvest(weighed, ratios)
     :marmalade => @marmalade.harvest(weighed, ratios)
-    :jelly => @jelly.harvest(weighed, ratios)
+    :jelly => @jelly_harvest(weighed, ratios)
   }
 }
 
@@ -174,7 +172,7 @@ pub fn Heap.rest_after(self, fruit: Fruit, done: [DoneBoil]) -> Harvest? {
 
   claim if result is some(rest) and rest.has_dripped {
     Entry.juice.read(@jelly.measured) == rest.base + base_in(done)
-      and @jelly.source(Entry.fruit.read(@weight) else 0) == rest.source + fruit_in(done)
+      and @source(Entry.fruit.read(@weight) else 0) == rest.source + fruit_in(done)
   }
 
   claim if result is some(rest) and not rest.has_dripped {
@@ -205,7 +203,7 @@ pub spec fn could_have_given(heap: Heap, done: [DoneBoil]) -> Bool {
   if done.is_empty() { return true }
   weighed = Entry.fruit.read(heap.weight) else return false
   if heap.preserve != :jelly { return fruit_in(done) <= weighed }
-  simmered = heap.jelly.source(weighed) else return false
+  simmered = heap.source(weighed) else return false
   measured = Entry.juice.read(heap.jelly.measured) else return false
   (source, juice) = (simmered - fruit_in(done), measured - base_in(done))
   heap.jelly.juice == :measured and ((source > 0 and juice > 0) or (source == 0 and juice == 0))
@@ -217,15 +215,15 @@ pub spec fn is_answered(heap: Heap) -> Bool {
   match preserve {
     :jam => heap.jam.weighed is not none
     :marmalade => heap.marmalade.peel is not none
-    :jelly if heap.jelly.juice == :measured => could_have_dripped(heap.jelly, weighed)
+    :jelly if heap.jelly.juice == :measured => could_have_dripped(heap, weighed)
     :jelly => heap.jelly.juice == :guessed
   }
 }
 
 // It's no more than its fruit and the most water that the page offers.
-spec fn could_have_dripped(jelly: JellyAnswers, weighed: Amount) -> Bool {
-  source = jelly.source(weighed) else return false
-  juice = Entry.juice.read(jelly.measured) else return false
+spec fn could_have_dripped(heap: Heap, weighed: Amount) -> Bool {
+  source = heap.source(weighed) else return false
+  juice = Entry.juice.read(heap.jelly.measured) else return false
   juice <= source + source * Estimate.simmering_water.most / 1000
 }
 
@@ -263,19 +261,24 @@ fn MarmaladeAnswers.harvest(self, weighed: Amount, ratios: Estimates) -> Harvest
   Harvest { weighed, source: weighed, base: weighed - pips - peel_left_out, pips }
 }
 
-fn JellyAnswers.harvest(self, weighed: Amount, ratios: Estimates) -> Harvest? {
-  if (try @juice) == :guessed {
+fn Heap.jelly_harvest(self, weighed: Amount, ratios: Estimates) -> Harvest? {
+  if (try @jelly.juice) == :guessed {
     return Harvest { weighed, source: weighed, base: weighed * ratios.get(:juice) / 1000 }
   }
 
   source = try @source(weighed)
-  base = try Entry.juice.read(@measured)
+  base = try Entry.juice.read(@jelly.measured)
   if base > source * most_juice_per_gram { return none }
   Harvest { weighed, source, base, has_dripped: true }
 }
 
-// The fruit that the measured juice came from, which can't be more than she has.
-pub fn JellyAnswers.source(self, weighed: Amount) -> Amount? {
-  source = if @simmered.is_blank() { weighed } else { try Entry.simmered.read(@simmered) }
+// The fruit that the measured juice came from, which can't be more than she has. An older page took
+// a blank for the whole heap, and that stands while a done boil is a share of it.
+pub fn Heap.source(self, weighed: Amount) -> Amount? {
+  if @jelly.simmered.is_blank() {
+    return if @done.is_empty() { none } else { weighed }
+  }
+
+  source = try Entry.simmered.read(@jelly.simmered)
   if source <= weighed { source } else { none }
 }

@@ -23,8 +23,10 @@ test "peel that's left out of a marmalade comes off the weight" {
 
 test "juice is guessed until she says that it's measured" {
   expect base_of(jelly(JellyAnswers { juice: :guessed, measured: "2200" }), :plum) == 3000
-  expect base_of(jelly(JellyAnswers { juice: :measured, measured: "2200" }), :plum) == 2200
-  expect base_of(jelly(JellyAnswers { juice: :measured }), :plum) is none
+  measured = JellyAnswers { juice: :measured, measured: "2200", simmered: "4" }
+  expect base_of(jelly(measured), :plum) == 2200
+  expect base_of(jelly(JellyAnswers { ..measured, measured: "" }), :plum) is none
+  expect base_of(jelly(JellyAnswers { ..measured, simmered: " " }), :plum) is none
 }
 
 test "juice can come from some of the fruit, but not from more than she has" {
@@ -51,7 +53,8 @@ test "measured juice is accepted up to all that could have gone in the pan, and 
   is_whole_heap: Bool,
   adjustments: Adjustments,
 ) {
-  (weight, simmered) = if is_whole_heap { ("{source} g", "") } else { ("100", "{source} g") }
+  simmered = "{source} g"
+  weight = if is_whole_heap { "{source} g" } else { "100" }
   var heap = Heap { ..jelly(JellyAnswers { juice: :measured, simmered, adjustments }), weight }
   all_of_it = source + source * Estimate.simmering_water.most / 1000
   heap.jelly.measured = "{all_of_it}"

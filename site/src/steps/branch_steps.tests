@@ -41,7 +41,8 @@ test "juice that's missing, or that her fruit couldn't have given, is queried" {
   tab = start("Plums", "4", "Jelly")
   tab.click("Yes, it has")
   tab.click("Next")
-  expect problems(tab) == ["Pop a number in here first."]
+  expect problems(tab) == ["Pop a number in here first.", "Pop a number in here first."]
+  tab.click("I simmered all 4 kg")
   tab.type("Juice in the jug", "22000")
   expect problems(tab) == ["That's more than 4 kg of fruit could give."]
   tab.type("Fruit that it came from", "10")
@@ -57,6 +58,7 @@ test "4 L of juice from a kilo is accepted and no more, wherever she left the gu
   tab.type("Water per kilo", each("0", "3000"))
   tab.click("My juice has dripped")
   tab.type("Juice in the jug", "4001")
+  tab.click("I simmered all 1 kg")
   tab.click("Next")
   expect problems(tab) == ["That's more than 1 kg of fruit could give."]
   tab.type("Juice in the jug", "3200")
@@ -74,6 +76,7 @@ test "so is 400 L from the largest heap" {
   tab = start("Lemons", "100", "Jelly")
   tab.click("Yes, it has")
   tab.type("Juice in the jug", "400001")
+  tab.click("I simmered all 100 kg")
   tab.click("Next")
   expect problems(tab) == ["That reads as 400.001 L, and it needs to be from 100 ml to 400 L."]
   tab.type("Juice in the jug", "400 L")

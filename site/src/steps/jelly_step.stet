@@ -1,18 +1,26 @@
 import ../art/preparing { JellyBag }
 import ../form
 import ../rules/amounts
+import ../rules/entries { Entry }
 import ../rules/guess
 import ./question { AmountField, Choice, Choices, Question, Remark }
 
 pub view JellyStep() {
   live juice = form.picked.jelly.juice
 
+  // The jug shows what she has measured, before she says what it came from.
+  live in_jug = if @juice == :measured and form.picked.jelly.simmered.is_blank() {
+    Entry.juice.read(form.picked.jelly.measured)
+  } else {
+    form.harvest?.base
+  }
+
   <Question
     title="Has the juice dripped yet?"
     lead="Jelly is measured by its juice. Until you have some, a guess will do."
   >
     view picture() {
-      <JellyBag juice={form.harvest?.base} is_dripping={@juice != :measured}/>
+      <JellyBag juice={@in_jug} is_dripping={@juice != :measured}/>
     }
     <Choices legend="The juice" is_answered={@juice is not none}>
       <Choice
@@ -44,7 +52,8 @@ view MeasuredJuice() {
   live jelly = form.picked.jelly
 
   weighed = form.weighed else return
-  source = @jelly.source(weighed)
+  source = form.picked.source(weighed)
+  whole_heap = amounts.weight(weighed)
 
   <div class="pair">
     <AmountField
@@ -63,17 +72,25 @@ view MeasuredJuice() {
     <AmountField
       label="Fruit that it came from"
       entry={:simmered}
-      hint="Leave this blank if you simmered all {amounts.weight(weighed)}."
-      is_optional
-      text={@jelly.simmered}
-      objection={
-        if source is none { "You only started with {amounts.weight(weighed)}." } else { none }
+      hint={
+        if form.is_locked and @jelly.simmered.is_blank() {
+          "That was all {whole_heap}."
+        } else {
+          ""
+        }
       }
+      text={@jelly.simmered}
+      objection={if source is none { "You only started with {whole_heap}." } else { none }}
       on.type={form.change_heap(:simmered(value))}
     />
   </div>
-  if not form.is_locked and guess.fruit_to_simmer(form.given) is some(grams) {
-    <Offer weight={amounts.weight(grams)}/>
+  if not form.is_locked {
+    <button type="button" class="all" on.click={form.change_heap(:simmered(whole_heap))}>
+      "I simmered all {whole_heap}"
+    </button>
+    if guess.fruit_to_simmer(form.given) is some(grams) {
+      <Offer weight={amounts.weight(grams)}/>
+    }
   }
 }
 

@@ -40,12 +40,10 @@ pub view AmountField(
   text: Text,
   on.type: Text,
   hint: Str = "",
-  is_optional: Bool = false,
   objection: Text? = none,
 ) {
   live amount = entry.read(text)
-  live is_readable = @amount is not none or (is_optional and text.is_blank())
-  live problem = if @is_readable { objection } else { entry.complaint(text) }
+  live problem = if @amount is not none { objection } else { entry.complaint(text) }
   live has_own_unit = text.lower_ascii().bytes.any(byte => byte is 'a'..='z')
 
   // A weight gets a phone's whole keyboard, since its number pad has no letters for "lb".
