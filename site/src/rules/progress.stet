@@ -123,6 +123,14 @@ pub fn Progress.new(rest: Batch, done: List<DoneBoil>, basis: Basis?) -> Progres
       )
   }
 
+  // While she has the sugar and jars for that plan, she never freezes more than it did.
+  claim if basis is some(kept)
+      and Plan(kept.batch) returns plan
+      and can_finish(plan, done[kept.done_before..], kept.batch.sugar, rest) returns true {
+    result.plan.fruit_set_aside <= plan.fruit_set_aside
+      and result.plan.to_freeze().juice <= plan.to_freeze().juice
+  }
+
   if basis is some(kept) {
     plan = Plan(kept.batch)
     passed = done.size - kept.done_before
@@ -142,6 +150,28 @@ pub fn Progress.new(rest: Batch, done: List<DoneBoil>, basis: Basis?) -> Progres
     passed: 0,
     to_do: round_boils(plan.boils, rest.pan.room(), rest.sugar),
   }
+}
+
+// Whether `rest` has the fruit, sugar and jars for the boils of `plan` that follow these. `sugar` is
+// what she had for the whole plan, which decided how their cards were rounded.
+fn can_finish(plan: Plan, ticked: [DoneBoil], sugar: Amount, rest: Batch) -> Bool {
+  if ticked.size > plan.boils.size { return false }
+  (passed, to_do) = (plan.boils[..ticked.size], plan.boils[ticked.size..])
+  sugar_left = sugar - sugar_in(ticked)
+  if least_sugar(to_do) > sugar_left { return false }
+  cards = round_boils(to_do, plan.batch.pan.room(), sugar_left)
+  rest.harvest.weighed + passed.sum(boil => boil.fruit) == plan.batch.harvest.weighed
+    and (not rest.harvest.has_dripped
+      or rest.harvest.base + passed.sum(boil => boil.ingredients.base) == plan.batch.harvest.base)
+    and cards.sum(boil => boil.ingredients.sugar) <= rest.sugar
+    and has_jars_for(to_do, rest.shelf)
+}
+
+fn has_jars_for(boils: [Boil], shelf: [JarSize]) -> Bool {
+  claim result == every size: Int { boils.sum(boil => filled(boil.jars, size)) <= empty(shelf, size) }
+
+  sizes = Set.of(boils.flat_map(boil => boil.jars).map(jar => jar.size))
+  sizes.all(size => boils.sum(boil => jars.count_of(boil.jars, size)) <= shelf.count(it => it == size))
 }
 
 // Whether `rest` has just the fruit, sugar and jars that these boils leave of `batch`. `sugar`
