@@ -33,17 +33,18 @@ The claims are in site/src/rules/, and at the top of site/src/app.stet. Begin wi
 - **The boils still to do never need more sugar than she has left, even once it's rounded, or more jars of any size.**
 - **In a boil still to do, the sugar, water and lemon juice are each a round figure, unless they're less than one step. None is a whole step or more from what her recipe gives** for that boil's fruit or juice. The steps are under "Round figures".
 - Each is the nearest round figure, or the next one down if her pan or her sugar won't allow that. Rounding changes nothing else in a boil.
-- A planned boil's jars and leftovers add up to what the recipe says it makes. What's left after its full jars goes in one jar or one dish, and is too little to fill any jar that's still empty. More than 10 ml goes in a dish only if the plan uses every jar.
+- A planned boil's jars and leftovers add up to what the recipe says it makes. What's left after its full jars goes in one jar or one dish, and is too little to fill any jar that's still empty. More than 10 ml goes in a dish only if the plan uses every jar. Those are the jars that she had when the plan was made, so a plan that she stays on doesn't use any that she has found since.
 
 ### Done boils
 
 - **A done boil changes only when she corrects its jars, unticks it, starts a new heap or starts over.** Only the latest can be corrected or unticked. A correction changes only its jars, to full ones that she has.
 - While a heap has a done boil, its weight, its preserve and its answers on stones, peel or juice stay as they are.
+- **While she has the sugar and jars for the plan that she last ticked from, no change to her cupboard alone makes her freeze more than that plan did,** as fruit or as juice. That a tick remembers its plan, and that the sugar counted is what its cards showed, are only tested.
 - Only the next boil can be ticked, and it always can, unless its juice is a guess. A tick saves the boil with the pan that she had, and takes just its sugar and jars from her cupboard. Unticking and correcting adjust the cupboard to match, up to the form's limits. That the new amounts read back correctly is checked on every call.
 
 ### Her answers
 
-- The plan is made from her own answers: what's left of her heap, her sugar, jars and pan, her stones, peel or juice, and her sliders. She stays on an earlier plan only if her pan and sliders still match it, and her cupboard is just as its ticks left it.
+- The plan is made from her own answers: what's left of her heap, her sugar, jars and pan, her stones, peel or juice, and her sliders. She stays on an earlier plan only if her pan and sliders still match it, she has the sugar and jars for its boils still to do, and either her cupboard is just as its ticks left it or a fresh plan would freeze more.
 - **Answers on a branch that she has left never affect the plan's figures.** That covers another fruit, another preserve, guessed or measured juice, a slider that's no longer shown, and the other way of sizing her pan. Making one choice and then another gives the same plan as making only the second. Fruits do share a cupboard, so another fruit's ticks leave her less sugar and fewer jars.
 - **Her answers are waiting when she returns to a branch.** Each change sets its own answer, unless a done boil has locked it, and leaves all the others alone. A new heap forgets only that fruit's done boils, weight and answers on juice. The page always asks before it starts a new heap or starts over.
 
@@ -91,7 +92,10 @@ Limits on types, such as that no jar holds more than its size and no amount is n
 - A tick takes the boil's sugar and jars out of her cupboard, a part-filled jar included, and does so once. Unticking puts them back, up to the form's limits. What she types on the Sugar and Jars steps is what she has now.
 - On the latest done card she can correct its jars of each size, from none up to those it has plus the empty ones. It then has just those jars, full, and the cupboard follows, up to the form's limits.
 - The rest is her heap less the done boils' shares, and her measured juice less theirs. However little that is, it's planned like any heap, with her present sugar, jars, pan and sliders.
-- But a tick alone changes no other boil, and nothing that she's to freeze. She stays on the plan that she last ticked from whenever her pan and sliders are as they were, and her cupboard is as its ticks left it. Correcting a count of jars, or ticking another fruit's boil, changes the cupboard, so the rest is planned afresh. If she had just enough sugar, and a done boil's was rounded up, that can send a few grams to the freezer.
+- But a tick alone changes no other boil, and nothing that she's to freeze. She stays on the plan that she last ticked from whenever her pan and sliders are as they were, and her cupboard is as its ticks left it.
+- If only her cupboard has changed since, she also stays on that plan when it still has the sugar and jars for the boils still to do, and planning afresh would set aside more fruit, or more juice. Otherwise the rest is planned afresh. Correcting a count of jars, or ticking another fruit's boil, is such a change.
+- Having the sugar means having what those boils' cards showed after her last tick, and having the jars means having as many of each size. With more sugar, a boil's that had been rounded down for lack of it goes back up.
+- A heap remembers only the plan that she last ticked from. It does so after an untick too, until she has unticked every boil, or one from an earlier plan.
 - "Used", the title and the total of jars include the done boils. The sentence on sugar and "Get ready" cover only those still to do.
 - While a fruit has a done boil, its weight, its preserve and its answers on stones, peel or juice can't be changed. A marmalade's cut counts as an answer on peel.
 - "Start a new heap" asks first, and forgets that fruit's done boils, weight and answers on juice. Its sliders and other answers stay, and nothing goes back in the cupboard. "Start over" clears every fruit's.

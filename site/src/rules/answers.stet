@@ -78,17 +78,18 @@ pub fn Answers.batch_after(self, done: [DoneBoil]) -> Batch? {
   }
 }
 
-// What the plan that she last ticked from was made of. It's none if none of its boils is still
-// done, or if her pan or her sliders are no longer as they were.
+// What the plan that she last ticked from was made of. It's none if she has unticked every boil, or
+// one from before that plan, or if her pan or her sliders are no longer as they were.
 pub fn Answers.basis(self) -> Basis? {
   claim if result is some(kept) {
-    kept.done_before < @heap().done.size
+    not @heap().done.is_empty()
+      and kept.done_before <= @heap().done.size
       and @would_give(kept.batch, @heap().done[..kept.done_before])
   }
 
   heap = @heap()
   kept = try heap.basis
-  if kept.done_before >= heap.done.size { return none }
+  if heap.done.is_empty() or kept.done_before > heap.done.size { return none }
   if @would_give(kept.batch, heap.done[..kept.done_before]) { kept } else { none }
 }
 

@@ -19,7 +19,7 @@ pub proof fn other_preserves_have_no_say(one: Answers, other: Answers) {
   }
 
   done = one.heap().done
-  if one.heap().basis is some(kept) and kept.done_before < done.size {
+  if one.heap().basis is some(kept) and kept.done_before <= done.size {
     the_rest_is_the_same(one, other, done[..kept.done_before])
   }
 

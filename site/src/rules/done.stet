@@ -1,15 +1,25 @@
 // The boils that she has ticked off.
 import ./batch { Batch }
 import ./boils { Boil }
+import ./jars { JarSize }
 import ./pan { Pan }
 import ./recipe { Amount }
 
 // `pan` is the one that she had when she ticked it.
 pub data DoneBoil { boil: Boil, pan: Pan }
 
+// Her sugar, and her empty jars, largest first.
+pub data Stock { sugar: Amount, shelf: List<JarSize> }
+
 // What the plan that she last ticked from was made of, and how many boils were done before its
-// first.
-pub data Basis { batch: Batch, done_before: Amount }
+// first. `stock` is her cupboard at that tick, with the plan's done boils put back. She may have
+// changed it since the plan was made, and stayed on the plan.
+pub data Basis { batch: Batch, done_before: Amount, stock: Stock? = none }
+
+// An older page saved none, since she only ever ticked with the plan's own.
+pub fn Basis.stock_at_tick(self) -> Stock {
+  @stock else Stock { sugar: @batch.sugar, shelf: @batch.shelf }
+}
 
 // Their shares of the heap, as she weighed it.
 pub fn fruit_in(done: [DoneBoil]) -> Amount { done.sum(it => it.boil.fruit) }

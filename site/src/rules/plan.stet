@@ -78,3 +78,8 @@ pub fn Plan.to_freeze(self) -> Freezing {
     juiced: harvest.source - @fruit_used,
   }
 }
+
+// A gram of fruit gives up to 4 ml of juice, so there can be more juice for the same fruit.
+pub fn Plan.freezes_more_than(self, other: Plan) -> Bool {
+  @fruit_set_aside > other.fruit_set_aside or @to_freeze().juice > other.to_freeze().juice
+}

@@ -2,7 +2,7 @@
 import ./answers { Answers }
 import ./batch { Batch }
 import ./boils { Boil }
-import ./done { Basis, DoneBoil, base_in, fruit_in, sugar_in }
+import ./done { Basis, DoneBoil, Stock, base_in, fruit_in, sugar_in }
 import ./entries { Entry }
 import ./jars { JarSize, empty, filled }
 import ./kitchen { is_her_shelf }
@@ -81,18 +81,7 @@ pub fn Progress.of(given: Answers) -> Progress? {
       == base_in(heap.done) + so_far.to_do.sum(boil => boil.ingredients.base) + frozen.juice
   }
 
-  // The rest is planned afresh, unless her supplies are just what a plan's ticks have left. Even
-  // then, that plan is by her present pan and sliders.
-  claim if result is some(so_far) and so_far.passed == 0 { so_far.plan == Plan(so_far.rest) }
-  claim if result is some(so_far) and so_far.passed > 0 {
-    is_left_by(
-      so_far.rest,
-      so_far.plan.batch,
-      so_far.plan.boils[..so_far.passed],
-      sugar_in(heap.done[heap.done.size - so_far.passed..]),
-    )
-  }
-
+  // Even a plan that she stays on is by her present pan and sliders.
   claim if result is some(so_far) {
     given.would_give(so_far.plan.batch, heap.done[..heap.done.size - so_far.passed])
   }
@@ -103,45 +92,63 @@ pub fn Progress.of(given: Answers) -> Progress? {
   made
 }
 
-// Planning the rest afresh could move a few grams between boils that she has already weighed out.
-// So she stays on the plan that's made from `basis`, if nothing but its ticks has changed.
+// Planning the rest afresh could move fruit out of boils that she has already weighed out. So while
+// she can finish the plan that's made from `basis`, she stays on it, unless her cupboard has
+// changed since her last tick and a fresh plan would freeze no more.
 pub fn Progress.new(rest: Batch, done: List<DoneBoil>, basis: Basis?) -> Progress {
   proved require if basis is some(kept) {
-    kept.done_before < done.size and kept.batch.pan == rest.pan
+    kept.done_before <= done.size and kept.batch.pan == rest.pan
   }
 
   claim result.rest == rest and result.done == done
-  claim if result.passed == 0 {
-    result.plan == Plan(rest)
-  } else {
-    basis == Basis { batch: result.plan.batch, done_before: done.size - result.passed }
-      and is_left_by(
+  claim if basis is some(kept)
+      and stays_on(
+        Plan(kept.batch),
+        Plan(rest),
+        done[kept.done_before..],
+        kept.stock_at_tick(),
         rest,
-        result.plan.batch,
-        result.plan.boils[..result.passed],
-        sugar_in(done[done.size - result.passed..]),
-      )
+      ) {
+    result.plan == Plan(kept.batch) and result.passed == done.size - kept.done_before
+  } else {
+    result.plan == Plan(rest) and result.passed == 0
   }
 
   // While she has the sugar and jars for that plan, she never freezes more than it did.
   claim if basis is some(kept)
       and Plan(kept.batch) returns plan
-      and can_finish(plan, done[kept.done_before..], kept.batch.sugar, rest) returns true {
+      and can_finish(
+        plan,
+        done[kept.done_before..],
+        kept.stock_at_tick().sugar,
+        rest,
+      ) returns true {
     result.plan.fruit_set_aside <= plan.fruit_set_aside
       and result.plan.to_freeze().juice <= plan.to_freeze().juice
   }
 
-  if basis is some(kept) {
-    plan = Plan(kept.batch)
-    passed = done.size - kept.done_before
-    if passed <= plan.boils.size
-        and leaves(plan.batch, plan.boils[..passed], sugar_in(done[kept.done_before..]), rest)
-        and least_sugar(plan.boils[passed..]) <= rest.sugar {
-      to_do = round_boils(plan.boils[passed..], rest.pan.room(), rest.sugar)
-      return Progress { done, rest, plan, passed, to_do }
-    }
+  kept = basis else return planned_afresh(rest, done)
+  plan = Plan(kept.batch)
+  ticked = done[kept.done_before..]
+  stock = kept.stock_at_tick()
+  if not can_finish(plan, ticked, stock.sugar, rest) { return planned_afresh(rest, done) }
+  if stock_before(plan.boils[..ticked.size], sugar_in(ticked), rest) != stock {
+    fresh = planned_afresh(rest, done)
+    if not fresh.plan.freezes_more_than(plan) { return fresh }
   }
 
+  to_do = round_boils(plan.boils[ticked.size..], rest.pan.room(), rest.sugar)
+  Progress { done, rest, plan, passed: ticked.size, to_do }
+}
+
+spec fn stays_on(plan: Plan, fresh: Plan, ticked: [DoneBoil], stock: Stock, rest: Batch) -> Bool {
+  can_finish(plan, ticked, stock.sugar, rest)
+    and (stock_before(plan.boils[..ticked.size], sugar_in(ticked), rest) == stock
+      or fresh.fruit_set_aside > plan.fruit_set_aside
+      or fresh.to_freeze().juice > plan.to_freeze().juice)
+}
+
+fn planned_afresh(rest: Batch, done: List<DoneBoil>) -> Progress {
   plan = Plan(rest)
   Progress {
     done,
@@ -152,13 +159,13 @@ pub fn Progress.new(rest: Batch, done: List<DoneBoil>, basis: Basis?) -> Progres
   }
 }
 
-// Whether `rest` has the fruit, sugar and jars for the boils of `plan` that follow these. `sugar` is
-// what she had for the whole plan, which decided how their cards were rounded.
+// Whether `rest` has the fruit, sugar and jars for the boils of `plan` that follow these. `sugar`
+// is what she had for the whole plan, which decided how their cards were rounded.
 fn can_finish(plan: Plan, ticked: [DoneBoil], sugar: Amount, rest: Batch) -> Bool {
   if ticked.size > plan.boils.size { return false }
   (passed, to_do) = (plan.boils[..ticked.size], plan.boils[ticked.size..])
   sugar_left = sugar - sugar_in(ticked)
-  if least_sugar(to_do) > sugar_left { return false }
+  if least_sugar(to_do) > min(sugar_left, rest.sugar) { return false }
   cards = round_boils(to_do, plan.batch.pan.room(), sugar_left)
   rest.harvest.weighed + passed.sum(boil => boil.fruit) == plan.batch.harvest.weighed
     and (not rest.harvest.has_dripped
@@ -168,16 +175,24 @@ fn can_finish(plan: Plan, ticked: [DoneBoil], sugar: Amount, rest: Batch) -> Boo
 }
 
 fn has_jars_for(boils: [Boil], shelf: [JarSize]) -> Bool {
-  claim result == every size: Int { boils.sum(boil => filled(boil.jars, size)) <= empty(shelf, size) }
+  claim result == every size: Int {
+    boils.sum(boil => filled(boil.jars, size)) <= empty(shelf, size)
+  }
 
   sizes = Set.of(boils.flat_map(boil => boil.jars).map(jar => jar.size))
-  sizes.all(size => boils.sum(boil => jars.count_of(boil.jars, size)) <= shelf.count(it => it == size))
+  sizes.all(
+    size => boils.sum(boil => jars.count_of(boil.jars, size)) <= shelf.count(it => it == size)
+  )
 }
 
-// Whether `rest` has just the fruit, sugar and jars that these boils leave of `batch`. `sugar`
-// is what their ticks took, which was rounded unless an older page ticked them.
-fn leaves(batch: Batch, ticked: [Boil], sugar: Amount, rest: Batch) -> Bool {
-  claim if result { is_left_by(rest, batch, ticked, sugar) }
+// Her cupboard with these boils put back, so a tick or an untick leaves it the same. `sugar` is
+// what their ticks took, which was rounded unless an older page ticked them.
+fn stock_before(ticked: [Boil], sugar: Amount, rest: Batch) -> Stock {
+  claim result.sugar == rest.sugar + sugar
+  claim every size: Int {
+    empty(result.shelf, size)
+      == empty(rest.shelf, size) + ticked.sum(boil => filled(boil.jars, size))
+  }
 
   var shelf: List<JarSize> = copy rest.shelf
   for at, boil in ticked {
@@ -188,26 +203,13 @@ fn leaves(batch: Batch, ticked: [Boil], sugar: Amount, rest: Batch) -> Bool {
     shelf.append(boil.jars.map(jar => jar.size))
   }
 
-  rest.harvest.weighed + ticked.sum(boil => boil.fruit) == batch.harvest.weighed
-    and (not rest.harvest.has_dripped
-      or rest.harvest.base + ticked.sum(boil => boil.ingredients.base) == batch.harvest.base)
-    and rest.sugar + sugar == batch.sugar
-    and shelf.sorted().reversed() == batch.shelf
-}
-
-pub spec fn is_left_by(rest: Batch, batch: Batch, ticked: [Boil], sugar: Int) -> Bool {
-  rest.harvest.weighed == batch.harvest.weighed - ticked.sum(boil => boil.fruit)
-    and (not rest.harvest.has_dripped
-      or rest.harvest.base == batch.harvest.base - ticked.sum(boil => boil.ingredients.base))
-    and rest.sugar == batch.sugar - sugar
-    and every size: Int {
-      empty(rest.shelf, size)
-        == empty(batch.shelf, size) - ticked.sum(boil => filled(boil.jars, size))
-    }
+  Stock { sugar: rest.sugar + sugar, shelf: shelf.sorted().reversed() }
 }
 
 pub fn Progress.basis(self) -> Basis {
-  Basis { batch: @plan.batch, done_before: @done.size - @passed }
+  done_before = @done.size - @passed
+  stock = stock_before(@plan.boils[..@passed], sugar_in(@done[done_before..]), @rest)
+  Basis { batch: @plan.batch, done_before, stock }
 }
 
 pub fn Progress.all_boils(self) -> List<Boil> { @done.map(it => it.boil) + @to_do }

@@ -1,4 +1,5 @@
 import ./changes { Change, HeapChange }
+import ./done { Basis }
 import ./entries { Entry }
 import ./fruits { Preserve }
 import ./heap { Peel, Weighed }
@@ -162,7 +163,7 @@ fn tick_unrounded(given: Answers) -> Answers {
   var now = Answers { ..given, kitchen: stock }
   now.change_heap(it => {
     it.done.push(DoneBoil { boil, pan: so_far.rest.pan })
-    it.basis = so_far.basis()
+    it.basis = Basis { ..so_far.basis(), stock: none }
   })
 
   now
@@ -187,13 +188,13 @@ test "a plan that was begun before amounts were rounded is finished in round fig
   expect progress_of(given).to_do.is_empty()
 }
 
-test "after any other change the rest is planned afresh, until that change is undone" (
+test "a change plans the rest afresh until it's undone, unless more supplies would freeze more" (
   setup: Setup,
 ) {
   set_time_limit(120s)
   if progress_of(setup.answers()).to_do.is_empty() { return }
   given = tick_next(setup.answers())
-  rest = progress_of(given).rest
+  (rest, plan) = (progress_of(given).rest, progress_of(given).plan)
   jars_left = given.kitchen.jar_count(110) else panic("it was counted")
   there_and_back: List<(Change, Change)> = [
     (:kitchen(:sugar("{rest.sugar + 1} g")), :kitchen(:sugar("{rest.sugar} g"))),
@@ -204,7 +205,12 @@ test "after any other change the rest is planned afresh, until that change is un
 
   for (there, back) in there_and_back {
     now = progress_of(after(given, [there]))
-    expect now.to_do == round_boils(Plan(now.rest).boils, now.rest.pan.room(), now.rest.sugar)
+    if there is :kitchen(:sugar(_) | :jar_count(_, _)) and frozen(Plan(now.rest)) > frozen(plan) {
+      expect now.plan == plan
+    } else {
+      expect now.to_do == round_boils(Plan(now.rest).boils, now.rest.pan.room(), now.rest.sugar)
+    }
+
     expect now.done == given.heap().done
     expect progress_of(after(given, [there, back])) == progress_of(given)
   }
@@ -324,7 +330,7 @@ type Errand =
 fn recount(given: Answers, kind: Kind, extra: Int) -> Change {
   size: JarSize = [110, 340, 500][kind]
   count = given.kitchen.jar_count(size) else panic("it was counted")
-  :kitchen(:jar_count(size, "{max(0, count + extra)}"))
+  :kitchen(:jar_count(size, "{(count + extra).clamp(0, entries.most_jars_of_a_size)}"))
 }
 
 fn run_errand(given: Answers, errand: Errand) -> Answers {
