@@ -84,3 +84,76 @@ test "so it is with a gram less sugar than its boils show" {
   retype_sugar(tab, "2.979")
   expect freezer_note(tab)[0] == "Freeze 4 g of plums"
 }
+
+fn remarks(tab: BrowserTab) -> List<Text> {
+  var said = List<Text>()
+  for step in ["Sugar", "Jars"] {
+    jump_to(tab, step)
+    said.append(tab.texts(css(".remark")))
+  }
+
+  jump_to(tab, "Plan")
+  said
+}
+
+test "a finished heap doesn't reopen for less than 100 g, or ask for supplies" {
+  set_time_limit(120s)
+  (kilos, crumb) = each(("1.003", "3 g"), ("1.099", "99 g"))
+  tab = plums(kilos, "800 g")
+  expect freezer_note(tab)[1].starts_with("The sugar runs short.")
+  tab.click("Boil 1 done")
+  for is_restocked in [false, true] {
+    if is_restocked { retype_sugar(tab, "1 kg") }
+    expect tab.texts(css(".how-far p")) == ["You've finished, with 1 of 1 boil done"]
+    expect freezer_note(tab) == ["Freeze {crumb} of plums", "That's too little to boil."]
+    expect remarks(tab).is_empty()
+  }
+}
+
+test "it does reopen for 100 g" {
+  set_time_limit(120s)
+  tab = plums("1.1", "800 g")
+  tab.click("Boil 1 done")
+  expect freezer_note(tab)[1] == "The sugar runs short. Boiling it all would take 80 g more sugar."
+  expect remarks(tab).size == 2
+  retype_sugar(tab, "1 kg")
+  expect weights(tab)[3..] == ["100 g", "80 g", "10 ml"] and freezer_note(tab).is_empty()
+}
+
+test "nor does it for less than 100 ml of juice, whatever fruit she didn't simmer" {
+  set_time_limit(120s)
+  tab = start("Plums", "4", "Jelly")
+  tab.click("Yes, it has")
+  tab.type("Juice in the jug", "1099")
+  tab.type("Fruit that it came from", "2.198")
+  tab.click("Next")
+  finish(tab, "750 g", [(20, 250)], "6")
+  tab.click("Boil 1 done")
+  retype_sugar(tab, "1 kg")
+  expect weights(tab) == ["1 L", "750 g"] and remarks(tab).is_empty()
+  expect freezer_note(tab) == [
+    "Freeze 1.802 kg of plums and 99 ml of juice (from 198 g of fruit)",
+    "That juice is too little to boil.",
+  ]
+}
+
+// Her pan takes 66 g of lemons at a time, and her sugar is enough for 180 g of the 190 g.
+test "a small boil on her plan is kept, until a slider has the rest planned afresh" {
+  set_time_limit(120s)
+  tab = start("Lemons", "200 g", "Marmalade")
+  for label in ["All of it", "Next"] { tab.click(label) }
+  finish(tab, "360 g", [(20, 110)], "1")
+  tab.type("Fill the pan up to", "22")
+  planned = weights(tab)
+  for number in 1..=2 { tab.click("Boil {number} done") }
+  for is_restocked in [false, true] {
+    if is_restocked { retype_sugar(tab, "1 kg") }
+    expect weights(tab) == planned and heading(tab) == "Lemon marmalade, in 3 boils"
+    expect freezer_note(tab) == ["Freeze 11 g of lemons", "That's too little to boil."]
+    expect remarks(tab).size == 2 and not remarks(tab).join("").contains("freezer")
+  }
+
+  tab.type("Fill the pan up to", "40")
+  expect tab.texts(css(".how-far p")) == ["You've finished, with 2 of 2 boils done"]
+  expect freezer_note(tab)[1] == "That's too little to boil." and remarks(tab).is_empty()
+}
