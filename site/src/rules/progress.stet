@@ -127,6 +127,11 @@ pub fn Progress.new(rest: Batch, done: List<DoneBoil>, basis: Basis?) -> Progres
       and result.plan.to_freeze().juice <= plan.to_freeze().juice
   }
 
+  // Once a boil is done, less than 100 g or ml only has a boil on the plan that she ticked from.
+  claim if not done.is_empty() and rest.harvest.base < 100 and not result.to_do.is_empty() {
+    basis is some(kept) and result.plan == Plan(kept.batch)
+  }
+
   kept = basis else return planned_afresh(rest, done)
   plan = Plan(kept.batch)
   ticked = done[kept.done_before..]

@@ -1,3 +1,4 @@
+import ./batch { Batch }
 import ./changes { Change, HeapChange }
 import ./done { Basis }
 import ./entries { Entry }
@@ -205,10 +206,10 @@ test "a change plans the rest afresh until it's undone, unless more supplies wou
 
   for (there, back) in there_and_back {
     now = progress_of(after(given, [there]))
-    if there is :kitchen(:sugar(_) | :jar_count(_, _)) and frozen(Plan(now.rest)) > frozen(plan) {
+    if there is :kitchen(:sugar(_) | :jar_count(_, _)) and afresh(now.rest).1 > frozen(plan) {
       expect now.plan == plan
     } else {
-      expect now.to_do == round_boils(Plan(now.rest).boils, now.rest.pan.room(), now.rest.sugar)
+      expect (now.to_do, frozen(now.plan)) == afresh(now.rest)
     }
 
     expect now.done == given.heap().done
@@ -356,9 +357,19 @@ fn is_stocked_for(cards: [Boil], now: Progress) -> Bool {
 
 fn frozen(plan: Plan) -> (Amount, Amount) { (plan.fruit_set_aside, plan.to_freeze().juice) }
 
+// The boils and what's frozen, if the rest were planned afresh once a boil is done.
+fn afresh(rest: Batch) -> (List<Boil>, (Amount, Amount)) {
+  harvest = rest.harvest
+  if harvest.base < 100 {
+    return ([], (harvest.weighed, if harvest.has_dripped { harvest.base } else { 0 }))
+  }
+
+  plan = Plan(rest)
+  (round_boils(plan.boils, rest.pan.room(), rest.sugar), frozen(plan))
+}
+
 // `ticked_from` is what the page showed just after her latest tick.
 fn expect_no_more_is_frozen(now: Progress, ticked_from: Progress) {
-  afresh = Plan(now.rest)
   is_stocked = is_stocked_for(ticked_from.to_do, now)
   if is_stocked {
     expect frozen(now.plan).0 <= frozen(ticked_from.plan).0
@@ -367,13 +378,13 @@ fn expect_no_more_is_frozen(now: Progress, ticked_from: Progress) {
 
   if now.rest == ticked_from.rest {
     expect now.to_do == ticked_from.to_do
-  } else if is_stocked and frozen(afresh) > frozen(ticked_from.plan) {
+  } else if is_stocked and afresh(now.rest).1 > frozen(ticked_from.plan) {
     expect now.plan == ticked_from.plan and now.to_do.size == ticked_from.to_do.size
     for at, boil in now.to_do {
       expect boil.ingredients.sugar - ticked_from.to_do[at].ingredients.sugar is 0 | 10
     }
   } else {
-    expect now.plan == afresh and now.to_do.size == afresh.boils.size
+    expect (now.to_do, frozen(now.plan)) == afresh(now.rest)
   }
 }
 
