@@ -21,7 +21,7 @@ The claims are in site/src/rules/, and at the top of site/src/app.stet. Begin wi
 
 - **The fruit in done boils, in boils still to do and set aside adds up to her heap,** to the gram.
 - What she's to freeze, whole or as juice, adds up to the fruit set aside. Juice that's frozen, boiled or still to be boiled adds up to what she measured.
-- If she has enough sugar and room in her jars when a plan is made, it uses all the fruit, or all that she made juice from. Otherwise it boils as much as they allow, unless that's under 100 g. Room is the jars' total volume, so some jam may still end up in a dish.
+- If she has enough sugar and room in her jars when a plan is made, it uses all the fruit, or all that she made juice from. Otherwise it boils as much as they allow, unless that's under 100 g. The one exception is a crumb, below. Room is the jars' total volume, so some jam may still end up in a dish.
 
 ### Her pan
 
@@ -40,6 +40,7 @@ The claims are in site/src/rules/, and at the top of site/src/app.stet. Begin wi
 - **A done boil changes only when she corrects its jars, unticks it, starts a new heap or starts over.** Only the latest can be corrected or unticked. A correction changes only its jars, to full ones that she has.
 - While a heap has a done boil, its weight, its preserve and its answers on stones, peel or juice stay as they are.
 - **While she has the sugar and jars for the plan that she last ticked from, no change to her cupboard alone makes her freeze more than that plan did,** as fruit or as juice. That a tick remembers its plan, and that the sugar counted is what its cards showed, are only tested.
+- **Once a heap has a done boil, planning afresh gives no boil to a crumb,** which is a rest of under 100 g of prepared fruit or 100 ml of juice. It's set aside, whatever her supplies.
 - Only the next boil can be ticked, and it always can, unless its juice is a guess. A tick saves the boil with the pan that she had, and takes just its sugar and jars from her cupboard. Unticking and correcting adjust the cupboard to match, up to the form's limits. That the new amounts read back correctly is checked on every call.
 
 ### Her answers
@@ -91,7 +92,7 @@ Limits on types, such as that no jar holds more than its size and no amount is n
 - "Done" keeps a boil's weights, its share of the heap, its pan and its jars. Only the next boil can be ticked, and only the latest unticked. A boil from guessed juice can't be ticked.
 - A tick takes the boil's sugar and jars out of her cupboard, a part-filled jar included, and does so once. Unticking puts them back, up to the form's limits. What she types on the Sugar and Jars steps is what she has now.
 - On the latest done card she can correct its jars of each size, from none up to those it has plus the empty ones. It then has just those jars, full, and the cupboard follows, up to the form's limits.
-- The rest is her heap less the done boils' shares, and her measured juice less theirs. However little that is, it's planned like any heap, with her present sugar, jars, pan and sliders.
+- The rest is her heap less the done boils' shares, and her measured juice less theirs. Unless it's a crumb, it's planned like any heap, with her present sugar, jars, pan and sliders.
 - But a tick alone changes no other boil, and nothing that she's to freeze. She stays on the plan that she last ticked from whenever her pan and sliders are as they were, and her cupboard is as its ticks left it.
 - If only her cupboard has changed since, she also stays on that plan when it still has the sugar and jars for the boils still to do, and planning afresh would set aside more fruit, or more juice. Otherwise the rest is planned afresh. Correcting a count of jars, or ticking another fruit's boil, is such a change.
 - Having the sugar means having what those boils' cards showed after her last tick, and having the jars means having as many of each size. With more sugar, a boil's that had been rounded down for lack of it goes back up.
@@ -100,7 +101,8 @@ Limits on types, such as that no jar holds more than its size and no amount is n
 - While a fruit has a done boil, its weight, its preserve and its answers on stones, peel or juice can't be changed. A marmalade's cut counts as an answer on peel.
 - "Start a new heap" asks first, and forgets that fruit's done boils, weight and answers on juice. Its sliders and other answers stay, and nothing goes back in the cupboard. "Start over" clears every fruit's.
 - A tab that hasn't heard of another's changes can't tick a boil that's no longer the next one as she saw it. It catches up, and she can tick again.
-- The freezer note says what the rest lacks now, so that fetching it is enough. A tick can change that figure, by the sugar that was rounded on or off, or the room in a part-filled jar, though not what she's to freeze. If rounding down has made up all that her plan lacked, the note keeps the plan's figure, though the Sugar step says that she has enough for the rest.
+- When only a crumb is left, the freezer note says that it's too little to boil, and neither the note nor the Sugar and Jars steps ask for supplies. A small boil on a plan that she stays on is kept. What that plan sets aside beside it is too little to boil as well, since no supplies would get it boiled.
+- For any larger rest, the freezer note says what it lacks now, so that fetching it is enough. A tick can change that figure, by the sugar that was rounded on or off, or the room in a part-filled jar, though not what she's to freeze. If rounding down has made up all that her plan lacked, the note keeps the plan's figure, though the Sugar step says that she has enough for the rest.
 - Ticks that were saved when a tick was only a mark are dropped, and take nothing from the cupboard.
 
 ## What's estimated, and what was decided

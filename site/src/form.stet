@@ -29,8 +29,15 @@ pub live shelf = @supplies.shelf()
 
 pub live progress = Progress.of(@given)
 
-// The plan that she's working through may boil it all, though a fresh one would fall just short.
-pub live is_boiling_it_all = @progress is some(so_far) and not so_far.plan.batch.runs_short()
+pub live is_crumb = @rest is some(left) and progressing.is_crumb(left, @picked.done)
+
+// No sugar or jars would get a crumb boiled, unless it's already on her plan.
+pub live is_past_boiling = @rest?.base == 0 or (@is_crumb and (@progress?.to_do.size else 0) == 0)
+
+// The plan that she's working through may boil all that can be, though a fresh one would fall
+// short.
+pub live is_boiling_all_it_can =
+  @progress is some(so_far) and (@is_crumb or not so_far.plan.batch.runs_short())
 
 pub fn clear() { @store.set(Answers {}) }
 

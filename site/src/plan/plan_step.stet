@@ -77,7 +77,7 @@ view Freezer(progress: Progress) {
     <Icon name={icons.snowflake}/>
     <p>
       <strong>"Freeze {wording.what_to_freeze(progress.plan.to_freeze(), form.fruit)}"</strong>
-      <span>{wording.why_freeze(progress.shortfall())}</span>
+      <span>{wording.why_freeze(progress)}</span>
     </p>
   </div>
 }

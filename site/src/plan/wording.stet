@@ -1,12 +1,11 @@
 // The plan's figures, put into words.
 import ../rules/amounts
-import ../rules/batch { Batch }
 import ../rules/boils { Boil }
 import ../rules/fruits { Fruit, Preserve }
 import ../rules/jars { spoonful }
 import ../rules/pan { Pan }
 import ../rules/plan { Freezing }
-import ../rules/progress { Progress }
+import ../rules/progress { Progress, is_crumb }
 
 pub fn title(progress: Progress, fruit: Fruit, preserve: Preserve) -> Text {
   count = progress.all_boils().size
@@ -45,7 +44,17 @@ pub fn what_to_freeze(freezing: Freezing, fruit: Fruit) -> Text {
   parts.join(" and ")
 }
 
-pub fn why_freeze(batch: Batch) -> Text {
+pub fn why_freeze(progress: Progress) -> Text {
+  rest = progress.rest.harvest
+  if is_crumb(rest, progress.done) {
+    return if rest.has_dripped {
+      "That juice is too little to boil."
+    } else {
+      "That's too little to boil."
+    }
+  }
+
+  batch = progress.shortfall()
   boiling = if batch.harvest.has_dripped { "Boiling all the juice" } else { "Boiling it all" }
   sugar = "{amounts.weight(batch.missing_sugar())} more sugar"
   room = "jars for another {amounts.volume(batch.missing_room())}"

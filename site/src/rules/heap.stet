@@ -160,8 +160,8 @@ pub fn Heap.harvest(self, fruit: Fruit) -> Harvest? {
   }
 }
 
-// What's left for the pan after these boils, however little that is. It's none until the heap's
-// questions are answered, or if the boils can't have come from it.
+// What's left for the pan after these boils, even if it's too little to boil. It's none until the
+// heap's questions are answered, or if the boils can't have come from it.
 pub fn Heap.rest_after(self, fruit: Fruit, done: [DoneBoil]) -> Harvest? {
   claim (result is not none) == (is_answered(self) and could_have_given(self, done))
   claim if done.is_empty() { result == @harvest(fruit) }

@@ -52,6 +52,12 @@ pub fn Plan.new(batch: Batch) -> Plan {
   }
 }
 
+pub fn Plan.setting_it_all_aside(batch: Batch) -> Plan {
+  claim result.batch == batch and result.boils.is_empty()
+
+  Plan { batch, boils: [], fruit_used: 0, fruit_set_aside: batch.harvest.weighed }
+}
+
 pub fn Plan.base_used(self) -> Amount { @boils.sum(boil => boil.ingredients.base) }
 
 // `whole` is fruit as she weighed it, and `juiced` is the fruit that the `juice` came from.

@@ -1,6 +1,6 @@
 // How far she has got with a heap: the boils that are done, and those still to do.
 import ./answers { Answers }
-import ./batch { Batch }
+import ./batch { Batch, Harvest, least_worth_boiling }
 import ./boils { Boil }
 import ./done { Basis, DoneBoil, Stock, base_in, fruit_in, sugar_in }
 import ./entries { Entry }
@@ -104,14 +104,14 @@ pub fn Progress.new(rest: Batch, done: List<DoneBoil>, basis: Basis?) -> Progres
   claim if basis is some(kept)
       and stays_on(
         Plan(kept.batch),
-        Plan(rest),
+        fresh_plan(rest, done),
         done[kept.done_before..],
         kept.stock_at_tick(),
         rest,
       ) {
     result.plan == Plan(kept.batch) and result.passed == done.size - kept.done_before
   } else {
-    result.plan == Plan(rest) and result.passed == 0
+    result.plan == fresh_plan(rest, done) and result.passed == 0
   }
 
   // While she has the sugar and jars for that plan, she never freezes more than it did.
@@ -153,8 +153,23 @@ spec fn stays_on(plan: Plan, fresh: Plan, ticked: [DoneBoil], stock: Stock, rest
       or fresh.to_freeze().juice > plan.to_freeze().juice)
 }
 
+// Whether the done boils leave some of her heap, but too little to light the stove again for.
+pub fn is_crumb(rest: Harvest, done: [DoneBoil]) -> Bool {
+  not done.is_empty() and 0 < rest.base < least_worth_boiling
+}
+
+fn fresh_plan(rest: Batch, done: [DoneBoil]) -> Plan {
+  claim if done.is_empty() or rest.harvest.base >= 100 {
+    result == Plan(rest)
+  } else {
+    result.batch == rest and result.boils.is_empty()
+  }
+
+  if is_crumb(rest.harvest, done) { Plan.setting_it_all_aside(rest) } else { Plan(rest) }
+}
+
 fn planned_afresh(rest: Batch, done: List<DoneBoil>) -> Progress {
-  plan = Plan(rest)
+  plan = fresh_plan(rest, done)
   Progress {
     done,
     rest,

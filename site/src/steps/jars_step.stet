@@ -127,7 +127,7 @@ view OtherSize() {
 view JarsRemark() {
   harvest = form.rest else return
 
-  if harvest.base == 0 { return }
+  if form.is_past_boiling { return }
 
   ratios = form.ratios else return
   needed = ratios.recipe().room_needed(harvest.base)
@@ -139,7 +139,7 @@ view JarsRemark() {
       " Your jars hold {amounts.volume(room)}, "
       if room >= needed {
         "which is enough."
-      } else if form.is_boiling_it_all {
+      } else if form.is_boiling_all_it_can {
         "which will do for the boils that are planned."
       } else {
         "so some will go in the freezer."

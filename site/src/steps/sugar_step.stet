@@ -23,7 +23,7 @@ pub view SugarStep() {
 view SugarRemark() {
   harvest = form.rest else return
 
-  if harvest.base == 0 { return }
+  if form.is_past_boiling { return }
 
   ratios = form.ratios else return
   needed = ratios.recipe().sugar_needed(harvest.base)
@@ -32,7 +32,7 @@ view SugarRemark() {
     "Boiling {if form.is_locked { "the rest" } else { "it all" }} would take {amounts.weight(needed)}."
     match form.sugar {
       some(grams) if grams >= needed => " You have enough."
-      some(_) if form.is_boiling_it_all => " Yours will do for the boils that are planned."
+      some(_) if form.is_boiling_all_it_can => " Yours will do for the boils that are planned."
       some(
         grams
       ) => " You're {amounts.weight(needed - grams)} short, so some will go in the freezer."
