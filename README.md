@@ -21,7 +21,7 @@ The claims are in site/src/rules/, and at the top of site/src/app.stet. Begin wi
 
 - **The fruit in done boils, in boils still to do and set aside adds up to her heap,** to the gram.
 - What she's to freeze, whole or as juice, adds up to the fruit set aside. Juice that's frozen, boiled or still to be boiled adds up to what she measured.
-- If she has enough sugar and room in her jars when a plan is made, it uses all the fruit, or all that she made juice from. Otherwise it boils as much as they allow, unless that's under 100 g. The one exception is a crumb, below. Room is the jars' total volume, so some jam may still end up in a dish.
+- If she has enough sugar and room in her jars when a plan is made, it uses all the fruit, or all that she made juice from. Otherwise it boils as much as they allow, unless that's under 100 g. The one exception is a crumb, under "Done boils". Room is the jars' total volume, so some jam may still end up in a dish.
 
 ### Her pan
 
@@ -95,7 +95,7 @@ Limits on types, such as that no jar holds more than its size and no amount is n
 - The rest is her heap less the done boils' shares, and her measured juice less theirs. Unless it's a crumb, it's planned like any heap, with her present sugar, jars, pan and sliders.
 - But a tick alone changes no other boil, and nothing that she's to freeze. She stays on the plan that she last ticked from whenever her pan and sliders are as they were, and her cupboard is as its ticks left it.
 - If only her cupboard has changed since, she also stays on that plan when it still has the sugar and jars for the boils still to do, and planning afresh would set aside more fruit, or more juice. Otherwise the rest is planned afresh. Correcting a count of jars, or ticking another fruit's boil, is such a change.
-- Having the sugar means having what those boils' cards showed after her last tick, and having the jars means having as many of each size. With more sugar, a boil's that had been rounded down for lack of it goes back up.
+- Having the sugar means having what those boils' cards showed after her last tick, and having the jars means having as many of each size. If she gets more sugar, a figure that was rounded down for lack of it goes up.
 - A heap remembers only the plan that she last ticked from. It does so after an untick too, until she has unticked every boil, or one from an earlier plan.
 - "Used", the title and the total of jars include the done boils. The sentence on sugar and "Get ready" cover only those still to do.
 - While a fruit has a done boil, its weight, its preserve and its answers on stones, peel or juice can't be changed. A marmalade's cut counts as an answer on peel.

@@ -29,13 +29,12 @@ pub live shelf = @supplies.shelf()
 
 pub live progress = Progress.of(@given)
 
-pub live is_crumb = @rest is some(left) and progressing.is_crumb(left, @picked.done)
+live is_crumb = @rest is some(left) and progressing.is_crumb(left, @picked.done)
 
 // No sugar or jars would get a crumb boiled, unless it's already on her plan.
 pub live is_past_boiling = @rest?.base == 0 or (@is_crumb and (@progress?.to_do.size else 0) == 0)
 
-// The plan that she's working through may boil all that can be, though a fresh one would fall
-// short.
+// Her plan may boil all that any supplies could, though a fresh one would fall short.
 pub live is_boiling_all_it_can =
   @progress is some(so_far) and (@is_crumb or not so_far.plan.batch.runs_short())
 

@@ -1,7 +1,7 @@
 // Changes to her cupboard once a boil is done.
 import test_tabs { BrowserTab, css }
 import ./visit {
-  cupboard, finish, freezer_note, heading, jump_to, retype_sugar, start, tally, weights,
+  cupboard, finish, freezer_note, heading, jump_to, remarks, retype_sugar, start, tally, weights,
 }
 
 with test_tabs
@@ -83,17 +83,6 @@ test "so it is with a gram less sugar than its boils show" {
   expect weights(tab) == four_boils and tally(tab)[1] == "0 g"
   retype_sugar(tab, "2.979")
   expect freezer_note(tab)[0] == "Freeze 4 g of plums"
-}
-
-fn remarks(tab: BrowserTab) -> List<Text> {
-  var said = List<Text>()
-  for step in ["Sugar", "Jars"] {
-    jump_to(tab, step)
-    said.append(tab.texts(css(".remark")))
-  }
-
-  jump_to(tab, "Plan")
-  said
 }
 
 test "a finished heap doesn't reopen for less than 100 g, or ask for supplies" {

@@ -63,3 +63,15 @@ pub fn retype_sugar(tab: BrowserTab, sugar: Str) {
   tab.type("Weight of sugar", sugar)
   jump_to(tab, "Plan")
 }
+
+// What the Sugar and Jars steps say of her supplies. It then goes back to the plan.
+pub fn remarks(tab: BrowserTab) -> List<Text> {
+  var said = List<Text>()
+  for step in ["Sugar", "Jars"] {
+    jump_to(tab, step)
+    said.append(tab.texts(css(".remark")))
+  }
+
+  jump_to(tab, "Plan")
+  said
+}

@@ -1,6 +1,7 @@
 import test_tabs { BrowserTab, css }
 import ../visit {
-  finish, freezer_note, heading, jump_to, problems, retype_sugar, start, start_plum_jam, tally,
+  finish, freezer_note, heading, jump_to, problems, remarks, retype_sugar, start, start_plum_jam,
+  tally,
 }
 
 with test_tabs
@@ -91,17 +92,6 @@ test "a pan can be measured, and the size that she gave before is waiting" {
   expect tab.texts(css(".remark")) == ["In a pan of 6.3 L, no boil will start above 2.52 L."]
   tab.click("I know its size")
   expect tab.texts(css(".remark")) == ["In a pan of 9 L, no boil will start above 3.6 L."]
-}
-
-fn remarks(tab: BrowserTab) -> List<Text> {
-  var said = List<Text>()
-  for step in ["Sugar", "Jars"] {
-    jump_to(tab, step)
-    said.append(tab.texts(css(".remark")))
-  }
-
-  jump_to(tab, "Plan")
-  said
 }
 
 // Boil 1 leaves 2,985 g of plums, which come to 2,806 g once they're stoned.
