@@ -1,29 +1,19 @@
 import test_tabs { BoundingBox, BrowserTab, css, wait }
-import ./visit { heading, start, weights }
+import ./visit { heading, levels, stock_up, to_sugar, weights }
 
 with test_tabs
-
-// Answers the sugar, jars and pan steps, and stops short of "Make my plan".
-fn stock_up(tab: BrowserTab, jars: Str, liters: Str) {
-  tab.type("Weight of sugar", "5")
-  tab.click("Next")
-  tab.type("370 ml jars", jars)
-  tab.click("Next")
-  tab.type("It holds, to the brim", liters)
-}
 
 test "a double click on Make my plan leaves her fill line where she set it" {
   set_time_limit(120s)
   (width, height) = each((1440, 800), (1920, 950))
-  tab = start("Plums", "5", "Jam")
+  tab = to_sugar("Plums", "5", "Jam", "After stoning")
   tab.resize(width, height)
-  for label in ["After stoning", "Next"] { tab.click(label) }
-  stock_up(tab, "20", "6")
+  stock_up(tab, "5", [(20, 370)], "6")
   tab.type("Fill the pan up to", "25")
   tab.double_click("Make my plan")
   for _ in 0..2 {
     expect tab.value("Fill the pan up to") == "25" and heading(tab) == "Plum jam, in 6 boils"
-    expect tab.texts(css(".pan figcaption"))
+    expect levels(tab)
       == ["1.48 L", "1.48 L", "985 ml", "1.48 L", "985 ml", "1.34 L"].map(it => "{it} of 6 L")
     tab.reload()
   }
@@ -31,10 +21,9 @@ test "a double click on Make my plan leaves her fill line where she set it" {
 
 test "nor does it change how far a marmalade boils down" {
   set_time_limit(120s)
-  tab = start("Seville oranges", "2", "Marmalade")
+  tab = to_sugar("Seville oranges", "2", "Marmalade", "Half of it")
   tab.resize(1440, 800)
-  for label in ["Half of it", "Next"] { tab.click(label) }
-  stock_up(tab, "12", "9")
+  stock_up(tab, "5", [(12, 370)], "9")
   button = tab.bounding_box("Make my plan")
   tab.point_at("Make my plan", button.width / 2.0, button.height / 2.0 + 8.0)
   tab.double_click("Make my plan")
@@ -108,9 +97,8 @@ test "whichever control comes under the pointer, a double press does just what o
     (Pointer.mouse, 1000, 1040),
   )
 
-  tab = start("Quinces", "4", "Jelly")
-  for label in ["Not yet", "Next"] { tab.click(label) }
-  stock_up(tab, "4", "6")
+  tab = to_sugar("Quinces", "4", "Jelly", "Not yet")
+  stock_up(tab, "5", [(4, 370)], "6")
   tab.resize(width, height)
   saved = tab.stored(:local, "answers")
   for door in doors {
@@ -130,10 +118,9 @@ test "whichever control comes under the pointer, a double press does just what o
 test "a slider still follows a mouse, a finger and the keys, once the double click is over" {
   set_time_limit(120s)
   fill = "Fill the pan up to"
-  tab = start("Plums", "5", "Jam")
+  tab = to_sugar("Plums", "5", "Jam", "After stoning")
   tab.resize(1440, 800)
-  for label in ["After stoning", "Next"] { tab.click(label) }
-  stock_up(tab, "20", "6")
+  stock_up(tab, "5", [(20, 370)], "6")
   button = tab.bounding_box("Make my plan")
   tab.double_click("Make my plan")
   tab.press_in(fill, "left")

@@ -1,5 +1,5 @@
 import test_tabs { BrowserTab, css, open_tab }
-import ./visit { finish, heading, jump_to, start, the_plums, weights }
+import ./visit { finish, heading, jump_to, start_measured_jelly, stoned_plums, to_sugar, weights }
 
 with test_tabs
 
@@ -13,7 +13,7 @@ fn is_locked(tab: BrowserTab, labels: [Str]) -> Bool {
 
 test "a done boil locks the weight, the preserve and the stones, until it's unticked" {
   set_time_limit(120s)
-  tab = the_plums()
+  tab = stoned_plums("6", "4")
   expect not tab.is_visible("Start a new heap")
   tab.click("Boil 1 done")
   jump_to(tab, "Heap")
@@ -29,8 +29,7 @@ test "a done boil locks the weight, the preserve and the stones, until it's unti
 
 test "it locks a marmalade's peel and cut" {
   set_time_limit(120s)
-  tab = start("Lemons", "1", "Marmalade")
-  for label in ["Half of it", "Next"] { tab.click(label) }
+  tab = to_sugar("Lemons", "1", "Marmalade", "Half of it")
   finish(tab, "3", [(12, 250)], "9")
   tab.click("Boil 1 done")
   jump_to(tab, "Peel")
@@ -39,11 +38,7 @@ test "it locks a marmalade's peel and cut" {
 
 test "it locks a jelly's juice, which a new heap forgets" {
   set_time_limit(120s)
-  tab = start("Plums", "4", "Jelly")
-  tab.click("Yes, it has")
-  tab.type("Juice in the jug", "3000")
-  tab.click("I simmered all 4 kg")
-  tab.click("Next")
+  tab = start_measured_jelly("3000")
   finish(tab, "2", [(20, 250)], "6")
   jump_to(tab, "Juice")
   expect tab.count(css(".offer")) == 1
@@ -62,7 +57,7 @@ test "it locks a jelly's juice, which a new heap forgets" {
 
 test "a new heap asks first, and puts nothing back in the cupboard" {
   set_time_limit(120s)
-  tab = the_plums()
+  tab = stoned_plums("6", "4")
   tab.click("Boil 1 done")
   saved = tab.stored(:local, "answers")
   for label in ["Start a new heap", "Keep this heap"] { tab.click(label) }
@@ -78,7 +73,7 @@ test "a new heap asks first, and puts nothing back in the cupboard" {
 
 test "it's the heap that she was asked about, though another tab has picked a fruit since" {
   set_time_limit(120s)
-  first = the_plums()
+  first = stoned_plums("6", "4")
   first.click("Boil 1 done")
   first.click("Start a new heap")
   second = open_tab("/")

@@ -1,6 +1,9 @@
 // Each test leaves a branch, sees that it has no say in the plan, and comes back to its answers.
 import test_tabs { BrowserTab, css, open_blank_tab }
-import ./visit { finish, heading, jump_to, start, start_plum_jam, tally, weights }
+import ./visit {
+  finish, heading, jump_to, levels, method_steps, start, start_measured_jelly, start_plum_jam,
+  tally, weights,
+}
 
 with test_tabs
 
@@ -60,7 +63,7 @@ test "the cut waits while she leaves the peel out" {
   with_peel = whole_plan(tab)
   choose(tab, "Peel", ["No peel"])
   jump_to(tab, "Plan")
-  expect tab.texts(css(".method li"))[1]
+  expect method_steps(tab)[1]
     == "Leave the peel out. Juice, flesh and any peel should come to about 550 g."
   choose(tab, "Peel", ["Half of it"])
   expect tab.is_checked("Thick cut") and whole_plan(tab) == with_peel
@@ -80,7 +83,7 @@ test "a measured pan's width and depth wait while she gives its size, and the ot
   expect tab.value("It holds, to the brim") == "4"
   tab.type("It holds, to the brim", "15")
   jump_to(tab, "Plan")
-  expect tab.texts(css(".pan figcaption")) == ["4.843 L of 15 L"]
+  expect levels(tab) == ["4.843 L of 15 L"]
   tab.reload()
   choose(tab, "Pan", ["I'll measure it"])
   expect tab.value("Width inside") == "24" and tab.value("Depth inside") == "5.5 in"
@@ -89,11 +92,7 @@ test "a measured pan's width and depth wait while she gives its size, and the ot
 
 test "measured juice and its fruit wait while she tries a jam, and so does the jam's answer" {
   set_time_limit(120s)
-  tab = start("Plums", "4", "Jelly")
-  tab.click("Yes, it has")
-  tab.type("Juice in the jug", "2000")
-  tab.type("Fruit that it came from", "3")
-  tab.click("Next")
+  tab = start_measured_jelly("2000", simmered: "3")
   finish(tab, "5", [(20, 250)], "20")
   jelly = whole_plan(tab)
   expect tally(tab) == ["3 kg", "1 kg", "4 kg"]
@@ -121,11 +120,7 @@ test "a tap on Not yet, on her way to measured juice, has no say in the plan" {
 
 test "the plan for her measured juice waits while she looks at the guess" {
   set_time_limit(120s)
-  tab = start("Plums", "4", "Jelly")
-  tab.click("Yes, it has")
-  tab.type("Juice in the jug", "2000")
-  tab.click("I simmered all 4 kg")
-  tab.click("Next")
+  tab = start_measured_jelly("2000")
   finish(tab, "1.5", [(20, 250)], "6")
   measured = whole_plan(tab)
   choose(tab, "Juice", ["Not yet"])

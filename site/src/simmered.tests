@@ -1,6 +1,8 @@
 // Only she knows how much of her heap went into her measured juice.
 import test_tabs { BrowserTab, css, open_blank_tab }
-import ./visit { finish, freezer_note, heading, jump_to, problems, start, tally, weights }
+import ./visit {
+  cupboard, freezer_note, guessed_jelly, heading, how_far, jump_to, problems, tally, weights,
+}
 
 with test_tabs
 
@@ -11,9 +13,7 @@ test "she can't reach the plan until she has said what she simmered" {
   set_time_limit(120s)
   (button, used, set_aside) =
     each(("I simmered 2 kg", "2 kg", "2 kg"), ("I simmered all 4 kg", "4 kg", "0 g"))
-  tab = start("Quinces", "4", "Jelly")
-  for label in ["Not yet", "Next"] { tab.click(label) }
-  finish(tab, "1.5", [(20, 250)], "6")
+  tab = guessed_jelly("Quinces", "4", "1.5", "6")
   expect freezer_note(tab)[0] == "Freeze 2 kg of quinces"
   tab.click("My juice has dripped")
   tab.type("Juice in the jug", "2000")
@@ -68,7 +68,7 @@ test "a saved blank still means the whole heap, for as long as it has a done boi
   expect weights(tab) == ["1.46 L", "1.1 kg", "1.54 L", "1.16 kg"]
   expect tally(tab) == ["4 kg", "0 g", "4 kg"]
   tab.click("Boil 2 done")
-  expect tab.texts(css(".how-far p")) == ["You've finished, with 2 of 2 boils done"]
+  expect how_far(tab) == ["You've finished, with 2 of 2 boils done"]
   jump_to(tab, "Juice")
   expect tab.texts(css(".amount small")) == ["That was all 4 kg."] and tab.count(css(".offer")) == 0
   jump_to(tab, "Plan")

@@ -1,16 +1,13 @@
 import test_tabs { BrowserTab, css, open_blank_tab, open_tab }
 import ./visit {
-  cupboard, finish, freezer_note, heading, jump_to, retype_sugar, start, start_plum_jam, tally,
-  the_plums, weights,
+  cupboard, finish, four_boils, freezer_note, full_boil, guessed_jelly, heading, how_far,
+  jars_filled, jump_to, levels, measure_juice, method_steps, retype_sugar, shares, start_plum_jam,
+  stoned_plums, tally, weights,
 }
 
 with test_tabs
 
-const full_boil: List<Text> = ["1.273 kg", "1.02 kg", "130 ml"]
-const four_boils = full_boil + full_boil + full_boil + ["1.181 kg", "940 g", "120 ml"]
-
 fn states(tab: BrowserTab) -> List<Text> { tab.texts(css(".state")) }
-fn shares(tab: BrowserTab) -> List<Text> { tab.texts(css(".share")) }
 fn from_heap(weight: Str) -> Text { "from {weight} of your heap" }
 
 // The boils whose boxes she can press.
@@ -22,21 +19,21 @@ fn pressable(tab: BrowserTab) -> List<Int> {
 
 test "each tick takes from the cupboard and changes no boil, until she has finished" {
   set_time_limit(120s)
-  tab = the_plums()
+  tab = stoned_plums("6", "4")
   expect pressable(tab) == [1] and tab.count(css(".how-far")) == 0
   tab.click("Boil 1 done")
   expect cupboard(tab) == ["2.98 kg", "16"] and pressable(tab) == [1, 2]
   expect states(tab) == ["Boiled", "Up next", "Waiting", "Waiting"]
-  expect tab.texts(css(".how-far p")) == ["1 of 4 boils done"]
+  expect how_far(tab) == ["1 of 4 boils done"]
   expect tab.texts(css("hgroup p")) == [
     "About 5.81 L in all, which is 15 full jars. What's still to do takes 2.98 kg of your 2.98 kg of sugar.",
   ]
-  expect tab.texts(css(".method li"))[0] == "Weigh out 3.727 kg of plums."
+  expect method_steps(tab)[0] == "Weigh out 3.727 kg of plums."
   for number in 1..=4 {
     if number > 1 { tab.click("Boil {number} done") }
     expect heading(tab) == "Plum jam, in 4 boils" and weights(tab) == four_boils
     expect tally(tab) == ["5 kg", "1 kg", "6 kg"] and freezer_note(tab)[0] == "Freeze 1 kg of plums"
-    expect tab.texts(css(".jars figcaption")) == [
+    expect jars_filled(tab) == [
       "4 × 370 ml",
       "4 × 370 ml",
       "4 × 370 ml",
@@ -45,7 +42,7 @@ test "each tick takes from the cupboard and changes no boil, until she has finis
   }
 
   expect cupboard(tab) == ["0 g", "4"] and pressable(tab) == [4] and tab.count(css(".method")) == 0
-  expect tab.texts(css(".how-far p")) == ["You've finished, with 4 of 4 boils done"]
+  expect how_far(tab) == ["You've finished, with 4 of 4 boils done"]
   expect tab.texts(css("hgroup p")) == ["About 5.81 L in all, which is 15 full jars."]
   expect freezer_note(tab)[1] == "The sugar runs short. Boiling it all would take 800 g more sugar."
   tab.click("Boil 4 done")
@@ -54,32 +51,32 @@ test "each tick takes from the cupboard and changes no boil, until she has finis
 
 test "sugar that she buys after boil 1 goes to the rest, after a reload too" {
   set_time_limit(120s)
-  tab = the_plums()
+  tab = stoned_plums("6", "4")
   tab.click("Boil 1 done")
   retype_sugar(tab, "4 kg")
   tab.reload()
   expect tab.is_checked("Boil 1 done") and weights(tab)[..3] == full_boil
   expect shares(tab) == ["1.273 kg", "1.273 kg", "1.273 kg", "955 g", "1.226 kg"].map(from_heap)
   expect heading(tab) == "Plum jam, in 5 boils" and tally(tab) == ["6 kg", "0 g", "6 kg"]
-  expect tab.texts(css(".method li"))[0] == "Weigh out 4.727 kg of plums."
+  expect method_steps(tab)[0] == "Weigh out 4.727 kg of plums."
 }
 
 test "a done boil keeps its pan and its sugar, and the rest gets the new ones" {
   set_time_limit(120s)
-  tab = the_plums()
+  tab = stoned_plums("6", "4")
   tab.click("Boil 1 done")
   jump_to(tab, "Pan")
   tab.type("It holds, to the brim", "15")
   jump_to(tab, "Plan")
   tab.type("Sugar per kilo", "1000")
   expect weights(tab) == full_boil + ["2.98 kg", "2.98 kg", "300 ml"]
-  expect tab.texts(css(".pan figcaption")) == ["1.976 L of 6 L", "4.993 L of 15 L"]
+  expect levels(tab) == ["1.976 L of 6 L", "4.993 L of 15 L"]
   expect tally(tab) == ["4.253 kg", "1.747 kg", "6 kg"]
 }
 
 test "her raspberries have what the plums left, and the plums' boils are waiting" {
   set_time_limit(120s)
-  tab = the_plums()
+  tab = stoned_plums("6", "4")
   tab.click("Boil 1 done")
   jump_to(tab, "Fruit")
   for label in ["Raspberries", "Next"] { tab.click(label) }
@@ -96,23 +93,18 @@ test "her raspberries have what the plums left, and the plums' boils are waiting
 test "a jelly is ticked once its juice is measured, and the rest comes from what's in the jug" {
   set_time_limit(120s)
   hint = "Measure your juice first, and then you can tick this boil."
-  tab = start("Plums", "4", "Jelly")
-  for label in ["Not yet", "Next"] { tab.click(label) }
-  finish(tab, "3", [(20, 250)], "6")
+  tab = guessed_jelly("Plums", "4", "3", "6")
   expect pressable(tab).is_empty() and tab.texts(css(".hint")) == [hint, hint]
-  tab.click("My juice has dripped")
-  tab.type("Juice in the jug", "3000")
-  tab.click("I simmered all 4 kg")
-  jump_to(tab, "Plan")
+  measure_juice(tab, "3000", "all 4 kg")
   expect weights(tab)[..2] == ["1.46 L", "1.1 kg"] and shares(tab)[0] == from_heap("1.946 kg")
-  expect tab.texts(css(".jars figcaption"))[0] == "6 × 250 ml" and not tab.is_visible(hint)
+  expect jars_filled(tab)[0] == "6 × 250 ml" and not tab.is_visible(hint)
   tab.click("Boil 1 done")
   expect cupboard(tab, size: 250) == ["1.9 kg", "14"]
   retype_sugar(tab, "600 g")
   expect weights(tab) == ["1.46 L", "1.1 kg", "800 ml", "600 g"]
   expect tally(tab) == ["3.013 kg", "987 g", "4 kg"]
   expect freezer_note(tab)[0] == "Freeze 740 ml of juice (from 987 g of fruit)"
-  expect tab.texts(css(".method li"))[0] == "Measure out 800 ml of juice."
+  expect method_steps(tab)[0] == "Measure out 800 ml of juice."
 }
 
 // Putting back what was saved, unheard, shows the second tab as it was before the first one's tick.
@@ -142,7 +134,7 @@ test "a boil that's ticked in two tabs is taken from the cupboard once" {
 
 test "a tab that's behind shows the boil that's now planned, and doesn't tick it" {
   set_time_limit(120s)
-  tab = the_plums()
+  tab = stoned_plums("6", "4")
   saved = tab.stored(:local, "answers") else ""
   tab.store(:local, "answers", saved.replace(`"holds":"6"`, `"holds":"30"`), is_heard: false)
   tab.click("Boil 1 done")
@@ -171,7 +163,7 @@ test "the next boil is always showing, however many are done" {
 
 test "done and waiting boils are told apart on a small phone, and on paper without their controls" {
   set_time_limit(120s)
-  tab = the_plums()
+  tab = stoned_plums("6", "4")
   tab.click("Boil 1 done")
   tab.resize(340, 700)
   for step in ["Heap", "Prep", "Plan"] {

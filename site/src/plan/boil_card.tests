@@ -1,5 +1,5 @@
 import test_tabs { BrowserTab, css }
-import ../visit { finish, jump_to, start, weights }
+import ../visit { finish, jump_to, levels, to_sugar, weights }
 
 with test_tabs
 
@@ -7,13 +7,10 @@ const scorching = "This boil is so shallow that it may scorch."
 
 fn suggesting(size: Str) -> Text { "{scorching} Try it in a smaller pan, of at least {size}." }
 
-fn levels(tab: BrowserTab) -> List<Text> { tab.texts(css(".pan figcaption")) }
 fn warnings(tab: BrowserTab) -> List<Text> { tab.texts(css(".shallow")) }
 
 fn raspberry_jam(weight: Str, sugar: Str = "1", jars: (Int, Int) = (4, 190)) -> BrowserTab {
-  tab = start("Raspberries", weight, "Jam")
-  tab.click("After picking over")
-  tab.click("Next")
+  tab = to_sugar("Raspberries", weight, "Jam", "After picking over")
   finish(tab, sugar, [jars], "9")
   tab
 }
@@ -43,9 +40,7 @@ test "exactly a tenth of the pan gets no warning" {
 // 200 g of lemons with no water are guessed to give 60 ml, which takes 50 g of sugar.
 test "it only warns if the pan that it would suggest is no smaller than hers" {
   set_time_limit(120s)
-  tab = start("Lemons", "200 g", "Jelly")
-  tab.click("Not yet")
-  tab.click("Next")
+  tab = to_sugar("Lemons", "200 g", "Jelly", "Not yet")
   finish(tab, "1", [(4, 190)], "1")
   tab.type("Water per kilo", "0")
   expect levels(tab) == ["92 ml of 1 L"] and warnings(tab) == [scorching]

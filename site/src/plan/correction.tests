@@ -1,18 +1,13 @@
 import test_tabs { BrowserTab, css }
-import ../visit { cupboard, heading, jump_to, problems, retype_sugar, tally, the_plums }
+import ../visit { correct, cupboard, heading, jump_to, problems, retype_sugar, stoned_plums, tally }
 
 with test_tabs
-
-fn correct(tab: BrowserTab, number: Int, counts: [(Str, Int)]) {
-  for (count, size) in counts { tab.type("{size} ml jars that boil {number} took", count) }
-  tab.click("Correct the jars")
-}
 
 fn captions(tab: BrowserTab) -> List<Text> { tab.texts(css(".done .jars figcaption")) }
 
 test "she can correct a done boil's jars up to those that she has, and unticking puts them all back" {
   set_time_limit(120s)
-  tab = the_plums(jars: 12)
+  tab = stoned_plums("6", "4", jars: (12, 370))
   expect tally(tab)[0] == "3.82 kg" and not tab.is_visible("Correct the jars")
   tab.click("Boil 1 done")
   for refused in ["13", "-1", "a few"] {
@@ -32,7 +27,7 @@ test "she can correct a done boil's jars up to those that she has, and unticking
 
 test "only the latest card is corrected, to full jars of any size that she has, or to none" {
   set_time_limit(120s)
-  tab = the_plums()
+  tab = stoned_plums("6", "4")
   for number in 1..=4 { tab.click("Boil {number} done") }
   jump_to(tab, "Jars")
   tab.type("110 ml jars", "3")

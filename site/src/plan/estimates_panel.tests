@@ -1,5 +1,8 @@
 import test_tabs { BrowserTab, css, open_tab }
-import ../visit { finish, freezer_note, heading, jump_to, start, start_plum_jam, tally, weights }
+import ../visit {
+  finish, freezer_note, guessed_jelly, heading, jump_to, method_steps, start_plum_jam, tally,
+  weights,
+}
 
 with test_tabs
 
@@ -61,14 +64,6 @@ test "a jam's water slider, moved in a tab that has fallen behind, doesn't water
   expect tab.texts(css(".boil:first-of-type dt")) == ["Dripped juice", "Sugar"]
 }
 
-fn guessed_jelly(fruit: Str, kilos: Str, sugar: Str) -> BrowserTab {
-  tab = start(fruit, kilos, "Jelly")
-  tab.click("Not yet")
-  tab.click("Next")
-  finish(tab, sugar, [(20, 250)], "9")
-  tab
-}
-
 // Where the two sliders stand, which has to be what their labels say too.
 fn water_and_juice(tab: BrowserTab) -> List<Text> {
   values = [tab.value("Water per kilo"), tab.value("Juice per kilo")]
@@ -78,18 +73,17 @@ fn water_and_juice(tab: BrowserTab) -> List<Text> {
 
 test "a jelly's guess follows its water" {
   set_time_limit(120s)
-  tab = guessed_jelly("Lemons", "1", "5")
+  tab = guessed_jelly("Lemons", "1", "5", "9")
   tab.type("Water per kilo", "0")
   expect weights(tab) == ["300 ml", "230 g"] and water_and_juice(tab) == ["0", "300"]
-  expect tab.texts(css(".method li"))[0]
-    .starts_with("Simmer 1 kg of lemons until soft, with no water.")
+  expect method_steps(tab)[0].starts_with("Simmer 1 kg of lemons until soft, with no water.")
   tab.type("Water per kilo", "3000")
   expect weights(tab) == ["1.8 L", "1.35 kg"] and water_and_juice(tab) == ["3000", "1800"]
 }
 
 test "so does the fruit that she freezes, and all else that's said of the guess" {
   set_time_limit(120s)
-  tab = guessed_jelly("Plums", "4", "2.25")
+  tab = guessed_jelly("Plums", "4", "2.25", "9")
   expect water_and_juice(tab) == ["400", "750"] and tally(tab) == ["4 kg", "0 g", "4 kg"]
   tab.type("Water per kilo", "1000")
   expect water_and_juice(tab) == ["1000", "1050"] and tally(tab) == ["2.857 kg", "1.143 kg", "4 kg"]
@@ -106,7 +100,7 @@ test "so does the fruit that she freezes, and all else that's said of the guess"
 
 test "the guess is rounded down to 10 ml, and stops at the end of its slider" {
   set_time_limit(120s)
-  tab = guessed_jelly("Plums", "4", "2.25")
+  tab = guessed_jelly("Plums", "4", "2.25", "9")
   for (water, juice) in [("350", "720"), ("450", "770"), ("3000", "2000")] {
     tab.type("Water per kilo", water)
     expect water_and_juice(tab) == [water, juice]
@@ -115,7 +109,7 @@ test "the guess is rounded down to 10 ml, and stops at the end of its slider" {
 
 test "her own figure for the juice stands, until she goes back to the usual recipe" {
   set_time_limit(120s)
-  tab = guessed_jelly("Plums", "4", "2.25")
+  tab = guessed_jelly("Plums", "4", "2.25", "9")
   tab.type("Juice per kilo", "800")
   tab.type("Water per kilo", "1000")
   tab.reload()
@@ -128,7 +122,7 @@ test "her own figure for the juice stands, until she goes back to the usual reci
 
 test "she can go back to the usual recipe even if her own figure is the usual one" {
   set_time_limit(120s)
-  tab = guessed_jelly("Plums", "4", "2.25")
+  tab = guessed_jelly("Plums", "4", "2.25", "9")
   tab.type("Juice per kilo", "800")
   tab.type("Juice per kilo", "750")
   tab.type("Water per kilo", "1000")

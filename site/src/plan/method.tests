@@ -1,27 +1,19 @@
 import test_tabs { BrowserTab, css }
-import ../visit { finish, freezer_note, jump_to, start, start_plum_jam, tally, weights }
+import ../visit {
+  finish, freezer_note, guessed_jelly, jump_to, levels, measure_juice, method_steps, retype_sugar,
+  start, start_plum_jam, tally, to_sugar, weights,
+}
 
 with test_tabs
-
-fn method(tab: BrowserTab) -> List<Text> { tab.texts(css(".method li")) }
-
-// The guess is 3 L of juice, and this sugar is enough for 1.8 L.
-fn guessed_jelly() -> BrowserTab {
-  tab = start("Plums", "4", "Jelly")
-  tab.click("Not yet")
-  tab.click("Next")
-  finish(tab, "1.35", [(20, 250)], "4")
-  tab
-}
 
 test "she's only told to stone the fruit that's used, and only if she hasn't already" {
   tab = start_plum_jam()
   finish(tab, "2.5", [(12, 370)], "6")
-  expect method(tab)[0] == "Stone 3.324 kg of plums, which should leave about 3.125 kg."
+  expect method_steps(tab)[0] == "Stone 3.324 kg of plums, which should leave about 3.125 kg."
   jump_to(tab, "Prep")
   tab.click("After stoning")
   jump_to(tab, "Plan")
-  expect method(tab)[0] == "Weigh out 3.125 kg of plums."
+  expect method_steps(tab)[0] == "Weigh out 3.125 kg of plums."
 }
 
 test "a marmalade's method follows her peel and its cut" {
@@ -30,21 +22,22 @@ test "a marmalade's method follows her peel and its cut" {
   tab.click("Thick cut")
   tab.click("Next")
   finish(tab, "3", [(12, 250)], "9")
-  expect method(tab)[1]
+  expect method_steps(tab)[1]
     == "Shred half of the peel thickly. Juice, flesh and any peel should come to about 775 g."
 }
 
+// The guess is 3 L of juice, and this sugar is enough for 1.8 L.
 test "a guessed jelly says so, and its fruit is simmered in lots that fit the pan" {
-  tab = guessed_jelly()
+  tab = guessed_jelly("Plums", "4", "1.35", "4")
   expect tab.is_visible("The 1.8 L of juice is a guess")
   expect tally(tab) == ["2.4 kg", "1.6 kg", "4 kg"]
-  expect method(tab)[0].starts_with(
+  expect method_steps(tab)[0].starts_with(
     "Simmer 2.4 kg of plums until soft, in 2 lots of up to 1.2 kg, each with 480 ml of water."
   )
 }
 
 test "fruit that she froze on the strength of the guess is still set aside once she measures" {
-  tab = guessed_jelly()
+  tab = guessed_jelly("Plums", "4", "1.35", "4")
   tab.click("My juice has dripped")
   tab.click("I simmered 2.4 kg")
   expect tab.value("Fruit that it came from") == "2.4 kg"
@@ -56,26 +49,20 @@ test "fruit that she froze on the strength of the guess is still set aside once 
     "Freeze 1.6 kg of plums and 200 ml of juice (from 240 g of fruit)",
     "The sugar runs short. Boiling all the juice would take 150 g more sugar.",
   ]
-  expect method(tab)[0] == "Measure out 1.8 L of juice."
+  expect method_steps(tab)[0] == "Measure out 1.8 L of juice."
 }
 
 test "a jelly that gave less juice than was guessed is boiled to the last drop" {
-  tab = guessed_jelly()
-  tab.click("My juice has dripped")
-  tab.click("I simmered 2.4 kg")
-  tab.type("Juice in the jug", "1000")
-  jump_to(tab, "Plan")
+  tab = guessed_jelly("Plums", "4", "1.35", "4")
+  measure_juice(tab, "1000", "2.4 kg")
   expect weights(tab) == ["1 L", "750 g"]
   expect freezer_note(tab)
     == ["Freeze 1.6 kg of plums", "That's the fruit that didn't go into your juice."]
 }
 
 test "if she simmered the whole heap after all, there's only juice to freeze" {
-  tab = guessed_jelly()
-  tab.click("My juice has dripped")
-  tab.type("Juice in the jug", "2700")
-  tab.click("I simmered all 4 kg")
-  jump_to(tab, "Plan")
+  tab = guessed_jelly("Plums", "4", "1.35", "4")
+  measure_juice(tab, "2700", "all 4 kg")
   expect tally(tab) == ["2.666 kg", "1.334 kg", "4 kg"]
   expect freezer_note(tab)[0] == "Freeze 900 ml of juice (from 1.334 kg of fruit)"
 }
@@ -92,7 +79,7 @@ fn guess_again(tab: BrowserTab, sugar: Str) {
 
 test "a weight that one guess offered doesn't outlive it" {
   set_time_limit(120s)
-  tab = guessed_jelly()
+  tab = guessed_jelly("Plums", "4", "1.35", "4")
   tab.click("My juice has dripped")
   tab.type("Juice in the jug", each("", "2000"))
   guess_again(tab, "5")
@@ -105,7 +92,7 @@ test "a weight that one guess offered doesn't outlive it" {
 
 test "the weight that's offered is the latest guess's, and says where it came from" {
   set_time_limit(120s)
-  tab = guessed_jelly()
+  tab = guessed_jelly("Plums", "4", "1.35", "4")
   tab.click("My juice has dripped")
   guess_again(tab, "1.8")
   expect tab.texts(css(".offer > *")) == [
@@ -117,7 +104,7 @@ test "the weight that's offered is the latest guess's, and says where it came fr
 test "a weight that she typed or cleared herself outlasts a new guess" {
   set_time_limit(120s)
   typed = each("2.4 kg", "3", "")
-  tab = guessed_jelly()
+  tab = guessed_jelly("Plums", "4", "1.35", "4")
   tab.click("My juice has dripped")
   tab.type("Fruit that it came from", typed)
   guess_again(tab, "1.8")
@@ -127,13 +114,9 @@ test "a weight that she typed or cleared herself outlasts a new guess" {
 
 test "sugar that's bought after the juice has dripped doesn't thaw the fruit that she froze" {
   set_time_limit(120s)
-  tab = guessed_jelly()
-  tab.click("My juice has dripped")
-  tab.click("I simmered 2.4 kg")
-  tab.type("Juice in the jug", "2000")
-  tab.click("Next")
-  tab.type("Weight of sugar", "5")
-  jump_to(tab, "Plan")
+  tab = guessed_jelly("Plums", "4", "1.35", "4")
+  measure_juice(tab, "2000", "2.4 kg")
+  retype_sugar(tab, "5")
   expect tally(tab) == ["2.4 kg", "1.6 kg", "4 kg"]
   jump_to(tab, "Juice")
   guess_again(tab, "5")
@@ -143,19 +126,18 @@ test "sugar that's bought after the juice has dripped doesn't thaw the fruit tha
 
 // The first thing that she does in each boil, before the sugar goes in.
 fn before_the_sugar(tab: BrowserTab) -> Text {
-  steps = method(tab)
+  steps = method_steps(tab)
   expect steps[steps.size - 3].starts_with("Add the sugar")
   steps[steps.size - 4]
 }
 
 test "a jam's method has half of its water simmer away, on paper too, unless it has none" {
   set_time_limit(120s)
-  tab = start("Blackcurrants", "2", "Jam")
-  for label in ["After destalking", "Next"] { tab.click(label) }
+  tab = to_sugar("Blackcurrants", "2", "Jam", "After destalking")
   finish(tab, "5", [(20, 370)], "5")
   tab.type("Fill the pan up to", "45")
   expect weights(tab)[3..] == ["1.052 kg", "1.32 kg", "630 ml"]
-  expect tab.texts(css(".pan figcaption"))[1] == "2.192 L of 5 L"
+  expect levels(tab)[1] == "2.192 L of 5 L"
   for is_printing in [true, false] {
     tab.set_printing(is_printing)
     expect before_the_sugar(tab)
@@ -168,8 +150,7 @@ test "a jam's method has half of its water simmer away, on paper too, unless it 
 
 test "so does a marmalade's" {
   set_time_limit(120s)
-  tab = start("Lemons", "1", "Marmalade")
-  for label in ["Half of it", "Next"] { tab.click(label) }
+  tab = to_sugar("Lemons", "1", "Marmalade", "Half of it")
   finish(tab, "3", [(12, 250)], "9")
   expect before_the_sugar(tab)
     == "Simmer everything but the sugar with the lid off, until it's tender and half the water has gone. Lift out the bag."

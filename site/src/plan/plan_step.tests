@@ -1,5 +1,8 @@
 import test_tabs { css }
-import ../visit { finish, freezer_note, heading, jump_to, start, start_plum_jam, tally, weights }
+import ../visit {
+  finish, freezer_note, heading, jars_filled, levels, retype_jars, shares, start_plum_jam, tally,
+  to_sugar, weights,
+}
 
 with test_tabs
 
@@ -16,13 +19,12 @@ test "a glut of plums with too little sugar" {
     "Freeze 676 g of plums",
     "The sugar runs short. Boiling it all would take 508 g more sugar.",
   ]
-  expect tab.texts(css(".share"))
-    == ["1.015", "1.016", "1.293"].map(kilos => "from {kilos} kg of your heap")
+  expect shares(tab) == ["1.015", "1.016", "1.293"].map(kilos => "from {kilos} kg of your heap")
   expect tab.texts(css(".boil:last-of-type dt")) == ["Stoned plums", "Sugar", "Water"]
   expect weights(tab)
     == ["955 g", "760 g", "100 ml", "955 g", "760 g", "100 ml", "1.215 kg", "970 g", "120 ml"]
-  expect tab.texts(css(".pan figcaption")) == ["1.48 L of 6 L", "1.48 L of 6 L", "1.882 L of 6 L"]
-  expect tab.texts(css(".jars figcaption"))
+  expect levels(tab) == ["1.48 L of 6 L", "1.48 L of 6 L", "1.882 L of 6 L"]
+  expect jars_filled(tab)
     == ["3 × 370 ml", "3 × 370 ml", "3 × 370 ml + about 300 ml in a jar for the fridge"]
 }
 
@@ -41,12 +43,10 @@ test "when jars run short, fetching what the plan asks for uses up the heap" {
   tab = start_plum_jam()
   finish(tab, "5", [(2, 500), (1, 370)], "9")
   expect tally(tab) == ["1.254 kg", "2.746 kg", "4 kg"]
-  expect tab.texts(css(".jars figcaption")) == ["2 × 500 ml + 1 × 370 ml"]
+  expect jars_filled(tab) == ["2 × 500 ml + 1 × 370 ml"]
   expect freezer_note(tab)[1]
     == "The jars run short. Boiling it all would take jars for another 3 L."
-  jump_to(tab, "Jars")
-  tab.type("500 ml jars", "8")
-  jump_to(tab, "Plan")
+  retype_jars(tab, 8, 500)
   expect tally(tab) == ["4 kg", "0 g", "4 kg"] and freezer_note(tab).is_empty()
 }
 
@@ -61,9 +61,7 @@ test "with no sugar and no jars, it all goes in the freezer" {
 }
 
 test "a marmalade has its water and lemon juice" {
-  tab = start("Seville oranges", "1", "Marmalade")
-  tab.click("Half of it")
-  tab.click("Next")
+  tab = to_sugar("Seville oranges", "1", "Marmalade", "Half of it")
   finish(tab, "3", [(12, 250)], "9")
   expect weights(tab) == ["775 g", "1.55 kg", "1.55 L", "45 ml"]
   expect tab.texts(css("hgroup p"))
@@ -74,9 +72,7 @@ test "a marmalade has its water and lemon juice" {
 // juice. That's 5.56 L, and 1.6 L fit below the fill line.
 test "a marmalade's bag of pips takes room in the pan" {
   set_time_limit(120s)
-  tab = start("Seville oranges", "10", "Marmalade")
-  tab.click("No peel")
-  tab.click("Next")
+  tab = to_sugar("Seville oranges", "10", "Marmalade", "No peel")
   finish(tab, "10", [(50, 370)], "4")
   tab.type("Lost as pips and membranes", "40")
   tab.type("Share that's peel", "50")
@@ -98,7 +94,6 @@ test "what fills no jar, and has none to spare, goes in a dish" {
   tab = start_plum_jam()
   finish(tab, "5", [(2, 500)], "1")
   places = ["jar", "jar", "dish", "dish"]
-  expect tab.texts(css(".jars figcaption"))
-    == places.map(place => "about 250 ml in a {place} for the fridge")
+  expect jars_filled(tab) == places.map(place => "about 250 ml in a {place} for the fridge")
   expect tab.count(css(`[aria-label="A dish"]`)) == 2
 }

@@ -1,5 +1,5 @@
 import test_tabs { css }
-import ../visit { finish, heading, jump_to, problems, start, tally, weights }
+import ../visit { guessed_jelly, heading, jump_to, method_steps, problems, start, tally, weights }
 
 with test_tabs
 
@@ -51,10 +51,7 @@ test "juice that's missing, or that her fruit couldn't have given, is queried" {
 
 test "4 L of juice from a kilo is accepted and no more, wherever she left the guess's water" {
   set_time_limit(120s)
-  tab = start("Lemons", "1", "Jelly")
-  tab.click("Not yet")
-  tab.click("Next")
-  finish(tab, "5", [(20, 250)], "9")
+  tab = guessed_jelly("Lemons", "1", "5", "9")
   tab.type("Water per kilo", each("0", "3000"))
   tab.click("My juice has dripped")
   tab.type("Juice in the jug", "4001")
@@ -69,7 +66,7 @@ test "4 L of juice from a kilo is accepted and no more, wherever she left the gu
   jump_to(tab, "Juice")
   tab.type("Juice in the jug", "4000")
   jump_to(tab, "Plan")
-  expect tab.texts(css(".method li"))[0] == "Measure out 4 L of juice."
+  expect method_steps(tab)[0] == "Measure out 4 L of juice."
 }
 
 test "so is 400 L from the largest heap" {

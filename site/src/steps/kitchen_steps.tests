@@ -1,6 +1,6 @@
 import test_tabs { BrowserTab, css }
 import ../visit {
-  finish, freezer_note, heading, jump_to, problems, remarks, retype_sugar, start, start_plum_jam,
+  finish, freezer_note, heading, problems, remarks, retype_sugar, start_plum_jam, stoned_plums,
   tally,
 }
 
@@ -130,9 +130,7 @@ test "rounding doesn't send any to the freezer, while the plan that she's on boi
 // Each of the four boils makes half a jar, and the last two go in dishes.
 test "nor does a jar that a done boil has only half filled" {
   set_time_limit(120s)
-  tab = start("Plums", "860 g", "Jam")
-  for label in ["After stoning", "Next"] { tab.click(label) }
-  finish(tab, "1", [(2, 500)], "1")
+  tab = stoned_plums("860 g", "1", jars: (2, 500), liters: "1")
   tab.click("Boil 1 done")
   expect remarks(tab)[1]
     == "Boiling the rest would make about 750 ml. Your jars hold 500 ml, which will do for the boils that are planned."
