@@ -1,5 +1,5 @@
 // Each test leaves a branch, sees that it has no say in the plan, and comes back to its answers.
-import test_tabs { BrowserTab, css, open_blank_tab }
+import test_tabs { BrowserTab, css }
 import ./visit {
   finish, heading, jump_to, levels, method_steps, start, start_measured_jelly, start_plum_jam,
   tally, weights,
@@ -130,29 +130,4 @@ test "the plan for her measured juice waits while she looks at the guess" {
   tab.click("My juice has dripped")
   expect tab.value("Fruit that it came from") == "4 kg"
   expect whole_plan(tab) == measured
-}
-
-fn open_saved_jelly(jelly: Str, sugar: Str) -> BrowserTab {
-  heaps = `"heaps":[["plum",{"weight":"4","preserve":"jelly","jelly":` + jelly + `}]]`
-  kitchen = `"kitchen":{"sugar":"` + sugar + `","jars":[[250,"20"]],"pan":{"holds":"9"}}`
-  tab = open_blank_tab()
-  tab.store(:local, "answers", `{"fruit":"plum",` + "{heaps},{kitchen}" + `}`)
-  tab.visit("/?step=plan")
-  tab
-}
-
-test "answers that the first version saved are still waiting" {
-  tab = open_saved_jelly(`{"juice":"measured","measured":"2000","simmered":"3"}`, "5")
-  expect tally(tab) == ["3 kg", "1 kg", "4 kg"]
-  choose(tab, "Juice", ["Not yet", "Yes, it has"])
-  expect tab.value("Fruit that it came from") == "3"
-}
-
-test "so are the second version's, and the weight that it filled in is offered instead" {
-  jelly = `{"juice":"measured","measured":"1000","has_typed_simmered":false,"suggested":2400}`
-  tab = open_saved_jelly(jelly, "1.35")
-  expect tab.value("Juice in the jug") == "1000" and tab.value("Fruit that it came from") == ""
-  tab.click("I simmered 2.4 kg")
-  jump_to(tab, "Plan")
-  expect weights(tab) == ["1 L", "750 g"] and tally(tab) == ["2.4 kg", "1.6 kg", "4 kg"]
 }

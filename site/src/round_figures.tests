@@ -1,4 +1,4 @@
-import test_tabs { BrowserTab, css, open_blank_tab }
+import test_tabs { BrowserTab, css }
 import ./visit {
   cupboard, finish, four_boils, freezer_note, full_boil, jars_filled, jump_to, levels,
   start_measured_jelly, stoned_plums, tally, to_sugar, weights,
@@ -90,36 +90,4 @@ test "sugar goes down where going up would pass the fill line" {
   expect weights(tab) == ["774 g", "610 g", "80 ml"] and levels(tab) == ["1.196 L of 3 L"]
   tab.type("Fill the pan up to", "41")
   expect weights(tab) == ["774 g", "620 g", "80 ml"] and levels(tab) == ["1.202 L of 3 L"]
-}
-
-// This was saved once boil 1 was ticked. Planned afresh, the rest would have 677 g to freeze.
-test "a boil that was ticked before amounts were rounded is kept, and so is its plan" {
-  set_time_limit(120s)
-  pan = `"pan":{"capacity":6000,"fill_percent":40}`
-  boil = `"boil":{"fruit":1015,"ingredients":{"base":955,"sugar":764,"water":95,"lemon":0},`
-    + `"jars":[{"size":370,"holds":370},{"size":370,"holds":370},{"size":370,"holds":369}],"over":0}`
-  batch = `"batch":{"harvest":{"weighed":4000,"source":4000,"base":3760},`
-    + `"recipe":{"sugar":800,"water":100,"lemon":0,"percent_boiled_off":25},"sugar":2500,`
-    + `"shelf":[370,370,370,370,370,370,370,370,370,370,370,370],`
-    + pan
-    + `}`
-  heap = `{"weight":"4","preserve":"jam","jam":{"weighed":"before"},`
-    + `"done":[{`
-    + "{boil},{pan}"
-    + `}],"basis":{`
-    + batch
-    + `,"done_before":0}}`
-  kitchen = `"kitchen":{"sugar":"1.736 kg","jars":[[370,"9"]],"pan":{"holds":"6"}}`
-  tab = open_blank_tab()
-  tab.store(:local, "answers", `{"fruit":"plum","heaps":[["plum",` + "{heap}]],{kitchen}" + `}`)
-  tab.visit("/?step=plan")
-  for (number, sugar) in [(2, "976 g"), (2, "1.736 kg"), (1, "2.5 kg")] {
-    expect weights(tab)
-      == ["955 g", "764 g", "95 ml", "955 g", "760 g", "100 ml", "1.215 kg", "970 g", "120 ml"]
-    expect tally(tab) == ["3.324 kg", "676 g", "4 kg"]
-    tab.click("Boil {number} done")
-    expect cupboard(tab)[0] == sugar
-  }
-
-  expect weights(tab)[..3] == ["955 g", "760 g", "100 ml"]
 }

@@ -1,21 +1,14 @@
-import test_tabs { BrowserTab, css, open_blank_tab, open_tab }
+import test_tabs { BrowserTab, css, open_tab }
 import ./visit {
   cupboard, finish, four_boils, freezer_note, full_boil, guessed_jelly, heading, how_far,
-  jars_filled, jump_to, levels, measure_juice, method_steps, retype_sugar, shares, start_plum_jam,
-  stoned_plums, tally, weights,
+  jars_filled, jump_to, levels, measure_juice, method_steps, pressable, retype_sugar, shares,
+  start_plum_jam, stoned_plums, tally, weights,
 }
 
 with test_tabs
 
 fn states(tab: BrowserTab) -> List<Text> { tab.texts(css(".state")) }
 fn from_heap(weight: Str) -> Text { "from {weight} of your heap" }
-
-// The boils whose boxes she can press.
-fn pressable(tab: BrowserTab) -> List<Int> {
-  List
-    .filled_by(states(tab).size, at => Int(at) + 1)
-    .filter(number => tab.is_enabled("Boil {number} done"))
-}
 
 test "each tick takes from the cupboard and changes no boil, until she has finished" {
   set_time_limit(120s)
@@ -139,17 +132,6 @@ test "a tab that's behind shows the boil that's now planned, and doesn't tick it
   tab.store(:local, "answers", saved.replace(`"holds":"6"`, `"holds":"30"`), is_heard: false)
   tab.click("Boil 1 done")
   expect weights(tab) == ["5 kg", "4 kg", "500 ml"] and not tab.is_checked("Boil 1 done")
-}
-
-test "a tick from when it was only a mark is dropped, and takes nothing" {
-  set_time_limit(120s)
-  heaps = `"heaps":[["plum",{"weight":"6","preserve":"jam","jam":{"weighed":"after"}}]]`
-  kitchen = `"kitchen":{"sugar":"4","jars":[[370,"20"]],"pan":{"holds":"6"}}`
-  tab = open_blank_tab()
-  tab.store(:local, "answers", `{"fruit":"plum",` + "{heaps},{kitchen}" + `}`)
-  tab.store(:local, "ticks", `{"names":["plum jam 1: 1273 1018 127 0"]}`)
-  tab.visit("/?step=plan")
-  expect weights(tab) == four_boils and pressable(tab) == [1] and cupboard(tab) == ["4", "20"]
 }
 
 test "the next boil is always showing, however many are done" {

@@ -128,6 +128,13 @@ pub fn weights(tab: BrowserTab) -> List<Text> { tab.texts(css(".boil dd")) }
 pub fn levels(tab: BrowserTab) -> List<Text> { tab.texts(css(".pan figcaption")) }
 pub fn jars_filled(tab: BrowserTab) -> List<Text> { tab.texts(css(".jars figcaption")) }
 
+// The boils whose boxes she can press.
+pub fn pressable(tab: BrowserTab) -> List<Int> {
+  List
+    .filled_by(shares(tab).size, at => Int(at) + 1)
+    .filter(number => tab.is_enabled("Boil {number} done"))
+}
+
 // What the Sugar and Jars steps show. It then goes back to the plan.
 pub fn cupboard(tab: BrowserTab, size: Int = 370) -> List<Text> {
   jump_to(tab, "Sugar")

@@ -16,7 +16,8 @@ pub data Stock { sugar: Amount, shelf: List<JarSize> }
 // changed it since the plan was made, and stayed on the plan.
 pub data Basis { batch: Batch, done_before: Amount, stock: Stock? = none }
 
-// An older page saved none, since she only ever ticked with the plan's own.
+// A save from before ticks kept her cupboard has none. That version of the page let her stay on a
+// plan only with the cupboard that it was made from.
 pub fn Basis.stock_at_tick(self) -> Stock {
   @stock else Stock { sugar: @batch.sugar, shelf: @batch.shelf }
 }

@@ -30,7 +30,8 @@ pub proof fn a_guess_is_no_more_than_went_in(given: Answers, fruit: Fruit, batch
 }
 
 // Measured juice is planned from a weight of fruit that she gave. The one exception is a blank
-// beside a done boil, which only an older page could save, since a first tick needs a plan.
+// beside a done boil, which was saved before the page always asked for that weight. It can't
+// arise now, since a first tick needs a plan.
 pub proof fn only_she_says_what_she_simmered(given: Answers, batch: Batch) {
   spec heap = given.heap()
   spec simmered = batch.harvest.source + fruit_in(heap.done)

@@ -272,8 +272,9 @@ fn Heap.jelly_harvest(self, weighed: Amount, ratios: Estimates) -> Harvest? {
   Harvest { weighed, source, base, has_dripped: true }
 }
 
-// The fruit that the measured juice came from, which can't be more than she has. An older page took
-// a blank for the whole heap, and that stands while a done boil is a share of it.
+// The fruit that the measured juice came from, which can't be more than she has. Before the page
+// always asked for it, a blank meant the whole heap. That stands while a done boil is a share of
+// it.
 pub fn Heap.source(self, weighed: Amount) -> Amount? {
   if @jelly.simmered.is_blank() {
     return if @done.is_empty() { none } else { weighed }

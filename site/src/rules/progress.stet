@@ -206,7 +206,7 @@ fn has_jars_for(boils: [Boil], shelf: [JarSize]) -> Bool {
 }
 
 // Her cupboard with these boils put back, so a tick or an untick leaves it the same. `sugar` is
-// what their ticks took, which was rounded unless an older page ticked them.
+// what their ticks took, which isn't a round figure if she ticked them before amounts were rounded.
 fn stock_before(ticked: [Boil], sugar: Amount, rest: Batch) -> Stock {
   claim result.sugar == rest.sugar + sugar
   claim every size: Int {
