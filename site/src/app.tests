@@ -1,5 +1,5 @@
 import test_tabs { css, open_tab }
-import ./visit { finish, heading, jump_to, start, start_plum_jam, tally }
+import ./visit { finish, heading, jump_to, plum_plan, start, tally }
 
 with test_tabs
 
@@ -10,23 +10,8 @@ test "the page takes the color of the fruit that she picks, and remembers it" {
   expect tab.is_checked("Apricots") and tab.count(css(".kitchen.fruit-apricot")) == 1
 }
 
-test "a tick outlasts a reload, and stays whatever she slides" {
-  tab = start_plum_jam()
-  finish(tab, "2.5", [(12, 370)], "6")
-  tab.click("Boil 1 done")
-  tab.reload()
-  expect tab.is_checked("Boil 1 done") and not tab.is_checked("Boil 2 done")
-  tab.type("Sugar per kilo", "1000")
-  expect tab.is_checked("Boil 1 done")
-  tab.click("Back to the usual recipe")
-  expect tab.is_checked("Boil 1 done")
-  tab.click("Boil 1 done")
-  expect not tab.is_checked("Boil 1 done")
-}
-
 test "starting over asks first, and then forgets everything" {
-  tab = start_plum_jam()
-  finish(tab, "2.5", [(12, 370)], "6")
+  tab = plum_plan()
   tab.click("Boil 1 done")
   tab.click("Start over")
   tab.click("Keep them")
@@ -39,8 +24,7 @@ test "starting over asks first, and then forgets everything" {
 }
 
 test "two tabs share one set of answers" {
-  first = start_plum_jam()
-  finish(first, "2.5", [(12, 370)], "6")
+  first = plum_plan()
   second = open_tab("/?step=sugar")
   jump_to(first, "Heap")
   second.type("Weight of sugar", "1.504")
@@ -66,7 +50,6 @@ test "every step fits a small phone, even with the largest heap and the smallest
 
 test "random use never breaks the page" {
   set_time_limit(120s)
-  tab = start_plum_jam()
-  finish(tab, "2.5", [(12, 370)], "6")
+  tab = plum_plan()
   tab.run_random_steps(150)
 }

@@ -19,7 +19,7 @@ test "a double click on Make my plan leaves her fill line where she set it" {
   }
 }
 
-test "nor does it change how far a marmalade boils down" {
+test "a double click on Make my plan doesn't change how far a marmalade boils down" {
   set_time_limit(120s)
   tab = to_sugar("Seville oranges", "2", "Marmalade", "Half of it")
   tab.resize(1440, 800)

@@ -27,7 +27,7 @@ test "a done boil locks the weight, the preserve and the stones, until it's unti
   expect tab.is_enabled("Weight of fruit") and tab.is_enabled("Jelly") and not tab.is_visible(why)
 }
 
-test "it locks a marmalade's peel and cut" {
+test "a done boil locks a marmalade's peel and cut" {
   set_time_limit(120s)
   tab = to_sugar("Lemons", "1", "Marmalade", "Half of it")
   finish(tab, "3", [(12, 250)], "9")
@@ -36,7 +36,7 @@ test "it locks a marmalade's peel and cut" {
   expect is_locked(tab, ["All of it", "Half of it", "No peel", "Fine shreds", "Thick cut"])
 }
 
-test "it locks a jelly's juice, which a new heap forgets" {
+test "a done boil locks a jelly's juice, which a new heap forgets" {
   set_time_limit(120s)
   tab = start_measured_jelly("3000")
   finish(tab, "2", [(20, 250)], "6")
@@ -71,7 +71,7 @@ test "a new heap asks first, and puts nothing back in the cupboard" {
   expect weights(tab) == ["1 kg", "800 g", "100 ml"] and not tab.is_checked("Boil 1 done")
 }
 
-test "it's the heap that she was asked about, though another tab has picked a fruit since" {
+test "a new heap is of the fruit that she was asked about, whichever another tab picks" {
   set_time_limit(120s)
   first = stoned_plums("6", "4")
   first.click("Boil 1 done")

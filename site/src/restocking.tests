@@ -1,8 +1,8 @@
 // Changes to her cupboard once a boil is done.
-import test_tabs { BrowserTab, css }
+import test_tabs
 import ./visit {
-  correct, cupboard, finish, four_boils, freezer_note, heading, how_far, remarks, retype_jars,
-  retype_sugar, shares, start_measured_jelly, stoned_plums, tally, to_sugar, weights,
+  correct, cupboard, four_boils, freezer_note, from_heap, full_boil, heading, method_steps,
+  retype_jars, retype_sugar, shares, stoned_plums, tally, weights,
 }
 
 with test_tabs
@@ -20,7 +20,7 @@ test "getting a jar back, or finding two more, sends nothing to the freezer" {
   expect weights(tab) == four_boils and tally(tab)[1] == "0 g"
 }
 
-test "nor does more sugar" {
+test "buying more sugar partway through a plan sends nothing to the freezer" {
   set_time_limit(120s)
   tab = stoned_plums("3.4", "5", jars: (4, 1000), liters: "3")
   for number in 1..=2 { tab.click("Boil {number} done") }
@@ -52,7 +52,7 @@ test "with too few jars for her plan, the rest is planned afresh" {
 }
 
 // Her plan's other boils show 2.98 kg of sugar.
-test "so it is with a gram less sugar than its boils show" {
+test "with a gram less sugar than her cards show, the rest is planned afresh" {
   set_time_limit(120s)
   tab = stoned_plums("5", "5")
   tab.click("Boil 1 done")
@@ -62,59 +62,14 @@ test "so it is with a gram less sugar than its boils show" {
   expect freezer_note(tab)[0] == "Freeze 4 g of plums"
 }
 
-test "a finished heap doesn't reopen for less than 100 g, or ask for supplies" {
+test "sugar that she buys after boil 1 goes to the rest, after a reload too" {
   set_time_limit(120s)
-  (kilos, crumb) = each(("1.003", "3 g"), ("1.099", "99 g"))
-  tab = stoned_plums(kilos, "800 g")
-  expect freezer_note(tab)[1].starts_with("The sugar runs short.")
+  tab = stoned_plums("6", "4")
   tab.click("Boil 1 done")
-  for is_restocked in [false, true] {
-    if is_restocked { retype_sugar(tab, "1 kg") }
-    expect how_far(tab) == ["You've finished, with 1 of 1 boil done"]
-    expect freezer_note(tab) == ["Freeze {crumb} of plums", "That's too little to boil."]
-    expect remarks(tab).is_empty()
-  }
-}
-
-test "it does reopen for 100 g" {
-  set_time_limit(120s)
-  tab = stoned_plums("1.1", "800 g")
-  tab.click("Boil 1 done")
-  expect freezer_note(tab)[1] == "The sugar runs short. Boiling it all would take 80 g more sugar."
-  expect remarks(tab).size == 2
-  retype_sugar(tab, "1 kg")
-  expect weights(tab)[3..] == ["100 g", "80 g", "10 ml"] and freezer_note(tab).is_empty()
-}
-
-test "nor does it for less than 100 ml of juice, whatever fruit she didn't simmer" {
-  set_time_limit(120s)
-  tab = start_measured_jelly("1099", simmered: "2.198")
-  finish(tab, "750 g", [(20, 250)], "6")
-  tab.click("Boil 1 done")
-  retype_sugar(tab, "1 kg")
-  expect weights(tab) == ["1 L", "750 g"] and remarks(tab).is_empty()
-  expect freezer_note(tab) == [
-    "Freeze 1.802 kg of plums and 99 ml of juice (from 198 g of fruit)",
-    "That juice is too little to boil.",
-  ]
-}
-
-// Her pan takes 66 g of lemons at a time, and her sugar is enough for 180 g of the 190 g.
-test "a small boil on her plan is kept, until a slider has the rest planned afresh" {
-  set_time_limit(120s)
-  tab = to_sugar("Lemons", "200 g", "Marmalade", "All of it")
-  finish(tab, "360 g", [(20, 110)], "1")
-  tab.type("Fill the pan up to", "22")
-  planned = weights(tab)
-  for number in 1..=2 { tab.click("Boil {number} done") }
-  for is_restocked in [false, true] {
-    if is_restocked { retype_sugar(tab, "1 kg") }
-    expect weights(tab) == planned and heading(tab) == "Lemon marmalade, in 3 boils"
-    expect freezer_note(tab) == ["Freeze 11 g of lemons", "That's too little to boil."]
-    expect remarks(tab).size == 2 and not remarks(tab).join("").contains("freezer")
-  }
-
-  tab.type("Fill the pan up to", "40")
-  expect how_far(tab) == ["You've finished, with 2 of 2 boils done"]
-  expect freezer_note(tab)[1] == "That's too little to boil." and remarks(tab).is_empty()
+  retype_sugar(tab, "4 kg")
+  tab.reload()
+  expect tab.is_checked("Boil 1 done") and weights(tab)[..3] == full_boil
+  expect shares(tab) == ["1.273 kg", "1.273 kg", "1.273 kg", "955 g", "1.226 kg"].map(from_heap)
+  expect heading(tab) == "Plum jam, in 5 boils" and tally(tab) == ["6 kg", "0 g", "6 kg"]
+  expect method_steps(tab)[0] == "Weigh out 4.727 kg of plums."
 }

@@ -1,8 +1,8 @@
 // Each test leaves a branch, sees that it has no say in the plan, and comes back to its answers.
 import test_tabs { BrowserTab, css }
 import ./visit {
-  finish, heading, jump_to, levels, method_steps, start, start_measured_jelly, start_plum_jam,
-  tally, weights,
+  finish, heading, jump_to, levels, method_steps, plum_plan, start, start_measured_jelly,
+  start_plum_jam, tally, weights,
 }
 
 with test_tabs
@@ -130,4 +130,28 @@ test "the plan for her measured juice waits while she looks at the guess" {
   tab.click("My juice has dripped")
   expect tab.value("Fruit that it came from") == "4 kg"
   expect whole_plan(tab) == measured
+}
+
+test "a detour through jelly leaves the jam plan as it was, and the jelly's is waiting too" {
+  tab = plum_plan()
+  jam_plan = tab.texts(css(".plan"))
+  jump_to(tab, "Heap")
+  tab.click("Jelly")
+  tab.click("Next")
+  tab.click("Yes, it has")
+  expect tab.value("Fruit that it came from") == ""
+  tab.type("Juice in the jug", "1700")
+  tab.click("I simmered all 4 kg")
+  jump_to(tab, "Plan")
+  tab.type("Sugar per liter", "600")
+  expect tab.texts(css(".slider strong")) == ["600 g", "0 ml", "30%", "40%"]
+  jelly_plan = tab.texts(css(".plan"))
+  expect jelly_plan != jam_plan
+
+  for (preserve, plan) in [("Jam", jam_plan), ("Jelly", jelly_plan)] {
+    jump_to(tab, "Heap")
+    tab.click(preserve)
+    jump_to(tab, "Plan")
+    expect tab.texts(css(".plan")) == plan
+  }
 }

@@ -30,7 +30,7 @@ test "a tick takes the rounded sugar from what she typed, and unticking puts it 
 }
 
 // The recipe gives 37.5 ml of lemon juice.
-test "it's the whole milliliters that are rounded" {
+test "lemon juice is rounded from the recipe's whole milliliters" {
   set_time_limit(120s)
   tab = to_sugar("Apricots", "1.25", "Jam", "After stoning")
   finish(tab, "2", [(10, 370)], "6")

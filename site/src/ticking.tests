@@ -1,14 +1,13 @@
 import test_tabs { BrowserTab, css, open_tab }
 import ./visit {
-  cupboard, finish, four_boils, freezer_note, full_boil, guessed_jelly, heading, how_far,
-  jars_filled, jump_to, levels, measure_juice, method_steps, pressable, retype_sugar, shares,
-  start_plum_jam, stoned_plums, tally, weights,
+  cupboard, finish, four_boils, freezer_note, from_heap, full_boil, guessed_jelly, heading, how_far,
+  jars_filled, jump_to, levels, measure_juice, method_steps, plum_plan, pressable, retype_sugar,
+  shares, start_plum_jam, stoned_plums, tally, weights,
 }
 
 with test_tabs
 
 fn states(tab: BrowserTab) -> List<Text> { tab.texts(css(".state")) }
-fn from_heap(weight: Str) -> Text { "from {weight} of your heap" }
 
 test "each tick takes from the cupboard and changes no boil, until she has finished" {
   set_time_limit(120s)
@@ -40,18 +39,6 @@ test "each tick takes from the cupboard and changes no boil, until she has finis
   expect freezer_note(tab)[1] == "The sugar runs short. Boiling it all would take 800 g more sugar."
   tab.click("Boil 4 done")
   expect cupboard(tab) == ["940 g", "8"] and weights(tab) == four_boils and pressable(tab) == [3, 4]
-}
-
-test "sugar that she buys after boil 1 goes to the rest, after a reload too" {
-  set_time_limit(120s)
-  tab = stoned_plums("6", "4")
-  tab.click("Boil 1 done")
-  retype_sugar(tab, "4 kg")
-  tab.reload()
-  expect tab.is_checked("Boil 1 done") and weights(tab)[..3] == full_boil
-  expect shares(tab) == ["1.273 kg", "1.273 kg", "1.273 kg", "955 g", "1.226 kg"].map(from_heap)
-  expect heading(tab) == "Plum jam, in 5 boils" and tally(tab) == ["6 kg", "0 g", "6 kg"]
-  expect method_steps(tab)[0] == "Weigh out 4.727 kg of plums."
 }
 
 test "a done boil keeps its pan and its sugar, and the rest gets the new ones" {
@@ -103,8 +90,7 @@ test "a jelly is ticked once its juice is measured, and the rest comes from what
 // Putting back what was saved, unheard, shows the second tab as it was before the first one's tick.
 test "a boil that's ticked in two tabs is taken from the cupboard once" {
   set_time_limit(120s)
-  first = start_plum_jam()
-  finish(first, "2.5", [(12, 370)], "6")
+  first = plum_plan()
   expect weights(first)[..2] == ["955 g", "760 g"] and shares(first)[0] == from_heap("1.015 kg")
   unticked = first.stored(:local, "answers")
   first.click("Boil 1 done")
@@ -161,4 +147,17 @@ test "done and waiting boils are told apart on a small phone, and on paper witho
       expect tab.is_visible(control) != is_printing
     }
   }
+}
+
+test "a tick outlasts a reload, and stays whatever she slides" {
+  tab = plum_plan()
+  tab.click("Boil 1 done")
+  tab.reload()
+  expect tab.is_checked("Boil 1 done") and not tab.is_checked("Boil 2 done")
+  tab.type("Sugar per kilo", "1000")
+  expect tab.is_checked("Boil 1 done")
+  tab.click("Back to the usual recipe")
+  expect tab.is_checked("Boil 1 done")
+  tab.click("Boil 1 done")
+  expect not tab.is_checked("Boil 1 done")
 }

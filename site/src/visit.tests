@@ -62,6 +62,13 @@ pub fn finish(tab: BrowserTab, sugar: Str, jars: [(Int, Int)], liters: Str) {
   tab.click("Make my plan")
 }
 
+// Goes to the plan for the plums of `start_plum_jam`, with too little sugar for them all.
+pub fn plum_plan() -> BrowserTab {
+  tab = start_plum_jam()
+  finish(tab, "2.5", [(12, 370)], "6")
+  tab
+}
+
 // Goes to the plan for jam from plums that were weighed after stoning.
 pub fn stoned_plums(
   weight: Str,
@@ -127,6 +134,9 @@ pub fn shares(tab: BrowserTab) -> List<Text> { tab.texts(css(".share")) }
 pub fn weights(tab: BrowserTab) -> List<Text> { tab.texts(css(".boil dd")) }
 pub fn levels(tab: BrowserTab) -> List<Text> { tab.texts(css(".pan figcaption")) }
 pub fn jars_filled(tab: BrowserTab) -> List<Text> { tab.texts(css(".jars figcaption")) }
+
+// How a card words its share.
+pub fn from_heap(weight: Str) -> Text { "from {weight} of your heap" }
 
 // The boils whose boxes she can press.
 pub fn pressable(tab: BrowserTab) -> List<Int> {

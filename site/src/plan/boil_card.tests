@@ -27,7 +27,7 @@ test "a shallow boil warns, and suggests a pan by her own fill line" {
 }
 
 // Both take 520 g of sugar, which fills 325 ml. Unrounded, the second would be shallow too.
-test "exactly a tenth of the pan gets no warning" {
+test "a boil of exactly a tenth of the pan isn't warned of as shallow" {
   set_time_limit(120s)
   tab = raspberry_jam("574 g")
   expect levels(tab) == ["899 ml of 9 L"] and warnings(tab) == [suggesting("3 L")]
@@ -38,7 +38,7 @@ test "exactly a tenth of the pan gets no warning" {
 }
 
 // 200 g of lemons with no water are guessed to give 60 ml, which takes 50 g of sugar.
-test "it only warns if the pan that it would suggest is no smaller than hers" {
+test "a shallow boil suggests no pan if the one that it needs is no smaller than hers" {
   set_time_limit(120s)
   tab = to_sugar("Lemons", "200 g", "Jelly", "Not yet")
   finish(tab, "1", [(4, 190)], "1")
@@ -55,7 +55,7 @@ test "only the card of the boil that's shallow warns" {
   expect warnings(tab) == [suggesting("4 L")] and tab.count(css(".boil:last-of-type .shallow")) == 1
 }
 
-test "the warning fits a small phone, and is printed" {
+test "a shallow boil's warning fits a small phone, and is printed" {
   set_time_limit(120s)
   tab = raspberry_jam("250 g")
   tab.resize(340, 700)

@@ -1,16 +1,9 @@
 import test_tabs { BrowserTab, css, open_tab }
 import ../visit {
-  finish, freezer_note, guessed_jelly, heading, jump_to, method_steps, start_plum_jam, tally,
-  weights,
+  freezer_note, guessed_jelly, heading, jump_to, method_steps, plum_plan, tally, weights,
 }
 
 with test_tabs
-
-fn plum_plan() -> BrowserTab {
-  tab = start_plum_jam()
-  finish(tab, "2.5", [(12, 370)], "6")
-  tab
-}
 
 test "the plan follows an estimate, and the usual recipe brings it back" {
   tab = plum_plan()
@@ -26,30 +19,6 @@ test "more headroom takes more boils" {
   tab = plum_plan()
   tab.type("Fill the pan up to", "20")
   expect heading(tab) == "Plum jam, in 5 boils"
-}
-
-test "a detour through jelly leaves the jam plan as it was, and the jelly's is waiting too" {
-  tab = plum_plan()
-  jam_plan = tab.texts(css(".plan"))
-  jump_to(tab, "Heap")
-  tab.click("Jelly")
-  tab.click("Next")
-  tab.click("Yes, it has")
-  expect tab.value("Fruit that it came from") == ""
-  tab.type("Juice in the jug", "1700")
-  tab.click("I simmered all 4 kg")
-  jump_to(tab, "Plan")
-  tab.type("Sugar per liter", "600")
-  expect tab.texts(css(".slider strong")) == ["600 g", "0 ml", "30%", "40%"]
-  jelly_plan = tab.texts(css(".plan"))
-  expect jelly_plan != jam_plan
-
-  for (preserve, plan) in [("Jam", jam_plan), ("Jelly", jelly_plan)] {
-    jump_to(tab, "Heap")
-    tab.click(preserve)
-    jump_to(tab, "Plan")
-    expect tab.texts(css(".plan")) == plan
-  }
 }
 
 test "a jam's water slider, moved in a tab that has fallen behind, doesn't water a jelly" {
@@ -81,7 +50,7 @@ test "a jelly's guess follows its water" {
   expect weights(tab) == ["1.8 L", "1.35 kg"] and water_and_juice(tab) == ["3000", "1800"]
 }
 
-test "so does the fruit that she freezes, and all else that's said of the guess" {
+test "a jelly's water changes the fruit that she freezes, and all else that's said of the guess" {
   set_time_limit(120s)
   tab = guessed_jelly("Plums", "4", "2.25", "9")
   expect water_and_juice(tab) == ["400", "750"] and tally(tab) == ["4 kg", "0 g", "4 kg"]

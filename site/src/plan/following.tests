@@ -78,7 +78,7 @@ test "following the method never passes a boil's level or her fill line" {
   follow_the_method(tab, pan * 10 * fill)
 }
 
-test "it's the water in the boils still to do that counts, and not a done one's" {
+test "the method goes by the water in the boils still to do, and not by a done one's" {
   set_time_limit(120s)
   (before, after) = each((0, 600), (600, 0))
   tab = open_plan(:blackcurrant, false, before, 3, 30)

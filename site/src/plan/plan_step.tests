@@ -1,16 +1,15 @@
 import test_tabs { css }
 import ../visit {
-  finish, freezer_note, heading, jars_filled, levels, retype_jars, shares, start_plum_jam, tally,
-  to_sugar, weights,
+  finish, freezer_note, heading, jars_filled, levels, plum_plan, retype_jars, shares,
+  start_plum_jam, tally, to_sugar, weights,
 }
 
 with test_tabs
 
 // The sugar is enough for 3,125 g of the 3,760 g of stoned plums. A kilo of those takes 1,550 ml of
 // the pan and makes 1,162 ml, so the pan takes 1,548 g, and three 370 ml jars take 955 g.
-test "a glut of plums with too little sugar" {
-  tab = start_plum_jam()
-  finish(tab, "2.5", [(12, 370)], "6")
+test "with too little sugar, the plan boils what it can and says what to freeze" {
+  tab = plum_plan()
   expect heading(tab) == "Plum jam, in 3 boils"
   expect tab.texts(css("hgroup p"))
     == ["About 3.63 L in all, which is 9 full jars. It takes 2.49 kg of your 2.5 kg of sugar."]
@@ -29,8 +28,7 @@ test "a glut of plums with too little sugar" {
 }
 
 test "the drawings show each boil's jars, and its level in the pan" {
-  tab = start_plum_jam()
-  finish(tab, "2.5", [(12, 370)], "6")
+  tab = plum_plan()
   expect tab.count(css(`.boil:first-of-type [aria-label="370 ml jar, full"]`)) == 3
   expect tab.count(css(".jar")) == 10 and tab.count(css(".jar .enamel")) == 9
   expect tab.attribute(css(`[aria-label="370 ml jar, with 301 ml in it"] .jam`), "height") == "41"

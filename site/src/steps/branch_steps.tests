@@ -69,7 +69,7 @@ test "4 L of juice from a kilo is accepted and no more, wherever she left the gu
   expect method_steps(tab)[0] == "Measure out 4 L of juice."
 }
 
-test "so is 400 L from the largest heap" {
+test "400 L of juice from the largest heap is accepted, and no more" {
   tab = start("Lemons", "100", "Jelly")
   tab.click("Yes, it has")
   tab.type("Juice in the jug", "400001")
