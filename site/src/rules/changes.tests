@@ -1,8 +1,7 @@
-// The claims say nothing of a call that panics, or of answers that are refused. So these tests take
-// the form to its limits, and expect a plan.
 import ./entries { Entry }
 import ./guess
 import ./plan { Plan }
+import ./samples { after, plums, tick_next, untick_latest }
 
 type End = least | most
 
@@ -35,6 +34,8 @@ fn answers_at(ends: Ends, fruit: Fruit, preserve: Preserve) -> Answers {
   given
 }
 
+// The claims say nothing of a call that panics, or of answers that are refused. So this test and
+// the next take the form to its limits, and expect a plan.
 test "answers at the form's limits always give a plan" (
   ends: Ends,
   fruit: Fruit,
@@ -50,7 +51,10 @@ test "answers at the form's limits always give a plan" (
   }
 }
 
-test "so does the least or the most juice that her fruit could give" (ends: Ends, juice: End) {
+test "the least or the most juice that her fruit could give always gives a plan" (
+  ends: Ends,
+  juice: End,
+) {
   set_time_limit(120s)
   var given = answers_at(ends, :apple, :jelly)
   apply(edit given, :heap(:juice(:measured)))
@@ -60,4 +64,30 @@ test "so does the least or the most juice that her fruit could give" (ends: Ends
   apply(edit given, :heap(:measured("{measured}")))
   made = Plan(given.batch() else panic("every question was answered"))
   expect made.to_freeze().juice + made.base_used() == measured
+}
+
+test "while a boil is done, only its heap's sliders can change" (change: HeapChange) {
+  given = tick_next(plums())
+  now = after(given, [:heap(change)])
+  expect change is :estimate(_, _) or now == given
+  expect now.heap().done == given.heap().done
+  expect after(untick_latest(given), [:heap(change)]).heap().weight
+    == after(plums(), [:heap(change)]).heap().weight
+}
+
+test "a new heap forgets that fruit's boils, weight and juice, whichever another tab has picked" {
+  jelly = after(plums(), [
+    :heap(:preserve(:jelly)),
+    :heap(:juice(:measured)),
+    :heap(:measured("3000")),
+    :heap(:simmered("5")),
+    :heap(:estimate(:sugar, 600)),
+  ])
+
+  given = after(tick_next(jelly), [:fruit(:quince), :heap(:weight("2"))])
+  now = after(given, [:new_heap(:plum)])
+  kept =
+    after(plums(), [:heap(:weight("")), :heap(:preserve(:jelly)), :heap(:estimate(:sugar, 600))])
+  expect now.fruit == :plum and now.heap() == kept.heap() and now.kitchen == given.kitchen
+  expect now.heaps.get(:quince)?.weight == "2"
 }

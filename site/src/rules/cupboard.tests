@@ -17,7 +17,7 @@ test "a boil's sugar and jars come out, a part-filled one included, and go back"
   expect exchange(left, back: boil) == stocked("4 kg", [(370, "20"), (110, "1"), (250, "")])
 }
 
-test "nothing comes out unless she has it all" {
+test "nothing comes out of her cupboard unless she has it all" {
   expect exchange(stocked("1017 g", [(370, "2"), (110, "1")]), out: boil) is none
   expect exchange(stocked("1018 g", [(370, "1"), (110, "1")]), out: boil) is none
   expect exchange(stocked("1018 g", [(370, "2")]), out: boil) is none
@@ -25,7 +25,7 @@ test "nothing comes out unless she has it all" {
     == stocked("0 g", [(370, "0"), (110, "0")])
 }
 
-test "they go back up to the form's limits, even in a size that she has removed" {
+test "sugar and jars go back up to the form's limits, even in a size that she has removed" {
   expect exchange(stocked("99.5", [(370, "199")]), back: boil)
     == stocked("100 kg", [(370, "200"), (110, "1")])
 }

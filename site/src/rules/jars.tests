@@ -16,7 +16,7 @@ test "a jar that's a spoonful short is full" {
   expect contents(pour(edit shelf, 240)) == "240/250"
 }
 
-test "with no jars, it's all over" {
+test "with no jars, all that's poured is left over" {
   var shelf = List<JarSize>()
   expect pour(edit shelf, 300) == Pouring { jars: [], over: 300 }
 }

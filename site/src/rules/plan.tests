@@ -27,7 +27,7 @@ test "boils are sized to fill whole jars, so only the last has one part filled" 
 }
 
 // Half of this makes 984 ml, which is just short of two big jars.
-test "they're sized to fill whole jars when she has two sizes too" {
+test "boils are sized to fill whole jars when she has two sizes" {
   var batch = plums(shelf: List.filled(6, 500))
   batch.shelf.grow_by(12, 190)
   batch.harvest = Harvest { weighed: 1640, source: 1640, base: 1640 }

@@ -11,7 +11,7 @@ fn rounded(amounts: (Int, Int, Int), room: Amount = plenty, sugar: Amount = plen
   round_boils([boil_of(amounts)], room, sugar)[0]
 }
 
-test "each goes to the nearest round figure, with a half going up" {
+test "sugar, water and lemon juice each go to the nearest round figure, with a half going up" {
   expect rounded((1014, 124, 37)) == boil_of((1010, 120, 35))
   expect rounded((1015, 125, 38)) == boil_of((1020, 130, 40))
   expect rounded((1010, 120, 35)) == boil_of((1010, 120, 35))
@@ -25,7 +25,7 @@ test "less than one step isn't rounded" {
 
 // Rounded down, it takes 1,000 + 35 + 60 + 500 ml. A step of lemon juice or of water adds 5 ml, and
 // one of sugar adds a little over 6 ml.
-test "as many go up as the pan has room for" {
+test "as many amounts are rounded up as the pan has room for" {
   expect rounded((805, 125, 38), room: 1612) == boil_of((810, 130, 40))
   expect rounded((805, 125, 38), room: 1611) == boil_of((800, 130, 40))
   expect rounded((805, 125, 38), room: 1604) == boil_of((800, 120, 40))
@@ -36,7 +36,7 @@ test "sugar still goes up in a boil that's at its fullest before the sugar is in
   expect rounded((405, 2995, 0), room: 3995) == boil_of((410, 2990, 0))
 }
 
-test "when there's only the sugar for some to go up, the earlier ones do" {
+test "when there's only the sugar for some boils to be rounded up, the earlier ones are" {
   boils = [1016, 1014, 1019, 1015].map(sugar => boil_of((sugar, 0, 0)))
   for (sugar, expected) in [
     (4070, [1020, 1010, 1020, 1020]),
@@ -55,7 +55,7 @@ test "sugar that one boil has no room for is there for the next" {
   expect round_boils(boils, 1635, 1822) == [boil_of((1010, 0, 0)), boil_of((810, 0, 0))]
 }
 
-test "once the first has taken its sugar, the others round as they did" (
+test "once the first boil has taken its sugar, the others round as they did" (
   amounts: List<(u16, u8, u8)>,
   spare_sugar: u8,
 ) {
