@@ -1,8 +1,8 @@
 // What's left after a done boil, when it's under 100 g of prepared fruit or 100 ml of juice.
 import test_tabs
 import ./visit {
-  finish, freezer_note, heading, how_far, remarks, retype_sugar, start_measured_jelly, stoned_plums,
-  to_sugar, weights,
+  finish, freezer_note, from_heap, heading, how_far, remarks, retype_sugar, shares,
+  start_measured_jelly, stoned_plums, to_sugar, weights,
 }
 
 with test_tabs
@@ -62,4 +62,17 @@ test "a small boil on her plan is kept, until a slider has the rest planned afre
   tab.type("Fill the pan up to", "40")
   expect how_far(tab) == ["You've finished, with 2 of 2 boils done"]
   expect freezer_note(tab)[1] == "That's too little to boil." and remarks(tab).is_empty()
+}
+
+// The 105 g come to 99 g once they're stoned, or to 100 g with fewer stones.
+test "a crumb is measured once it's prepared, by her present slider" {
+  set_time_limit(120s)
+  tab = to_sugar("Plums", "1.168", "Jam", "Before stoning")
+  finish(tab, "800 g", [(20, 370)], "6")
+  tab.click("Boil 1 done")
+  retype_sugar(tab, "1 kg")
+  expect how_far(tab) == ["You've finished, with 1 of 1 boil done"] and remarks(tab).is_empty()
+  expect freezer_note(tab) == ["Freeze 105 g of plums", "That's too little to boil."]
+  tab.type("Lost as stones", "5")
+  expect shares(tab)[1] == from_heap("105 g") and weights(tab)[3..] == ["100 g", "80 g", "10 ml"]
 }

@@ -3,7 +3,8 @@
 // one to suit the code.
 import test_tabs { BrowserTab, css, open_blank_tab }
 import ./visit {
-  cupboard, four_boils, heading, how_far, jump_to, pressable, retype_sugar, shares, tally, weights,
+  cupboard, four_boils, heading, how_far, jump_to, pressable, retype_jars, retype_sugar, shares,
+  tally, weights,
 }
 
 with test_tabs
@@ -130,6 +131,17 @@ test "a boil that was ticked before amounts were rounded is kept, and so is its 
   }
 
   expect weights(tab)[..3] == ["955 g", "760 g", "100 ml"]
+}
+
+test "a jar that she finds leaves her on a plan from before amounts were rounded" {
+  set_time_limit(120s)
+  tab = open_save(unrounded_jam)
+  retype_jars(tab, 10, 370)
+  expect weights(tab) == unrounded_jam_weights and tally(tab)[1] == "676 g"
+  tab.click("Boil 2 done")
+  tab.reload()
+  expect weights(tab) == unrounded_jam_weights and tally(tab)[1] == "676 g"
+  expect cupboard(tab) == ["976 g", "7"]
 }
 
 // The last version that took a blank "Fruit that it came from" for the whole heap wrote these two,

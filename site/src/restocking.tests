@@ -1,8 +1,8 @@
 // Changes to her cupboard once a boil is done.
 import test_tabs
 import ./visit {
-  correct, cupboard, four_boils, freezer_note, from_heap, full_boil, heading, method_steps,
-  retype_jars, retype_sugar, shares, stoned_plums, tally, weights,
+  correct, cupboard, four_boils, freezer_note, from_heap, full_boil, heading, jars_filled, jump_to,
+  method_steps, remarks, retype_jars, retype_sugar, shares, stoned_plums, tally, weights,
 }
 
 with test_tabs
@@ -72,4 +72,53 @@ test "sugar that she buys after boil 1 goes to the rest, after a reload too" {
   expect shares(tab) == ["1.273 kg", "1.273 kg", "1.273 kg", "955 g", "1.226 kg"].map(from_heap)
   expect heading(tab) == "Plum jam, in 5 boils" and tally(tab) == ["6 kg", "0 g", "6 kg"]
   expect method_steps(tab)[0] == "Weigh out 4.727 kg of plums."
+}
+
+test "another fruit's tick leaves her on her plan, while she has what its cards show" {
+  set_time_limit(120s)
+  tab = stoned_plums("5", "4.9")
+  tab.click("Boil 1 done")
+  jump_to(tab, "Fruit")
+  for label in ["Raspberries", "Next"] { tab.click(label) }
+  tab.type("Weight of fruit", "1")
+  for label in ["Jam", "Next", "After picking over"] { tab.click(label) }
+  jump_to(tab, "Plan")
+  expect weights(tab) == ["1 kg", "900 g"]
+  tab.click("Boil 1 done")
+  jump_to(tab, "Fruit")
+  tab.click("Plums")
+  expect cupboard(tab) == ["2.98 kg", "12"] and weights(tab) == four_boils
+  expect tally(tab)[1] == "0 g"
+  expect remarks(tab)[0]
+    == "Boiling the rest would take 2.982 kg. Yours will do for the boils that are planned."
+  for number in 2..=4 { tab.click("Boil {number} done") }
+  expect cupboard(tab) == ["0 g", "0"]
+}
+
+test "jars that she finds go unused, until there are enough for a fresh plan to freeze nothing" {
+  set_time_limit(120s)
+  tab = stoned_plums("3.4", "5", jars: (4, 1000), liters: "3")
+  for number in 1..=2 { tab.click("Boil {number} done") }
+  retype_jars(tab, 1, 110)
+  expect jars_filled(tab)
+    == ["jar", "jar", "jar", "jar", "dish"].map(it => "about 790 ml in a {it} for the fridge")
+  expect tally(tab)[1] == "0 g"
+  expect remarks(tab)[1]
+    .ends_with("Your jars hold 2.11 L, which will do for the boils that are planned.")
+  retype_jars(tab, 4, 110)
+  expect jars_filled(tab)[2] == "4 × 110 ml + about 350 ml in a jar for the fridge"
+  expect tally(tab)[1] == "0 g"
+}
+
+test "a slider has the rest planned afresh, and sliding it back returns her to her plan" {
+  set_time_limit(120s)
+  tab = stoned_plums("5", "4")
+  tab.click("Boil 1 done")
+  correct(tab, 1, [("3", 370)])
+  tab.type("Fill the pan up to", "41")
+  expect weights(tab)[9] == "1.179 kg"
+  expect freezer_note(tab)
+    == ["Freeze 2 g of plums", "The sugar runs short. Boiling it all would take 2 g more sugar."]
+  tab.type("Fill the pan up to", "40")
+  expect weights(tab) == four_boils and tally(tab)[1] == "0 g"
 }

@@ -1,8 +1,8 @@
 // Only she knows how much of her heap went into her measured juice.
 import test_tabs { BrowserTab, css }
 import ./visit {
-  freezer_note, guessed_jelly, heading, jump_to, measure_juice, method_steps, problems,
-  retype_sugar, tally, weights,
+  finish, freezer_note, guessed_jelly, heading, how_far, jump_to, measure_juice, method_steps,
+  problems, remarks, retype_sugar, start_measured_jelly, tally, weights,
 }
 
 with test_tabs
@@ -119,4 +119,15 @@ test "sugar that's bought after the juice has dripped doesn't thaw the fruit tha
   guess_again(tab, "5")
   jump_to(tab, "Plan")
   expect tally(tab) == ["2.4 kg", "1.6 kg", "4 kg"]
+}
+
+test "once all her juice is boiled, the fruit that she didn't simmer asks for no supplies" {
+  set_time_limit(120s)
+  tab = start_measured_jelly("1500", simmered: "2")
+  finish(tab, "2", [(20, 250)], "6")
+  expect weights(tab) == ["1.5 L", "1.13 kg"]
+  tab.click("Boil 1 done")
+  expect how_far(tab) == ["You've finished, with 1 of 1 boil done"] and remarks(tab).is_empty()
+  expect freezer_note(tab)
+    == ["Freeze 2 kg of plums", "That's the fruit that didn't go into your juice."]
 }

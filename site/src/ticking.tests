@@ -2,7 +2,7 @@ import test_tabs { BrowserTab, css, open_tab }
 import ./visit {
   cupboard, finish, four_boils, freezer_note, from_heap, full_boil, guessed_jelly, heading, how_far,
   jars_filled, jump_to, levels, measure_juice, method_steps, plum_plan, pressable, retype_sugar,
-  shares, start_plum_jam, stoned_plums, tally, weights,
+  shares, start_plum_jam, stock_up, stoned_plums, tally, to_sugar, weights,
 }
 
 with test_tabs
@@ -160,4 +160,21 @@ test "a tick outlasts a reload, and stays whatever she slides" {
   expect tab.is_checked("Boil 1 done")
   tab.click("Boil 1 done")
   expect not tab.is_checked("Boil 1 done")
+}
+
+test "answers in pounds and inches give a metric plan, and a tick leaves her sugar in grams" {
+  set_time_limit(120s)
+  tab = to_sugar("Damsons", "6 lb 4 oz", "Jam", "Before stoning")
+  stock_up(tab, "4 lb", [(10, 370)], "")
+  tab.click("I'll measure it")
+  tab.type("Width inside", "10 in")
+  tab.type("Depth inside", "5 in")
+  tab.click("Make my plan")
+  expect tab.texts(css("nav small")).last() == "6.4 L"
+  expect tally(tab) == ["2.133 kg", "702 g", "2.835 kg"]
+  expect weights(tab) == ["858 g", "860 g", "170 ml", "956 g", "950 g", "190 ml"]
+  tab.click("Boil 1 done")
+  expect cupboard(tab) == ["954 g", "7"]
+  tab.click("Boil 1 done")
+  expect cupboard(tab) == ["1.814 kg", "10"]
 }
