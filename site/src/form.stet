@@ -14,22 +14,22 @@ pub live given = @store.value
 
 // The page is colored like a plum until she picks something.
 pub live fruit = @given.fruit else Fruit.plum
-pub live picked = @given.heap()
-pub live weighed = Entry.fruit.read(@picked.weight)
-pub live preserve = @picked.preserve else @fruit.preserves()[0]
-pub live juice = if @preserve == :jelly { @picked.jelly.juice } else { none }
-pub live harvest = @picked.harvest(@fruit)
-pub live rest = @picked.rest_after(@fruit, @picked.done)
-pub live is_locked = not @picked.done.is_empty()
-pub live ratios = @picked.estimates(@fruit)
+pub live heap = @given.heap()
+pub live weighed = Entry.fruit.read(@heap.weight)
+pub live preserve = @heap.preserve else @fruit.preserves()[0]
+pub live juice = if @preserve == :jelly { @heap.jelly.juice } else { none }
+pub live harvest = @heap.harvest(@fruit)
+pub live rest = @heap.rest_after(@fruit, @heap.done)
+pub live has_done_boil = not @heap.done.is_empty()
+pub live ratios = @heap.estimates(@fruit)
 
-pub live supplies = @given.kitchen
-pub live sugar = Entry.sugar.read(@supplies.sugar)
-pub live shelf = @supplies.shelf()
+pub live kitchen = @given.kitchen
+pub live sugar = Entry.sugar.read(@kitchen.sugar)
+pub live shelf = @kitchen.shelf()
 
 pub live progress = Progress.of(@given)
 
-live is_crumb = @rest is some(left) and progressing.is_crumb(left, @picked.done)
+live is_crumb = @rest is some(left) and progressing.is_crumb(left, @heap.done)
 
 // No sugar or jars would get a crumb boiled, unless it's already on her plan.
 pub live is_past_boiling = @rest?.base == 0 or (@is_crumb and (@progress?.to_do.size else 0) == 0)

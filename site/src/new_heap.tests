@@ -5,7 +5,7 @@ with test_tabs
 
 const why = "You've already boiled some of this heap, so these answers can't be changed."
 
-fn is_locked(tab: BrowserTab, labels: [Str]) -> Bool {
+fn shows_as_locked(tab: BrowserTab, labels: [Str]) -> Bool {
   tab.is_visible(why)
     and tab.is_visible("Start a new heap")
     and labels.all(label => tab.is_disabled(label))
@@ -17,10 +17,11 @@ test "a done boil locks the weight, the preserve and the stones, until it's unti
   expect not tab.is_visible("Start a new heap")
   tab.click("Boil 1 done")
   jump_to(tab, "Heap")
-  expect is_locked(tab, ["Weight of fruit", "Jam", "Jelly"])
+  expect shows_as_locked(tab, ["Weight of fruit", "Jam", "Jelly"])
   expect tab.value("Weight of fruit") == "6" and tab.is_checked("Jam")
   tab.click("Next")
-  expect is_locked(tab, ["Before stoning", "After stoning"]) and tab.is_checked("After stoning")
+  expect shows_as_locked(tab, ["Before stoning", "After stoning"])
+    and tab.is_checked("After stoning")
   jump_to(tab, "Plan")
   tab.click("Boil 1 done")
   jump_to(tab, "Heap")
@@ -33,7 +34,7 @@ test "a done boil locks a marmalade's peel and cut" {
   finish(tab, "3", [(12, 250)], "9")
   tab.click("Boil 1 done")
   jump_to(tab, "Peel")
-  expect is_locked(tab, ["All of it", "Half of it", "No peel", "Fine shreds", "Thick cut"])
+  expect shows_as_locked(tab, ["All of it", "Half of it", "No peel", "Fine shreds", "Thick cut"])
 }
 
 test "a done boil locks a jelly's juice, which a new heap forgets" {
@@ -45,7 +46,12 @@ test "a done boil locks a jelly's juice, which a new heap forgets" {
   jump_to(tab, "Plan")
   tab.click("Boil 1 done")
   jump_to(tab, "Juice")
-  expect is_locked(tab, ["Not yet", "Yes, it has", "Juice in the jug", "Fruit that it came from"])
+  expect shows_as_locked(tab, [
+    "Not yet",
+    "Yes, it has",
+    "Juice in the jug",
+    "Fruit that it came from",
+  ])
   expect tab.value("Juice in the jug") == "3000" and tab.count(css(".offer")) == 0
   for label in ["Start a new heap", "Start it"] { tab.click(label) }
   tab.type("Weight of fruit", "2")

@@ -52,19 +52,19 @@ fn answer_at(step: Step) -> Text? {
     :branch => branch_answer()
     :sugar => amounts.weight(try form.sugar)
     :jars => (try form.shelf).size.with_noun("jar", "jars")
-    :pan => amounts.volume(try form.supplies.pan.capacity())
+    :pan => amounts.volume(try form.kitchen.pan.capacity())
     :plan => none
   }
 }
 
 fn branch_answer() -> Text? {
   match form.preserve {
-    :jam => "{(try form.picked.jam.weighed).name} {form.fruit.chore.doing}"
-    :marmalade => match try form.picked.marmalade.peel {
+    :jam => "{(try form.heap.jam.weighed).name} {form.fruit.chore.doing}"
+    :marmalade => match try form.heap.marmalade.peel {
       :whole => "all of it"
       :half => "half of it"
       :clear => "none"
     }
-    :jelly => "{(try form.picked.jelly.juice).name}"
+    :jelly => "{(try form.heap.jelly.juice).name}"
   }
 }

@@ -11,7 +11,7 @@ import ./wording
 
 pub view BoilCard(number: Int, boil: Boil, pan: Pan, boils_done: Int) {
   is_done = number <= boils_done
-  is_guessed = form.picked.is_guessed()
+  is_guessed = form.heap.is_guessed()
   can_be_pressed = number == boils_done or (number == boils_done + 1 and not is_guessed)
   volume = boil.ingredients.volume()
 

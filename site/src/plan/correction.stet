@@ -8,7 +8,7 @@ import ../rules/ticks
 pub view Correction(number: Int, boil: Boil) {
   var typed = Map<JarSize, Text>()
   var complaint: Text? = none
-  live limits = ticks.most_jars(boil, form.supplies)
+  live limits = ticks.most_jars(boil, form.kitchen)
 
   fn text_for(size: JarSize) -> Text { @typed.get(size) else "{jars.count_of(boil.jars, size)}" }
 

@@ -6,7 +6,7 @@ import ../steps/pan_step { FillSlider }
 
 pub view EstimatesPanel() {
   ratios = form.ratios else return
-  shown = form.picked.estimates_in_play()
+  shown = form.heap.estimates_in_play()
 
   <aside class="sheet" aria-label="Estimates">
     <h2>"Estimates"</h2>

@@ -17,7 +17,7 @@ pub fn getting_ready(progress: Progress) -> List<Text> {
   fruit = "{amounts.weight(progress.fruit_to_do())} of {form.fruit.plural}"
   prepared = amounts.weight(progress.base_to_do())
   var steps: List<Text> = match form.preserve {
-    :jam if form.picked.jam.weighed == :after => ["Weigh out {fruit}."]
+    :jam if form.heap.jam.weighed == :after => ["Weigh out {fruit}."]
     :jam => ["{form.fruit.chore.order} {fruit}, which should leave about {prepared}."]
     :marmalade => [
       "Squeeze {fruit}, and tie the pips and membranes in muslin, one bag to a boil.",
@@ -37,8 +37,8 @@ pub fn getting_ready(progress: Progress) -> List<Text> {
 }
 
 fn peel_step() -> Text {
-  cut = if form.picked.marmalade.cut == :thick { "thickly" } else { "finely" }
-  match form.picked.marmalade.peel {
+  cut = if form.heap.marmalade.cut == :thick { "thickly" } else { "finely" }
+  match form.heap.marmalade.peel {
     some(:whole) => "Shred all of the peel {cut}."
     some(:half) => "Shred half of the peel {cut}."
     some(:clear) | none => "Leave the peel out."

@@ -85,7 +85,7 @@ pub fn apply(edit given: Answers, change: Change) {
 
   match change {
     :fruit(picked) => given.fruit = picked
-    :heap(part) if is_locked(given.heap(), part) => {}
+    :heap(part) if is_barred_by_done_boils(given.heap(), part) => {}
     :heap(part) => given.change_heap(it => it = changed_heap(it, part))
     :kitchen(part) => given.kitchen = changed_kitchen(given.kitchen, part)
     :boil(card, part) => if ticks.changed(given, card, part) is some(now) { given = now }
@@ -114,7 +114,7 @@ spec fn is_same_heap(now: Heap, was: Heap) -> Bool {
 }
 
 // Done boils are shares of one heap, so only its sliders can move.
-fn is_locked(heap: Heap, change: HeapChange) -> Bool {
+fn is_barred_by_done_boils(heap: Heap, change: HeapChange) -> Bool {
   not heap.done.is_empty() and change is not :estimate(_, _) and change is not :usual_recipe
 }
 

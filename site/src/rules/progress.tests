@@ -23,12 +23,12 @@ test "ticks alone change no boil and nothing to freeze, and unticks retrace them
 fn tick_unrounded(given: Answers) -> Answers {
   so_far = progress_of(given)
   boil = so_far.plan.boils[so_far.passed]
-  stock = cupboard.exchange(given.kitchen, out: Supplies {
+  kitchen = cupboard.exchange(given.kitchen, out: Supplies {
     sugar: boil.ingredients.sugar,
     jars: boil.jars,
   }) else panic("it was planned for")
 
-  var now = Answers { ..given, kitchen: stock }
+  var now = Answers { ..given, kitchen }
   now.change_heap(it => {
     it.done.push(DoneBoil { boil, pan: so_far.rest.pan })
     it.basis = Basis { ..so_far.basis(), stock: none }

@@ -76,18 +76,20 @@ fn tick(was: Answers, number: Int, boil: Boil) -> Answers? {
   now
 }
 
-proof fn the_next_boil_is_stocked(so_far: Progress, stock: Kitchen, out: Supplies) {
+proof fn the_next_boil_is_stocked(so_far: Progress, kitchen: Kitchen, out: Supplies) {
   require so_far.to_do.size > 0 and out == supplies_in(so_far.to_do[0])
-  require Entry.sugar.read(stock.sugar) == so_far.rest.sugar
-    and is_her_shelf(so_far.rest.shelf, stock)
-  claim has_enough(stock, Supplies {}, out)
+  require Entry.sugar.read(kitchen.sugar) == so_far.rest.sugar
+    and is_her_shelf(so_far.rest.shelf, kitchen)
+  claim has_enough(kitchen, Supplies {}, out)
 
   prove out.sugar <= so_far.rest.sugar
   prove every size: Int {
     jars.filled(out.jars, size) <= so_far.to_do.sum(boil => jars.filled(boil.jars, size))
   }
 
-  prove every size: JarSize { stock.jar_count(size) == jars.empty(so_far.rest.shelf, size) }
+  prove every size: JarSize {
+    kitchen.jar_count(size) == jars.empty(so_far.rest.shelf, size)
+  }
 }
 
 fn untick(was: Answers, number: Int) -> Answers? {
@@ -135,16 +137,17 @@ fn correct_jars(was: Answers, number: Int, sizes: [JarSize]) -> Answers? {
   if number != heap.done.size { return none }
   latest = try heap.done.last()
   boil = Boil { ..latest.boil, jars: sizes.map(size => Jar { size, holds: size }), over: 0 }
-  stock = try cupboard.exchange(was.kitchen, back: supplies_in(latest.boil), out: supplies_in(boil))
-  var now = Answers { ..was, kitchen: stock }
+  kitchen =
+    try cupboard.exchange(was.kitchen, back: supplies_in(latest.boil), out: supplies_in(boil))
+  var now = Answers { ..was, kitchen }
   now.change_heap(it => it.done[number - 1].boil = copy boil)
   now
 }
 
 // Each size that a done boil could have taken, largest first, with those it has plus the empty
 // ones.
-pub fn most_jars(boil: Boil, stock: Kitchen) -> List<(JarSize, Int)> {
-  var most = Map.of(stock.jar_sizes(), size => (size, stock.jar_count(size) else 0))
+pub fn most_jars(boil: Boil, kitchen: Kitchen) -> List<(JarSize, Int)> {
+  var most = Map.of(kitchen.jar_sizes(), size => (size, kitchen.jar_count(size) else 0))
   for jar in boil.jars { most.get_or_insert(jar.size, 0) += 1 }
   most.map((size, count) => (size, count)).filter(pair => pair.1 > 0).sorted().reversed()
 }

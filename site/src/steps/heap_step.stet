@@ -13,16 +13,16 @@ pub view HeapStep() {
       label="Weight of fruit"
       entry={:fruit}
       hint="Kilos, or write the unit, as in 800 g or 6 lb 4 oz."
-      text={form.picked.weight}
+      text={form.heap.weight}
       on.type={form.change_heap(:weight(value))}
     />
-    <Choices legend="What will they become?" is_answered={form.picked.preserve is not none}>
+    <Choices legend="What will they become?" is_answered={form.heap.preserve is not none}>
       for preserve in form.fruit.preserves() {
         <Choice
           group="preserve"
           label={preserve.label}
           detail={describe(preserve)}
-          is_chosen={form.picked.preserve == preserve}
+          is_chosen={form.heap.preserve == preserve}
           on.choose={form.change_heap(:preserve(preserve))}
         />
       }

@@ -5,7 +5,7 @@ import ./question { Choice, Choices, Question, Remark }
 
 pub view JamStep() {
   live chore = form.fruit.chore
-  live weighed = form.picked.jam.weighed
+  live weighed = form.heap.jam.weighed
 
   <Question
     title="Did you weigh them before or after {@chore.doing}?"

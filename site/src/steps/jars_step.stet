@@ -16,7 +16,7 @@ pub view JarsStep() {
   >
     view picture() { <Shelf sizes={form.shelf else []}/> }
     <ul>
-      for size in form.supplies.jar_sizes() { <JarCounter size={size}/> }
+      for size in form.kitchen.jar_sizes() { <JarCounter size={size}/> }
     </ul>
     <OtherSize/>
     if form.shelf is none {
@@ -35,7 +35,7 @@ view Shelf(sizes: List<JarSize>) {
 }
 
 view JarCounter(size: JarSize) {
-  live count = form.supplies.jar_count(size)
+  live count = form.kitchen.jar_count(size)
 
   fn add(extra: Int) {
     form.change_kitchen(:jar_count(size, "{(@count else 0) + extra}"))
@@ -69,7 +69,7 @@ view JarCounter(size: JarSize) {
       inputmode="numeric"
       autocomplete="off"
       placeholder="0"
-      value={form.supplies.jars.get(size) else ""}
+      value={form.kitchen.jars.get(size) else ""}
       on.input={form.change_kitchen(:jar_count(size, value))}
     />
     <button
@@ -99,7 +99,7 @@ view OtherSize() {
 
   fn add() {
     if Entry.jar_size.read(@typed) is some(volume) and JarSize.of(volume) is some(size) {
-      if form.supplies.jar_count(size) == 0 { form.change_kitchen(:jar_count(size, "1")) }
+      if form.kitchen.jar_count(size) == 0 { form.change_kitchen(:jar_count(size, "1")) }
       @typed = ""
       Window.focus("jars-{size}")
     } else {
@@ -133,7 +133,7 @@ view JarsRemark() {
   needed = ratios.recipe().room_needed(harvest.base)
 
   <Remark>
-    "Boiling {if form.is_locked { "the rest" } else { "it all" }} would make about {amounts.roughly(needed)}."
+    "Boiling {if form.has_done_boil { "the rest" } else { "it all" }} would make about {amounts.roughly(needed)}."
     if form.shelf is some(sizes) {
       room = jars.room_in(sizes)
       " Your jars hold {amounts.volume(room)}, "

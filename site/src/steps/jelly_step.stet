@@ -6,11 +6,11 @@ import ../rules/guess
 import ./question { AmountField, Choice, Choices, Question, Remark }
 
 pub view JellyStep() {
-  live juice = form.picked.jelly.juice
+  live juice = form.heap.jelly.juice
 
   // The jug shows what she has measured, before she says what it came from.
-  live in_jug = if @juice == :measured and form.picked.jelly.simmered.is_blank() {
-    Entry.juice.read(form.picked.jelly.measured)
+  live in_jug = if @juice == :measured and form.heap.jelly.simmered.is_blank() {
+    Entry.juice.read(form.heap.jelly.measured)
   } else {
     form.harvest?.base
   }
@@ -49,10 +49,10 @@ pub view JellyStep() {
 }
 
 view MeasuredJuice() {
-  live jelly = form.picked.jelly
+  live jelly = form.heap.jelly
 
   weighed = form.weighed else return
-  source = form.picked.source(weighed)
+  source = form.heap.source(weighed)
   whole_heap = amounts.weight(weighed)
 
   <div class="pair">
@@ -73,7 +73,7 @@ view MeasuredJuice() {
       label="Fruit that it came from"
       entry={:simmered}
       hint={
-        if form.is_locked and @jelly.simmered.is_blank() {
+        if form.has_done_boil and @jelly.simmered.is_blank() {
           "That was all {whole_heap}."
         } else {
           ""
@@ -84,7 +84,7 @@ view MeasuredJuice() {
       on.type={form.change_heap(:simmered(value))}
     />
   </div>
-  if not form.is_locked {
+  if not form.has_done_boil {
     <button type="button" class="all" on.click={form.change_heap(:simmered(whole_heap))}>
       "I simmered all {whole_heap}"
     </button>

@@ -5,7 +5,7 @@ import ../rules/heap { Cut, Peel }
 import ./question { Choice, Choices, Question, Remark }
 
 pub view MarmaladeStep() {
-  live chosen = form.picked.marmalade
+  live chosen = form.heap.marmalade
 
   <Question
     title="How do you like your peel?"

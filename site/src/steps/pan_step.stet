@@ -5,7 +5,7 @@ import ../rules/pan as pans
 import ../slider { Slider }
 import ./question { AmountField, Choice, Choices, Problem, Question, Remark }
 
-live said = form.supplies.pan
+live said = form.kitchen.pan
 
 pub view PanStep() {
   <Question

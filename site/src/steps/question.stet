@@ -6,7 +6,7 @@ import ../new_heap { LockNote }
 import ../rules/entries { Entry }
 
 // The steps that ask about the heap are locked while it has a done boil.
-live is_locked = form.is_locked and journey.step is :heap | :branch
+live is_step_locked = form.has_done_boil and journey.step is :heap | :branch
 
 pub view Question(title: Str, lead: Str, children: view(), picture: view() = view() {}) {
   <form class="question sheet" novalidate on.submit={journey.go_on()}>
@@ -15,7 +15,7 @@ pub view Question(title: Str, lead: Str, children: view(), picture: view() = vie
         <h1 tabindex="-1" autofocus>{title}</h1>
         <p>{lead}</p>
       </hgroup>
-      if @is_locked { <LockNote/> }
+      if @is_step_locked { <LockNote/> }
       children()
     </div>
     <div class="picture">picture()</div>
@@ -56,7 +56,7 @@ pub view AmountField(
         aria-invalid={journey.shows_problems and @problem is not none}
         inputmode={if entry.measure == :weight { "text" } else { "decimal" }}
         autocomplete="off"
-        disabled={@is_locked}
+        disabled={@is_step_locked}
         value={text}
         on.input={on.type(value)}
       />
@@ -93,7 +93,7 @@ pub view Choice(group: HtmlName, label: Str, detail: Str, is_chosen: Bool, on.ch
       aria-label={label}
       aria-description={detail}
       checked={is_chosen}
-      disabled={@is_locked}
+      disabled={@is_step_locked}
       on.change={on.choose()}
     />
     <strong>{label}</strong>

@@ -13,7 +13,7 @@ pub view SugarStep() {
       label="Weight of sugar"
       entry={:sugar}
       hint="Kilos, or write the unit, as in 750 g."
-      text={form.supplies.sugar}
+      text={form.kitchen.sugar}
       on.type={form.change_kitchen(:sugar(value))}
     />
     <SugarRemark/>
@@ -29,7 +29,7 @@ view SugarRemark() {
   needed = ratios.recipe().sugar_needed(harvest.base)
 
   <Remark>
-    "Boiling {if form.is_locked { "the rest" } else { "it all" }} would take {amounts.weight(needed)}."
+    "Boiling {if form.has_done_boil { "the rest" } else { "it all" }} would take {amounts.weight(needed)}."
     match form.sugar {
       some(grams) if grams >= needed => " You have enough."
       some(_) if form.is_boiling_all_it_can => " Yours will do for the boils that are planned."
