@@ -1,4 +1,5 @@
 // Everything that a plan is made from, and how far the supplies will go.
+import ./cupboard { Supplies }
 import ./jars { JarSize }
 import ./pan { Pan }
 import ./recipe { Amount, Recipe }
@@ -28,7 +29,11 @@ pub fn Harvest.pips_per_kilo(self) -> Amount {
   if @base == 0 { 0 } else { (@pips * 1000).ceil_div(@base) }
 }
 
+// `sugar` and `shelf` are her cupboard. They aren't one field, since a Batch is saved in this
+// shape.
 pub data Batch { harvest: Harvest, recipe: Recipe, sugar: Amount, shelf: List<JarSize>, pan: Pan }
+
+pub fn Batch.cupboard(self) -> Supplies { Supplies { sugar: @sugar, shelf: @shelf } }
 
 // How much more sugar, and how much more room in jars, it would take to boil all of the base.
 pub fn Batch.missing_sugar(self) -> Amount { max(0, @recipe.sugar_needed(@harvest.base) - @sugar) }

@@ -1,18 +1,21 @@
-// Taking a boil's sugar and jars out of her cupboard, and putting them back. What's left is written
-// into her answers, as if she had typed it.
+// Sugar and jars are *supplies*, and her *cupboard* is all the supplies that she has. A Kitchen has
+// it as text, so what a boil leaves is written there as if she had typed it.
 import ./entries { Entry, most_jars_of_a_size }
-import ./jars { Jar, JarSize, filled }
+import ./jars { JarSize, empty }
 import ./kitchen { Kitchen }
 import ./recipe { Amount }
 
-pub data Supplies { sugar: Amount = 0, jars: List<Jar> = [] }
+// `shelf` has the size of each jar. In a cupboard they're largest first, so two can be compared.
+pub data Supplies { sugar: Amount, shelf: List<JarSize> }
+
+pub const no_supplies = Supplies { sugar: 0, shelf: [] }
 
 // Her kitchen once `back` has gone in and `out` has come out, up to the form's limits. It's none if
 // she hasn't got that much.
 pub fn exchange(
   was: Kitchen,
-  back: Supplies = Supplies {},
-  out: Supplies = Supplies {},
+  back: Supplies = no_supplies,
+  out: Supplies = no_supplies,
 ) -> Kitchen? {
   claim (result is not none) == has_enough(was, back, out)
   claim if result is some(now) { is_exchanged(now, was, back, out) }
@@ -20,21 +23,21 @@ pub fn exchange(
   var now = copy was
   sugar = try Amount.of((try Entry.sugar.read(was.sugar)) + back.sugar - out.sugar)
   if back.sugar != out.sugar { now.sugar = as_typed(:sugar, min(sugar, Entry.sugar.most)) }
-  moved = back.jars + out.jars
-  for at, jar in moved {
-    invariant every size: JarSize {
-      if filled(moved[..at], size) > 0 {
-        was.jar_count(size) is some(had)
-          and now.jar_count(size)
-            == min(had + filled(back.jars, size) - filled(out.jars, size), 200)
+  moved = back.shelf + out.shelf
+  for at, size in moved {
+    invariant every other: JarSize {
+      if empty(moved[..at], other) > 0 {
+        was.jar_count(other) is some(had)
+          and now.jar_count(other)
+            == min(had + empty(back.shelf, other) - empty(out.shelf, other), 200)
       } else {
-        now.jars.get(size) == was.jars.get(size)
+        now.jars.get(other) == was.jars.get(other)
       }
     }
 
-    change = jars.count_of(back.jars, jar.size) - jars.count_of(out.jars, jar.size)
-    count = try Amount.of((try was.jar_count(jar.size)) + change)
-    now.jars[jar.size] = as_typed(:jar_count, min(count, most_jars_of_a_size))
+    change = back.shelf.count(it => it == size) - out.shelf.count(it => it == size)
+    count = try Amount.of((try was.jar_count(size)) + change)
+    now.jars[size] = as_typed(:jar_count, min(count, most_jars_of_a_size))
   }
 
   now
@@ -42,9 +45,9 @@ pub fn exchange(
 
 pub spec fn has_enough(kitchen: Kitchen, back: Supplies, out: Supplies) -> Bool {
   sugar = Entry.sugar.read(kitchen.sugar) else return false
-  out.sugar <= sugar + back.sugar and every jar in back.jars + out.jars {
-    kitchen.jar_count(jar.size) is some(count)
-      and filled(out.jars, jar.size) <= count + filled(back.jars, jar.size)
+  out.sugar <= sugar + back.sugar and every size in back.shelf + out.shelf {
+    kitchen.jar_count(size) is some(count)
+      and empty(out.shelf, size) <= count + empty(back.shelf, size)
   }
 }
 
@@ -55,7 +58,7 @@ pub spec fn is_exchanged(now: Kitchen, was: Kitchen, back: Supplies, out: Suppli
     and every size: JarSize {
       match was.jar_count(size) {
         some(count) =>
-          now.jar_count(size) == min(count + filled(back.jars, size) - filled(out.jars, size), 200)
+          now.jar_count(size) == min(count + empty(back.shelf, size) - empty(out.shelf, size), 200)
         none => now.jar_count(size) is none
       }
     }

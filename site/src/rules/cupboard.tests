@@ -2,16 +2,9 @@ fn kitchen_with(sugar: Str, counts: [(JarSize, Text)]) -> Kitchen {
   Kitchen { sugar, jars: Map.of(counts, pair => pair) }
 }
 
-const boil = Supplies {
-  sugar: 1018,
-  jars: [
-    Jar { size: 370, holds: 370 },
-    Jar { size: 370, holds: 369 },
-    Jar { size: 110, holds: 40 },
-  ],
-}
+const boil = Supplies { sugar: 1018, shelf: [370, 370, 110] }
 
-test "a boil's sugar and jars come out, a part-filled one included, and go back" {
+test "a boil's sugar and jars come out, and go back" {
   left = kitchen_with("2.982 kg", [(370, "18"), (110, "0"), (250, "")])
   expect exchange(kitchen_with("4", [(370, "20"), (110, "1"), (250, "")]), out: boil) == left
   expect exchange(left, back: boil) == kitchen_with("4 kg", [(370, "20"), (110, "1"), (250, "")])
@@ -31,10 +24,10 @@ test "sugar and jars go back up to the form's limits, even in a size that she ha
 }
 
 test "jars that are swapped only meet the limit afterwards, and her sugar stays as she typed it" {
-  fewer = Supplies { jars: [Jar { size: 370, holds: 370 }] }
+  fewer = Supplies { sugar: 0, shelf: [370] }
   expect exchange(
     kitchen_with("6 lb", [(370, "199")]),
-    back: Supplies { jars: boil.jars },
+    back: Supplies { ..boil, sugar: 0 },
     out: fewer,
   ) == kitchen_with("6 lb", [(370, "200"), (110, "1")])
 }

@@ -2,7 +2,8 @@
 import ./answers { Answers }
 import ./batch { Batch, Harvest, least_worth_boiling }
 import ./boils { Boil }
-import ./done { Basis, DoneBoil, Stock, base_in, fruit_in, sugar_in }
+import ./cupboard { Supplies }
+import ./done { Basis, DoneBoil, base_in, fruit_in, sugar_in }
 import ./entries { Entry }
 import ./jars { JarSize, empty, filled }
 import ./kitchen { is_her_shelf }
@@ -106,7 +107,7 @@ pub fn Progress.new(rest: Batch, done: List<DoneBoil>, basis: Basis?) -> Progres
         Plan(kept.batch),
         fresh_plan(rest, done),
         done[kept.done_before..],
-        kept.stock_at_tick(),
+        kept.cupboard_at_tick(),
         rest,
       ) {
     result.plan == Plan(kept.batch) and result.passed == done.size - kept.done_before
@@ -120,7 +121,7 @@ pub fn Progress.new(rest: Batch, done: List<DoneBoil>, basis: Basis?) -> Progres
       and can_finish(
         plan,
         done[kept.done_before..],
-        kept.stock_at_tick().sugar,
+        kept.cupboard_at_tick().sugar,
         rest,
       ) returns true {
     result.plan.fruit_set_aside <= plan.fruit_set_aside
@@ -135,9 +136,9 @@ pub fn Progress.new(rest: Batch, done: List<DoneBoil>, basis: Basis?) -> Progres
   kept = basis else return planned_afresh(rest, done)
   plan = Plan(kept.batch)
   ticked = done[kept.done_before..]
-  stock = kept.stock_at_tick()
-  if not can_finish(plan, ticked, stock.sugar, rest) { return planned_afresh(rest, done) }
-  if stock_before(plan.boils[..ticked.size], sugar_in(ticked), rest) != stock {
+  cupboard = kept.cupboard_at_tick()
+  if not can_finish(plan, ticked, cupboard.sugar, rest) { return planned_afresh(rest, done) }
+  if cupboard_before(plan.boils[..ticked.size], sugar_in(ticked), rest) != cupboard {
     fresh = planned_afresh(rest, done)
     if not fresh.plan.freezes_more_than(plan) { return fresh }
   }
@@ -146,9 +147,15 @@ pub fn Progress.new(rest: Batch, done: List<DoneBoil>, basis: Basis?) -> Progres
   Progress { done, rest, plan, passed: ticked.size, to_do }
 }
 
-spec fn stays_on(plan: Plan, fresh: Plan, ticked: [DoneBoil], stock: Stock, rest: Batch) -> Bool {
-  can_finish(plan, ticked, stock.sugar, rest)
-    and (stock_before(plan.boils[..ticked.size], sugar_in(ticked), rest) == stock
+spec fn stays_on(
+  plan: Plan,
+  fresh: Plan,
+  ticked: [DoneBoil],
+  cupboard: Supplies,
+  rest: Batch,
+) -> Bool {
+  can_finish(plan, ticked, cupboard.sugar, rest)
+    and (cupboard_before(plan.boils[..ticked.size], sugar_in(ticked), rest) == cupboard
       or fresh.fruit_set_aside > plan.fruit_set_aside
       or fresh.to_freeze().juice > plan.to_freeze().juice)
 }
@@ -207,7 +214,7 @@ fn has_jars_for(boils: [Boil], shelf: [JarSize]) -> Bool {
 
 // Her cupboard with these boils put back, so a tick or an untick leaves it the same. `sugar` is
 // what their ticks took, which isn't a round figure if she ticked them before amounts were rounded.
-fn stock_before(ticked: [Boil], sugar: Amount, rest: Batch) -> Stock {
+fn cupboard_before(ticked: [Boil], sugar: Amount, rest: Batch) -> Supplies {
   claim result.sugar == rest.sugar + sugar
   claim every size: Int {
     empty(result.shelf, size)
@@ -223,13 +230,13 @@ fn stock_before(ticked: [Boil], sugar: Amount, rest: Batch) -> Stock {
     shelf.append(boil.jars.map(jar => jar.size))
   }
 
-  Stock { sugar: rest.sugar + sugar, shelf: shelf.sorted().reversed() }
+  Supplies { sugar: rest.sugar + sugar, shelf: shelf.sorted().reversed() }
 }
 
 pub fn Progress.basis(self) -> Basis {
   done_before = @done.size - @passed
-  stock = stock_before(@plan.boils[..@passed], sugar_in(@done[done_before..]), @rest)
-  Basis { batch: @plan.batch, done_before, stock }
+  cupboard = cupboard_before(@plan.boils[..@passed], sugar_in(@done[done_before..]), @rest)
+  Basis { batch: @plan.batch, done_before, cupboard }
 }
 
 pub fn Progress.all_boils(self) -> List<Boil> { @done.map(it => it.boil) + @to_do }

@@ -23,15 +23,13 @@ test "ticks alone change no boil and nothing to freeze, and unticks retrace them
 fn tick_unrounded(given: Answers) -> Answers {
   so_far = progress_of(given)
   boil = so_far.plan.boils[so_far.passed]
-  kitchen = cupboard.exchange(given.kitchen, out: Supplies {
-    sugar: boil.ingredients.sugar,
-    jars: boil.jars,
-  }) else panic("it was planned for")
+  out = Supplies { sugar: boil.ingredients.sugar, shelf: boil.jars.map(jar => jar.size) }
+  kitchen = cupboard.exchange(given.kitchen, out: out) else panic("it was planned for")
 
   var now = Answers { ..given, kitchen }
   now.change_heap(it => {
     it.done.push(DoneBoil { boil, pan: so_far.rest.pan })
-    it.basis = Basis { ..so_far.basis(), stock: none }
+    it.basis = Basis { ..so_far.basis(), cupboard: none }
   })
 
   now

@@ -1,7 +1,7 @@
 // Ticking a boil, unticking it, and correcting its jars.
 import ./answers { Answers }
 import ./boils { Boil }
-import ./cupboard { Supplies, has_enough, is_exchanged }
+import ./cupboard { Supplies, has_enough, is_exchanged, no_supplies }
 import ./done { DoneBoil }
 import ./entries { Entry }
 import ./fruits { Fruit }
@@ -44,7 +44,7 @@ pub spec fn has_same_answers(now: Answers, was: Answers) -> Bool {
 
 fn tick(was: Answers, number: Int, boil: Boil) -> Answers? {
   spec done = was.heap().done
-  spec out = Supplies { sugar: boil.ingredients.sugar, jars: boil.jars }
+  spec out = Supplies { sugar: boil.ingredients.sugar, shelf: boil.jars.map(jar => jar.size) }
 
   // Just the next boil can be ticked, so never the same card twice running, and never from a guess.
   claim (result is not none)
@@ -59,7 +59,7 @@ fn tick(was: Answers, number: Int, boil: Boil) -> Answers? {
   }
 
   claim if result is some(now) {
-    has_same_answers(now, was) and is_exchanged(now.kitchen, was.kitchen, Supplies {}, out)
+    has_same_answers(now, was) and is_exchanged(now.kitchen, was.kitchen, no_supplies, out)
   }
 
   heap = was.heap()
@@ -80,11 +80,11 @@ proof fn the_next_boil_is_stocked(so_far: Progress, kitchen: Kitchen, out: Suppl
   require so_far.to_do.size > 0 and out == supplies_in(so_far.to_do[0])
   require Entry.sugar.read(kitchen.sugar) == so_far.rest.sugar
     and is_her_shelf(so_far.rest.shelf, kitchen)
-  claim has_enough(kitchen, Supplies {}, out)
+  claim has_enough(kitchen, no_supplies, out)
 
   prove out.sugar <= so_far.rest.sugar
   prove every size: Int {
-    jars.filled(out.jars, size) <= so_far.to_do.sum(boil => jars.filled(boil.jars, size))
+    jars.empty(out.shelf, size) <= so_far.to_do.sum(boil => jars.filled(boil.jars, size))
   }
 
   prove every size: JarSize {
@@ -99,7 +99,7 @@ fn untick(was: Answers, number: Int) -> Answers? {
       and done.last() is some(latest)
       and now.heap().done == done[..done.size - 1]
       and has_same_answers(now, was)
-      and is_exchanged(now.kitchen, was.kitchen, supplies_in(latest.boil), Supplies {})
+      and is_exchanged(now.kitchen, was.kitchen, supplies_in(latest.boil), no_supplies)
   }
 
   heap = was.heap()
@@ -153,5 +153,5 @@ pub fn most_jars(boil: Boil, kitchen: Kitchen) -> List<(JarSize, Int)> {
 }
 
 fn supplies_in(boil: Boil) -> Supplies {
-  Supplies { sugar: boil.ingredients.sugar, jars: boil.jars }
+  Supplies { sugar: boil.ingredients.sugar, shelf: boil.jars.map(jar => jar.size) }
 }

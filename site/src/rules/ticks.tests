@@ -27,6 +27,12 @@ test "a tab that's behind can't tick a boil again, a boil that has changed, or a
   expect after(damsons, [:boil(card(plums(), 1), :untick)]) == damsons
 }
 
+test "a boil takes its sugar and each of its jars, a part-filled one included" {
+  fourth = progress_of(plums()).to_do[3]
+  expect fourth.jars.count(jar => jar.is_full()) == 3
+  expect supplies_in(fourth) == Supplies { sugar: 940, shelf: [370, 370, 370, 370] }
+}
+
 test "a boil from guessed juice can't be ticked" {
   guessed = after(plums(), [:heap(:preserve(:jelly)), :heap(:juice(:guessed))])
   expect tick_next(guessed) == guessed
