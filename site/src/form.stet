@@ -4,8 +4,9 @@ import storage
 import ./rules/answers { Answers }
 import ./rules/changes { Change, HeapChange, KitchenChange }
 import ./rules/entries { Entry }
+import ./rules/freezing { Need, Supply }
 import ./rules/fruits { Fruit }
-import ./rules/progress as progressing { Progress }
+import ./rules/progress { Progress }
 import ./rules/ticks { BoilChange, Card }
 
 live store = storage.slot("answers", Answers {})
@@ -19,7 +20,6 @@ pub live weighed = Entry.fruit.read(@heap.weight)
 pub live preserve = @heap.preserve else @fruit.preserves()[0]
 pub live juice = if @preserve == :jelly { @heap.jelly.juice } else { none }
 pub live harvest = @heap.harvest(@fruit)
-pub live rest = @heap.rest_after(@fruit, @heap.done)
 pub live has_done_boil = not @heap.done.is_empty()
 pub live ratios = @heap.estimates(@fruit)
 
@@ -29,14 +29,7 @@ pub live shelf = @kitchen.shelf()
 
 pub live progress = Progress.of(@given)
 
-live is_crumb = @rest is some(left) and progressing.is_crumb(left, @heap.done)
-
-// No sugar or jars would get a crumb boiled, unless it's already on her plan.
-pub live is_past_boiling = @rest?.base == 0 or (@is_crumb and (@progress?.to_do.size else 0) == 0)
-
-// Her plan may boil all that any supplies could, though a fresh one would fall short.
-pub live is_boiling_all_it_can =
-  @progress is some(so_far) and (@is_crumb or not so_far.plan.batch.runs_short())
+pub fn need_of(supply: Supply) -> Need? { Need.of(@given, supply, () => @progress) }
 
 pub fn clear() { @store.set(Answers {}) }
 

@@ -3,6 +3,7 @@ import ../form
 import ../journey
 import ../new_heap { NewHeapButton }
 import ../rules/amounts
+import ../rules/freezing { Freezing, Reason }
 import ../rules/progress { Progress }
 import ./boil_card { BoilCard }
 import ./estimates_panel { EstimatesPanel }
@@ -43,7 +44,7 @@ view Overview(progress: Progress) {
     </hgroup>
     <Tally progress={progress}/>
     if not progress.done.is_empty() { <HowFar progress={progress}/> }
-    if progress.plan.fruit_set_aside > 0 { <Freezer progress={progress}/> }
+    if Reason.of(progress) is some(reason) { <Freezer progress={progress} reason={reason}/> }
     if form.juice == :guessed and not progress.to_do.is_empty() {
       <Guess juice={progress.base_to_do()}/>
     }
@@ -72,12 +73,12 @@ view HowFar(progress: Progress) {
   </div>
 }
 
-view Freezer(progress: Progress) {
+view Freezer(progress: Progress, reason: Reason) {
   <div class="note freezer">
     <Icon name={icons.snowflake}/>
     <p>
-      <strong>"Freeze {wording.what_to_freeze(progress.plan.to_freeze(), form.fruit)}"</strong>
-      <span>{wording.why_freeze(progress)}</span>
+      <strong>"Freeze {wording.what_to_freeze(Freezing.of(progress.plan), form.fruit)}"</strong>
+      <span>{wording.why_freeze(reason, progress.rest.harvest.has_dripped)}</span>
     </p>
   </div>
 }

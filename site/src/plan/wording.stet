@@ -1,11 +1,11 @@
 // The plan's figures, put into words.
 import ../rules/amounts
 import ../rules/boils { Boil }
+import ../rules/freezing { Freezing, Reason }
 import ../rules/fruits { Fruit, Preserve }
 import ../rules/jars { spoonful }
 import ../rules/pan { Pan }
-import ../rules/plan { Freezing }
-import ../rules/progress { Progress, is_crumb }
+import ../rules/progress { Progress }
 
 pub fn title(progress: Progress, fruit: Fruit, preserve: Preserve) -> Text {
   count = progress.all_boils().size
@@ -44,27 +44,20 @@ pub fn what_to_freeze(freezing: Freezing, fruit: Fruit) -> Text {
   parts.join(" and ")
 }
 
-pub fn why_freeze(progress: Progress) -> Text {
-  rest = progress.rest.harvest
-  if is_crumb(rest, progress.done) {
-    return if rest.has_dripped {
-      "That juice is too little to boil."
-    } else {
-      "That's too little to boil."
-    }
-  }
-
-  batch = progress.shortfall()
-  boiling = if batch.harvest.has_dripped { "Boiling all the juice" } else { "Boiling it all" }
-  sugar = "{amounts.weight(batch.missing_sugar())} more sugar"
-  room = "jars for another {amounts.volume(batch.missing_room())}"
-  match (batch.missing_sugar() > 0, batch.missing_room() > 0) {
-    (true, true) => "Sugar and jars both run short. {boiling} would take {sugar}, and {room}."
-    (true, false) => "The sugar runs short. {boiling} would take {sugar}."
-    (false, true) => "The jars run short. {boiling} would take {room}."
-    (false, false) => "That's the fruit that didn't go into your juice."
+pub fn why_freeze(reason: Reason, has_dripped: Bool) -> Text {
+  boiling = if has_dripped { "Boiling all the juice" } else { "Boiling it all" }
+  match reason {
+    :crumb if has_dripped => "That juice is too little to boil."
+    :crumb => "That's too little to boil."
+    :not_simmered => "That's the fruit that didn't go into your juice."
+    :short_of_sugar(grams) => "The sugar runs short. {boiling} would take {more_sugar(grams)}."
+    :short_of_jars(room) => "The jars run short. {boiling} would take {more_jars(room)}."
+    :short_of_both(grams, room) => "Sugar and jars both run short. {boiling} would take {more_sugar(grams)}, and {more_jars(room)}."
   }
 }
+
+fn more_sugar(grams: Int) -> Text { "{amounts.weight(grams)} more sugar" }
+fn more_jars(room: Int) -> Text { "jars for another {amounts.volume(room)}" }
 
 // What goes in the pan, as pairs of a name and an amount.
 pub fn ingredients(boil: Boil, fruit: Fruit, preserve: Preserve) -> List<(Text, Text)> {

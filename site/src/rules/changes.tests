@@ -1,4 +1,5 @@
 import ./entries { Entry }
+import ./freezing { Freezing }
 import ./guess
 import ./plan { Plan }
 import ./samples { after, plums, tick_next, untick_latest }
@@ -47,7 +48,7 @@ test "answers at the form's limits always give a plan" (
     apply(edit given, :kitchen(:fill_percent(fill)))
     made = Plan(given.batch() else panic("every question was answered"))
     expect made.boils.is_empty() == (ends.sugar == :least or ends.jar_count == :least)
-    expect made.to_freeze().whole + made.fruit_used == at_end(ends.weight, 200, 100_000)
+    expect Freezing.of(made).whole + made.fruit_used == at_end(ends.weight, 200, 100_000)
   }
 }
 
@@ -63,7 +64,7 @@ test "the least or the most juice that her fruit could give always gives a plan"
   measured = at_end(juice, 100, 4 * simmered)
   apply(edit given, :heap(:measured("{measured}")))
   made = Plan(given.batch() else panic("every question was answered"))
-  expect made.to_freeze().juice + made.base_used() == measured
+  expect Freezing.of(made).juice + made.base_used() == measured
 }
 
 test "while a boil is done, only its heap's sliders can change" (change: HeapChange) {

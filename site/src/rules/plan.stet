@@ -59,33 +59,3 @@ pub fn Plan.setting_it_all_aside(batch: Batch) -> Plan {
 }
 
 pub fn Plan.base_used(self) -> Amount { @boils.sum(boil => boil.ingredients.base) }
-
-// `whole` is fruit as she weighed it, and `juiced` is the fruit that the `juice` came from.
-pub data Freezing { whole: Amount, juice: Amount = 0, juiced: Amount = 0 }
-
-// Fruit that has already dripped can only be frozen as juice.
-pub fn Plan.to_freeze(self) -> Freezing {
-  claim result.whole + result.juiced == @fruit_set_aside
-  claim (result.juice > 0) == (result.juiced > 0)
-
-  // She's never told to freeze fruit that she has simmered, or juice that isn't in her jug.
-  claim if @batch.harvest.has_dripped {
-    result.whole + @batch.harvest.source == @batch.harvest.weighed
-      and result.juice + @base_used() == @batch.harvest.base
-  } else {
-    result.juice == 0
-  }
-
-  harvest = @batch.harvest
-  if not harvest.has_dripped { return Freezing { whole: @fruit_set_aside } }
-  Freezing {
-    whole: harvest.weighed - harvest.source,
-    juice: harvest.base - @base_used(),
-    juiced: harvest.source - @fruit_used,
-  }
-}
-
-// A gram of fruit gives up to 4 ml of juice, so there can be more juice for the same fruit.
-pub fn Plan.freezes_more_than(self, other: Plan) -> Bool {
-  @fruit_set_aside > other.fruit_set_aside or @to_freeze().juice > other.to_freeze().juice
-}

@@ -1,4 +1,5 @@
 import ./batch { Harvest }
+import ./freezing { Freezing }
 import ./jars { Jar, JarSize }
 import ./pan { Pan }
 import ./recipe { Recipe }
@@ -76,23 +77,7 @@ test "a single gram is boiled, and a harvest with nothing left has no boils" {
     == [1]
   spent = Harvest { weighed: 500, source: 0, base: 0, has_dripped: true }
   plan = Plan(Batch { ..plums(), harvest: spent })
-  expect plan.boils.is_empty() and plan.to_freeze() == Freezing { whole: 500 }
-}
-
-const juiced = Harvest { weighed: 4000, source: 2500, base: 1500, has_dripped: true }
-
-test "fruit that never went into the juice is set aside" {
-  plan = Plan(Batch { ..plums(), harvest: juiced })
-  expect plan.fruit_used == 2500 and plan.fruit_set_aside == 1500
-  expect plan.to_freeze() == Freezing { whole: 1500 }
-}
-
-// 800 g of sugar is enough for 1,000 ml, which came from 1,666 g and two thirds.
-test "juice that there's no sugar for is frozen, and no gram is lost to rounding" {
-  expect Plan(Batch { ..plums(sugar: 800), harvest: juiced }).to_freeze()
-    == Freezing { whole: 1500, juice: 500, juiced: 834 }
-  expect Plan(Batch { ..plums(sugar: 0), harvest: juiced }).to_freeze()
-    == Freezing { whole: 1500, juice: 1500, juiced: 2500 }
+  expect plan.boils.is_empty() and Freezing.of(plan) == Freezing { whole: 500 }
 }
 
 test "no boil is a scraping, and there's room in the jars for all that's made" (

@@ -1,10 +1,11 @@
 // How far she has got with a heap: the boils that are done, and those still to do.
 import ./answers { Answers }
-import ./batch { Batch, Harvest, least_worth_boiling }
+import ./batch { Batch }
 import ./boils { Boil }
 import ./cupboard { Supplies }
 import ./done { Basis, DoneBoil, base_in, fruit_in, sugar_in }
 import ./entries { Entry }
+import ./freezing { Freezing, freezes_more, is_crumb }
 import ./jars { JarSize, empty, filled }
 import ./kitchen { is_her_shelf }
 import ./plan { Plan }
@@ -43,6 +44,10 @@ pub type Progress {
     @plan.batch.harvest.base - @plan.boils.sum(boil => boil.ingredients.base)
       == @rest.harvest.base - @to_do.sum(boil => boil.ingredients.base)
   }
+  // Unless it's a crumb, base is only set aside for lack of supplies.
+  claim is_crumb(@rest.harvest, @done)
+    or @plan.batch.runs_short()
+    or @plan.fruit_used == @plan.batch.harvest.source
   // Those boils fit her present pan, and need no more sugar or jars than she has left.
   claim @plan.batch.pan == @rest.pan
   claim every boil in @to_do { boil.ingredients.volume() <= @rest.pan.room() }
@@ -77,7 +82,7 @@ pub fn Progress.of(given: Answers) -> Progress? {
   claim if result is some(so_far)
       and heap.preserve == :jelly
       and heap.jelly.juice == :measured
-      and so_far.plan.to_freeze() returns frozen {
+      and Freezing.of(so_far.plan) returns frozen {
     Entry.juice.read(heap.jelly.measured)
       == base_in(heap.done) + so_far.to_do.sum(boil => boil.ingredients.base) + frozen.juice
   }
@@ -125,7 +130,7 @@ pub fn Progress.new(rest: Batch, done: List<DoneBoil>, basis: Basis?) -> Progres
         rest,
       ) returns true {
     result.plan.fruit_set_aside <= plan.fruit_set_aside
-      and result.plan.to_freeze().juice <= plan.to_freeze().juice
+      and Freezing.of(result.plan).juice <= Freezing.of(plan).juice
   }
 
   // Once a boil is done, less than 100 g or ml only has a boil on the plan that she ticked from.
@@ -140,7 +145,7 @@ pub fn Progress.new(rest: Batch, done: List<DoneBoil>, basis: Basis?) -> Progres
   if not can_finish(plan, ticked, cupboard.sugar, rest) { return planned_afresh(rest, done) }
   if cupboard_before(plan.boils[..ticked.size], sugar_in(ticked), rest) != cupboard {
     fresh = planned_afresh(rest, done)
-    if not fresh.plan.freezes_more_than(plan) { return fresh }
+    if not freezes_more(fresh.plan, plan) { return fresh }
   }
 
   to_do = round_boils(plan.boils[ticked.size..], rest.pan.room(), rest.sugar)
@@ -157,12 +162,7 @@ spec fn stays_on(
   can_finish(plan, ticked, cupboard.sugar, rest)
     and (cupboard_before(plan.boils[..ticked.size], sugar_in(ticked), rest) == cupboard
       or fresh.fruit_set_aside > plan.fruit_set_aside
-      or fresh.to_freeze().juice > plan.to_freeze().juice)
-}
-
-// Whether the done boils leave some of her heap, but too little to light the stove again for.
-pub fn is_crumb(rest: Harvest, done: [DoneBoil]) -> Bool {
-  not done.is_empty() and 0 < rest.base < least_worth_boiling
+      or Freezing.of(fresh).juice > Freezing.of(plan).juice)
 }
 
 fn fresh_plan(rest: Batch, done: [DoneBoil]) -> Plan {
@@ -251,9 +251,3 @@ pub fn Progress.fruit_used(self) -> Amount {
 pub fn Progress.fruit_to_do(self) -> Amount { @to_do.sum(boil => boil.fruit) }
 pub fn Progress.base_to_do(self) -> Amount { @to_do.sum(boil => boil.ingredients.base) }
 pub fn Progress.sugar_to_do(self) -> Amount { @to_do.sum(boil => boil.ingredients.sugar) }
-
-// The batch that says why some is held back. That's the rest, so that fetching what it lacks is
-// enough. But a tick's rounding can make up some sugar that her plan lacked, or lose some it had.
-pub fn Progress.shortfall(self) -> Batch {
-  if @plan.batch.runs_short() and @rest.runs_short() { @rest } else { @plan.batch }
-}

@@ -10,7 +10,7 @@ test "ticks alone change no boil and nothing to freeze, and unticks retrace them
     given = tick_next(given)
     now = progress_of(given)
     expect now.done.size == earlier.size and now.all_boils() == first.to_do
-    expect now.plan.to_freeze() == first.plan.to_freeze()
+    expect Freezing.of(now.plan) == Freezing.of(first.plan)
   }
 
   for was in reverse earlier {

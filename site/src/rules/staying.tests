@@ -4,6 +4,7 @@ import ./batch { Batch }
 import ./boils { Boil }
 import ./changes { Change }
 import ./entries
+import ./freezing { Freezing }
 import ./jars { JarSize }
 import ./plan { Plan }
 import ./progress { Progress }
@@ -11,7 +12,7 @@ import ./recipe { Amount }
 import ./rounding { round_boils }
 import ./samples { Count, Grams, Setup, after, card, progress_of, tick_next, untick_latest }
 
-fn frozen(plan: Plan) -> (Amount, Amount) { (plan.fruit_set_aside, plan.to_freeze().juice) }
+fn frozen(plan: Plan) -> (Amount, Amount) { (plan.fruit_set_aside, Freezing.of(plan).juice) }
 
 // The boils and what's frozen, if the rest were planned afresh once a boil is done.
 fn afresh(rest: Batch) -> (List<Boil>, (Amount, Amount)) {

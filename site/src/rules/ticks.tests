@@ -1,4 +1,5 @@
 import ./changes { Change }
+import ./freezing { Freezing }
 import ./samples {
   Count, Grams, Liters, Setup, after, card, plums, progress_of, tick_next, untick_latest,
 }
@@ -134,13 +135,13 @@ test "whatever she does all weekend, her fruit, her cupboard and her done boils 
     }
 
     if setup.preserve == :jelly {
-      expect now.all_boils().sum(boil => boil.ingredients.base) + now.plan.to_freeze().juice
+      expect now.all_boils().sum(boil => boil.ingredients.base) + Freezing.of(now.plan).juice
         == Entry.juice.read(given.heap().jelly.measured)
     }
 
     if move is :tick | :tick_twice {
       expect now.all_boils() == before.all_boils()
-        and now.plan.to_freeze() == before.plan.to_freeze()
+        and Freezing.of(now.plan) == Freezing.of(before.plan)
       expect progress_of(untick_latest(given)).to_do == before.to_do
     }
   }

@@ -1,11 +1,11 @@
 import icons { Icon }
 import ../art/jar { JarPicture }
 import ../form
-import ../rules/amounts
 import ../rules/entries { Entry, most_jars_of_a_size }
 import ../rules/jars { JarSize }
 import ../rules/kitchen
-import ./question { Problem, Question, Remark }
+import ./question { Problem, Question }
+import ./supply_remark { SupplyRemark }
 
 const most_drawn = 30
 
@@ -22,7 +22,7 @@ pub view JarsStep() {
     if form.shelf is none {
       <Problem text="Count your jars in whole numbers, from 0 to {most_jars_of_a_size} of each size."/>
     }
-    <JarsRemark/>
+    <SupplyRemark supply={:jars}/>
   </Question>
 }
 
@@ -122,28 +122,4 @@ view OtherSize() {
     <button type="button" on.click={add()}>"Add size"</button>
     if @complaint is some(text) { <span class="problem" role="alert">{text}</span> }
   </div>
-}
-
-view JarsRemark() {
-  harvest = form.rest else return
-
-  if form.is_past_boiling { return }
-
-  ratios = form.ratios else return
-  needed = ratios.recipe().room_needed(harvest.base)
-
-  <Remark>
-    "Boiling {if form.has_done_boil { "the rest" } else { "it all" }} would make about {amounts.roughly(needed)}."
-    if form.shelf is some(sizes) {
-      room = jars.room_in(sizes)
-      " Your jars hold {amounts.volume(room)}, "
-      if room >= needed {
-        "which is enough."
-      } else if form.is_boiling_all_it_can {
-        "which will do for the boils that are planned."
-      } else {
-        "so some will go in the freezer."
-      }
-    }
-  </Remark>
 }

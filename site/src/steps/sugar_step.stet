@@ -1,7 +1,7 @@
 import ../art/sugar { SugarBags }
 import ../form
-import ../rules/amounts
-import ./question { AmountField, Question, Remark }
+import ./question { AmountField, Question }
+import ./supply_remark { SupplyRemark }
 
 pub view SugarStep() {
   <Question
@@ -16,27 +16,6 @@ pub view SugarStep() {
       text={form.kitchen.sugar}
       on.type={form.change_kitchen(:sugar(value))}
     />
-    <SugarRemark/>
+    <SupplyRemark supply={:sugar}/>
   </Question>
-}
-
-view SugarRemark() {
-  harvest = form.rest else return
-
-  if form.is_past_boiling { return }
-
-  ratios = form.ratios else return
-  needed = ratios.recipe().sugar_needed(harvest.base)
-
-  <Remark>
-    "Boiling {if form.has_done_boil { "the rest" } else { "it all" }} would take {amounts.weight(needed)}."
-    match form.sugar {
-      some(grams) if grams >= needed => " You have enough."
-      some(_) if form.is_boiling_all_it_can => " Yours will do for the boils that are planned."
-      some(
-        grams
-      ) => " You're {amounts.weight(needed - grams)} short, so some will go in the freezer."
-      none => {}
-    }
-  </Remark>
 }

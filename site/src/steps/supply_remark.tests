@@ -1,4 +1,3 @@
-// What the Sugar and Jars steps say of her supplies.
 import test_tabs { css }
 import ../visit {
   finish, freezer_note, plum_plan, remarks, retype_sugar, start_plum_jam, stoned_plums, tally,
