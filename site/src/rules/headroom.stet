@@ -31,7 +31,7 @@ pub proof fn all_that_goes_in_fits(given: Answers, fruit: Fruit, so_far: Progres
     max(at_first, with_sugar) * 100 <= smaller.capacity * given.kitchen.pan.fill_percent
   }
 
-  spec exact = plan.boils[so_far.passed + (so_far.to_do.find(boil) else 0)]
+  spec exact = plan.boils[so_far.done_in_plan + (so_far.to_do.find(boil) else 0)]
   prove is_rounded_from(boil, exact)
   prove is_sound(exact, plan.batch) and plan.batch.pan.room() == fill_line
 

@@ -2,29 +2,29 @@
 import ./answers { Answers }
 import ./batch { Batch }
 import ./boils { Boil }
-import ./cupboard { Supplies }
 import ./done { Basis, DoneBoil, base_in, fruit_in, sugar_in }
 import ./entries { Entry }
-import ./freezing { Freezing, freezes_more, is_crumb }
-import ./jars { JarSize, empty, filled }
+import ./freezing { Freezing, is_crumb }
+import ./jars { empty, filled }
 import ./kitchen { is_her_shelf }
 import ./plan { Plan }
 import ./recipe { Amount }
-import ./rounding { is_rounded_from, least_sugar, round_boils }
+import ./rounding { is_rounded_from, round_boils }
+import ./staying { Chosen, choose_plan, cupboard_before }
 
-// `rest` is what the done boils leave of her heap, with her present supplies. `plan` is the one
-// that she's working through, whose first `passed` boils are among the done ones. `to_do` has its
-// other boils, in round figures.
+// `rest` is what the done boils leave of her heap, with her present cupboard. `plan` is the one
+// that she's working through, whose first `done_in_plan` boils are among the done ones. `to_do` has
+// its other boils, in round figures.
 pub type Progress {
   pub readonly done: List<DoneBoil>,
   pub readonly rest: Batch,
   pub readonly plan: Plan,
-  pub readonly passed: Amount,
+  pub readonly done_in_plan: Amount,
   pub readonly to_do: List<Boil>,
 }
-  claim @passed <= @done.size and @passed <= @plan.boils.size
-  claim @to_do.size == @plan.boils.size - @passed
-  claim every at, boil in @to_do { is_rounded_from(boil, @plan.boils[@passed + at]) }
+  claim @done_in_plan <= @done.size and @done_in_plan <= @plan.boils.size
+  claim @to_do.size == @plan.boils.size - @done_in_plan
+  claim every at, boil in @to_do { is_rounded_from(boil, @plan.boils[@done_in_plan + at]) }
   // Their sugar, water and lemon juice are round figures, and less than a step from her recipe's.
   claim every boil in @to_do { rounding.is_in_round_figures(boil.ingredients) }
   claim every boil in @to_do {
@@ -33,7 +33,7 @@ pub type Progress {
   claim every at, boil in @to_do {
     rounding.goes_down_only_if_it_must(
       boil.ingredients,
-      @plan.boils[@passed + at].ingredients,
+      @plan.boils[@done_in_plan + at].ingredients,
       @rest.pan.room(),
       @rest.sugar - @to_do.sum(it => it.ingredients.sugar),
     )
@@ -89,153 +89,33 @@ pub fn Progress.of(given: Answers) -> Progress? {
 
   // Even a plan that she stays on is by her present pan and sliders.
   claim if result is some(so_far) {
-    given.would_give(so_far.plan.batch, heap.done[..heap.done.size - so_far.passed])
+    given.would_give(so_far.plan.batch, heap.done[..heap.done.size - so_far.done_in_plan])
   }
 
   made = Progress(try given.batch(), given.heap().done, given.basis())
-  prove given.would_give(made.plan.batch, heap.done[..heap.done.size - made.passed])
+  prove given.would_give(made.plan.batch, heap.done[..heap.done.size - made.done_in_plan])
   prove made.plan.batch.harvest.has_dripped == made.rest.harvest.has_dripped
   made
 }
 
-// Planning the rest afresh could move fruit out of boils that she has already weighed out. So while
-// she can finish the plan that's made from `basis`, she stays on it, unless her cupboard has
-// changed since her last tick and a fresh plan would freeze no more.
 pub fn Progress.new(rest: Batch, done: List<DoneBoil>, basis: Basis?) -> Progress {
   proved require if basis is some(kept) {
     kept.done_before <= done.size and kept.batch.pan == rest.pan
   }
 
   claim result.rest == rest and result.done == done
-  claim if basis is some(kept)
-      and stays_on(
-        Plan(kept.batch),
-        fresh_plan(rest, done),
-        done[kept.done_before..],
-        kept.cupboard_at_tick(),
-        rest,
-      ) {
-    result.plan == Plan(kept.batch) and result.passed == done.size - kept.done_before
-  } else {
-    result.plan == fresh_plan(rest, done) and result.passed == 0
-  }
+  claim Chosen { plan: result.plan, done_in_plan: result.done_in_plan }
+    == choose_plan(rest, done, basis)
 
-  // While she has the sugar and jars for that plan, she never freezes more than it did.
-  claim if basis is some(kept)
-      and Plan(kept.batch) returns plan
-      and can_finish(
-        plan,
-        done[kept.done_before..],
-        kept.cupboard_at_tick().sugar,
-        rest,
-      ) returns true {
-    result.plan.fruit_set_aside <= plan.fruit_set_aside
-      and Freezing.of(result.plan).juice <= Freezing.of(plan).juice
-  }
-
-  // Once a boil is done, less than 100 g or ml only has a boil on the plan that she ticked from.
-  claim if not done.is_empty() and rest.harvest.base < 100 and not result.to_do.is_empty() {
-    basis is some(kept) and result.plan == Plan(kept.batch)
-  }
-
-  kept = basis else return planned_afresh(rest, done)
-  plan = Plan(kept.batch)
-  ticked = done[kept.done_before..]
-  cupboard = kept.cupboard_at_tick()
-  if not can_finish(plan, ticked, cupboard.sugar, rest) { return planned_afresh(rest, done) }
-  if cupboard_before(plan.boils[..ticked.size], sugar_in(ticked), rest) != cupboard {
-    fresh = planned_afresh(rest, done)
-    if not freezes_more(fresh.plan, plan) { return fresh }
-  }
-
-  to_do = round_boils(plan.boils[ticked.size..], rest.pan.room(), rest.sugar)
-  Progress { done, rest, plan, passed: ticked.size, to_do }
+  Chosen { plan, done_in_plan } = choose_plan(rest, done, basis)
+  to_do = round_boils(plan.boils[done_in_plan..], rest.pan.room(), rest.sugar)
+  Progress { done, rest, plan, done_in_plan, to_do }
 }
 
-spec fn stays_on(
-  plan: Plan,
-  fresh: Plan,
-  ticked: [DoneBoil],
-  cupboard: Supplies,
-  rest: Batch,
-) -> Bool {
-  can_finish(plan, ticked, cupboard.sugar, rest)
-    and (cupboard_before(plan.boils[..ticked.size], sugar_in(ticked), rest) == cupboard
-      or fresh.fruit_set_aside > plan.fruit_set_aside
-      or Freezing.of(fresh).juice > Freezing.of(plan).juice)
-}
-
-fn fresh_plan(rest: Batch, done: [DoneBoil]) -> Plan {
-  claim if done.is_empty() or rest.harvest.base >= 100 {
-    result == Plan(rest)
-  } else {
-    result.batch == rest and result.boils.is_empty()
-  }
-
-  if is_crumb(rest.harvest, done) { Plan.setting_it_all_aside(rest) } else { Plan(rest) }
-}
-
-fn planned_afresh(rest: Batch, done: List<DoneBoil>) -> Progress {
-  plan = fresh_plan(rest, done)
-  Progress {
-    done,
-    rest,
-    plan,
-    passed: 0,
-    to_do: round_boils(plan.boils, rest.pan.room(), rest.sugar),
-  }
-}
-
-// Whether `rest` has the fruit, sugar and jars for the boils of `plan` that follow these. `sugar`
-// is what she had for the whole plan, which decided how their cards were rounded.
-fn can_finish(plan: Plan, ticked: [DoneBoil], sugar: Amount, rest: Batch) -> Bool {
-  if ticked.size > plan.boils.size { return false }
-  (passed, to_do) = (plan.boils[..ticked.size], plan.boils[ticked.size..])
-  sugar_left = sugar - sugar_in(ticked)
-  if least_sugar(to_do) > min(sugar_left, rest.sugar) { return false }
-  cards = round_boils(to_do, plan.batch.pan.room(), sugar_left)
-  rest.harvest.weighed + passed.sum(boil => boil.fruit) == plan.batch.harvest.weighed
-    and (not rest.harvest.has_dripped
-      or rest.harvest.base + passed.sum(boil => boil.ingredients.base) == plan.batch.harvest.base)
-    and cards.sum(boil => boil.ingredients.sugar) <= rest.sugar
-    and has_jars_for(to_do, rest.shelf)
-}
-
-fn has_jars_for(boils: [Boil], shelf: [JarSize]) -> Bool {
-  claim result == every size: Int {
-    boils.sum(boil => filled(boil.jars, size)) <= empty(shelf, size)
-  }
-
-  sizes = Set.of(boils.flat_map(boil => boil.jars).map(jar => jar.size))
-  sizes.all(
-    size => boils.sum(boil => jars.count_of(boil.jars, size)) <= shelf.count(it => it == size)
-  )
-}
-
-// Her cupboard with these boils put back, so a tick or an untick leaves it the same. `sugar` is
-// what their ticks took, which isn't a round figure if she ticked them before amounts were rounded.
-fn cupboard_before(ticked: [Boil], sugar: Amount, rest: Batch) -> Supplies {
-  claim result.sugar == rest.sugar + sugar
-  claim every size: Int {
-    empty(result.shelf, size)
-      == empty(rest.shelf, size) + ticked.sum(boil => filled(boil.jars, size))
-  }
-
-  var shelf: List<JarSize> = copy rest.shelf
-  for at, boil in ticked {
-    invariant every size: Int {
-      empty(shelf, size) == empty(rest.shelf, size) + ticked[..at].sum(it => filled(it.jars, size))
-    }
-
-    shelf.append(boil.jars.map(jar => jar.size))
-  }
-
-  Supplies { sugar: rest.sugar + sugar, shelf: shelf.sorted().reversed() }
-}
-
+// What a tick remembers of her plan, so that she can stay on it.
 pub fn Progress.basis(self) -> Basis {
-  done_before = @done.size - @passed
-  cupboard = cupboard_before(@plan.boils[..@passed], sugar_in(@done[done_before..]), @rest)
+  done_before = @done.size - @done_in_plan
+  cupboard = cupboard_before(@plan.boils[..@done_in_plan], sugar_in(@done[done_before..]), @rest)
   Basis { batch: @plan.batch, done_before, cupboard }
 }
 

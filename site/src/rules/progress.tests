@@ -22,7 +22,7 @@ test "ticks alone change no boil and nothing to freeze, and unticks retrace them
 // As the page did before amounts were rounded.
 fn tick_unrounded(given: Answers) -> Answers {
   so_far = progress_of(given)
-  boil = so_far.plan.boils[so_far.passed]
+  boil = so_far.plan.boils[so_far.done_in_plan]
   out = Supplies { sugar: boil.ingredients.sugar, shelf: boil.jars.map(jar => jar.size) }
   kitchen = cupboard.exchange(given.kitchen, out: out) else panic("it was planned for")
 

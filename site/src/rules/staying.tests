@@ -1,15 +1,7 @@
-// Whether she stays on the plan that she last ticked from, or the rest is planned afresh.
 import ./answers { Answers }
-import ./batch { Batch }
-import ./boils { Boil }
 import ./changes { Change }
 import ./entries
-import ./freezing { Freezing }
-import ./jars { JarSize }
-import ./plan { Plan }
 import ./progress { Progress }
-import ./recipe { Amount }
-import ./rounding { round_boils }
 import ./samples { Count, Grams, Setup, after, card, progress_of, tick_next, untick_latest }
 
 fn frozen(plan: Plan) -> (Amount, Amount) { (plan.fruit_set_aside, Freezing.of(plan).juice) }
