@@ -1,6 +1,6 @@
 // How far she has got with a heap: the boils that are done, and those still to do.
 import ./answers { Answers }
-import ./batch { Batch }
+import ./batch { Batch, has_supplies_for }
 import ./boils { Boil }
 import ./done { Basis, DoneBoil, base_in, fruit_in, sugar_in }
 import ./entries { Entry }
@@ -46,7 +46,7 @@ pub type Progress {
   }
   // Unless it's a crumb, base is only set aside for lack of supplies.
   claim is_crumb(@rest.harvest, @done)
-    or @plan.batch.runs_short()
+    or not has_supplies_for(@plan.batch, @plan.batch.harvest.base)
     or @plan.fruit_used == @plan.batch.harvest.source
   // Those boils fit her present pan, and need no more sugar or jars than she has left.
   claim @plan.batch.pan == @rest.pan
