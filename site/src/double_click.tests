@@ -142,3 +142,30 @@ test "a slider still follows a mouse, a finger and the keys, once the double cli
   tab.reload()
   expect tab.value(fill) == "45"
 }
+
+test "a double click on Make my plan doesn't give the keys to the slider that comes under it" {
+  set_time_limit(120s)
+  tab = to_sugar("Plums", "5", "Jam", "After stoning")
+  tab.resize(1440, 800)
+  stock_up(tab, "5", [(20, 370)], "6")
+  tab.double_click("Make my plan")
+  tab.press("left")
+  expect tab.value("Fill the pan up to") == "40"
+}
+
+test "two quick presses on one slider both move it" {
+  set_time_limit(120s)
+  fill = "Fill the pan up to"
+  tab = to_sugar("Plums", "5", "Jam", "After stoning")
+  tab.resize(1440, 800)
+  stock_up(tab, "5", [(20, 370)], "6")
+  wait(1s)
+  slider = tab.bounding_box(fill)
+  for (past_middle, percent) in [(0.0, "32"), (25.0, "34")] {
+    tab.point_at(fill, slider.width / 2.0 + past_middle, slider.height / 2.0)
+    tab.pointer_down()
+    tab.pointer_up()
+    expect tab.value(fill) == percent
+    wait(100ms)
+  }
+}

@@ -1,6 +1,10 @@
 // A slider that ignores the second half of a double click or tap on something else, such as the
 // button that opened its step. Stet drops that half's click, but a slider moves as soon as it's
-// pressed.
+// pressed. Such a *stray* press is caught in two places, and neither would do alone:
+// - on pointerdown, which sets `is_stray`. A finger moves the slider with no mousedown, and
+//   canceling a pointerdown doesn't stop it, so the input that follows is ignored instead.
+// - on mousedown, which is canceled. Only it has the browser's count of clicks, which tells a slow
+//   double click. Canceling it also keeps the focus off the slider, where a key would move it.
 
 // A touch comes with no count of taps, so a second one is told by how soon and how near it is.
 const soon_ms = 500.0
@@ -11,7 +15,7 @@ type Release { at_ms: F64, x: F64, y: F64, slider: Text? }
 
 var latest: Release? = none
 
-// The page calls this whenever a press ends.
+// A slider calls this when a press on it ends, and app.stet does for a press on anything else.
 pub fn note_release(event: PointerEvent, slider: Text? = none) {
   @latest = Release { at_ms: event.time_stamp, x: event.client_x, y: event.client_y, slider }
 }
@@ -32,12 +36,16 @@ pub view Slider(
   on.slide: Int,
   step: Int = 1,
 ) {
-  // It's true for as long as a stray press is held. A finger moves the slider with no mousedown.
+  // It's true while a stray press is held. One that ends elsewhere sends no pointerup here, so
+  // leaving the slider clears it too.
   var is_stray = false
 
-  // A stray press isn't noted as this slider's, or a third one would be let through.
   fn release(event: PointerEvent) {
+    // Otherwise app.stet would note this press again, as one on something else, and a quick second
+    // press on this slider would be taken for a stray.
     event.stop_propagation()
+
+    // A stray press isn't noted as this slider's, or a third one would be let through.
     note_release(event, slider: if @is_stray { none } else { label })
     @is_stray = false
   }
